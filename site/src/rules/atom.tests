@@ -1,0 +1,25 @@
+import shading { vec2 }
+import ./heading { unit }
+
+test "a flash that's met head on takes one unit off, and the recoil is one unit too" {
+  var atom = Atom(vec2(0, 0), Momentum { x: 5 * unit })
+  atom.absorb(Heading { x: -unit, y: 0 })
+  expect atom.momentum == Momentum { x: 4 * unit }
+  atom.emit(Heading { x: 0, y: unit })
+  expect atom.momentum == Momentum { x: 4 * unit, y: -unit }
+}
+
+test "an atom that flies straight at any wall comes straight back" {
+  outward = each(Walls.all).normal * F32(each(1, -1))
+  var atom = Atom(outward * 99.9, Momentum.of_units(outward * 40))
+  atom.fly()
+  expect atom.momentum == Momentum.of_units(outward * -40)
+}
+
+test "no atom leaves the chamber, however fast it is" (x: i32, y: i32) {
+  var atom = Atom(vec2(90, 40), Momentum { x, y })
+  for _ in 0..100 {
+    atom.fly()
+    expect chamber.distance_outside(atom.at) < 0.01
+  }
+}
