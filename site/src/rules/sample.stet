@@ -1,0 +1,68 @@
+// All the atoms in the chamber. Each one is either flying or held in a trap.
+import ./atom { Atom }
+import ./grid { Pattern, Site }
+import ./momentum { Momentum }
+
+// `held` has one Bool for each trap, so a trap has no way to keep a second atom. The claim says
+// that the second one isn't simply dropped: no atom is ever lost or made.
+pub type Sample {
+  pub readonly flying: List<Atom>,
+  pub readonly held: Pattern,
+  pub readonly total: Int,
+}
+  claim @flying.size + grid.count(@held) == @total
+
+pub fn Sample.new(take swarm: List<Atom>) -> Sample {
+  total = swarm.size
+  Sample { flying: swarm, held: grid.blank(), total }
+}
+
+pub fn Sample.update_flying(edit self, update: fn(edit Atom)) {
+  claim @total == old @total and @held == old @held
+
+  for edit atom in @flying { update(edit atom) }
+}
+
+// A flying atom falls into a trap. If there's one there already, the light makes the two collide,
+// and they fly off in opposite directions, with the momentum `apart`. That's what leaves holes.
+pub fn Sample.fall_in(edit self, index: Size, site: Site, apart: Momentum) {
+  require index < @flying.size
+  claim @total == old @total
+  claim @held[site] == not old @held[site]
+  claim every other: Site { other == site or @held[other] == (old @held)[other] }
+
+  _ = @flying.swap_remove(index)
+  if @held[site] {
+    @flying.push(Atom(grid.place(site), apart))
+    @flying.push(Atom(grid.place(site), Momentum { x: -apart.x, y: -apart.y }))
+  }
+
+  @held[site] = not @held[site]
+}
+
+// Lets a trap's atom go, if it has one.
+pub fn Sample.release(edit self, site: Site, momentum: Momentum) {
+  claim @total == old @total
+  claim not @held[site]
+  claim every other: Site { other == site or @held[other] == (old @held)[other] }
+
+  if not @held[site] { return }
+  @held[site] = false
+  @flying.push(Atom(grid.place(site), momentum))
+}
+
+// This is the only way for an atom to get from one trap to another. It returns false, and does
+// nothing, unless the hop is into an empty trap next door.
+pub fn Sample.hop(edit self, from: Site, to: Site) -> Bool {
+  claim @total == old @total
+  claim result == (old @held[from] and not old @held[to] and grid.distance(from, to) == 1)
+  claim if result { @held[to] and not @held[from] } else { identical(self, old self) }
+  claim every other: Site {
+    other == from or other == to or @held[other] == (old @held)[other]
+  }
+
+  if not @held[from] or @held[to] or grid.distance(from, to) != 1 { return false }
+  @held[from] = false
+  @held[to] = true
+  true
+}
