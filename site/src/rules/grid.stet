@@ -15,6 +15,12 @@ pub const middle: Site = site_count / 2
 // A yes or a no for each site, such as whether it holds an atom or the picture wants one there.
 pub type Pattern = List<Bool> where it.size == site_count
 
+pub fn sites() -> List<Site> {
+  claim every site: Site { result.has(site) }
+
+  List.filled_by(site_count, site => site)
+}
+
 pub fn blank() -> Pattern { List.filled(site_count, false) }
 pub fn count(pattern: [Bool]) -> Int { pattern.count(is_marked => is_marked) }
 
