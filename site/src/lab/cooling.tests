@@ -1,0 +1,67 @@
+import shading { Vec2 }
+
+fn hot_swarm() -> List<Atom> {
+  var rng = random.new(1)
+  List.filled_by(200, _ => hot_atom(edit rng))
+}
+
+fn lit_for(seconds: Int, optics: Optics, take atoms: List<Atom>) -> List<Atom> {
+  var rng = random.new(2)
+  beams = optics.beams()
+  for _ in 0..seconds * 60 {
+    for edit atom in atoms { step(edit atom, optics, beams, edit rng) }
+  }
+
+  atoms
+}
+
+fn tuned(tuning: F32) -> Optics { Optics { ..Optics(), tuning } }
+
+fn cold_cloud() -> List<Atom> {
+  lit_for(12, tuned(-10), lit_for(10, tuned(-28), hot_swarm()))
+}
+
+fn count_near(atoms: [Atom], place: Vec2) -> Int {
+  atoms.count(atom => (atom.at - place).length() < 20)
+}
+
+test "a red beam is absorbed by an atom that flies toward it, and hardly by any other" {
+  optics = tuned(-36)
+  from_right = optics.beams()[0]
+  [toward, still, away, across] = [vec2(36, 0), vec2(0, 0), vec2(-36, 0), vec2(0, 36)].map(
+    units => odds(Atom(vec2(0, 0), Momentum.of_units(units)), optics, from_right)
+  ) else panic("there are four atoms")
+  expect toward > 20 * still and toward > 20 * across and toward > 80 * away
+}
+
+test "an atom outside a beam doesn't absorb it" {
+  atom = Atom(vec2(0, 31), Momentum.of_units(vec2(36, 0)))
+  expect odds(atom, tuned(-36), tuned(-36).beams()[0]) == 0
+}
+
+test "red light shrinks a hot swarm into a cold cloud" {
+  expect microkelvin(hot_swarm()) > 1000 and count_near(hot_swarm(), vec2(0, 0)) < 20
+  cloud = cold_cloud()
+  expect microkelvin(cloud) < 60 and count_near(cloud, vec2(0, 0)) > 170
+}
+
+test "blue light heats the cloud and scatters it" {
+  swarm = lit_for(6, tuned(15), cold_cloud())
+  expect microkelvin(swarm) > 600 and count_near(swarm, vec2(0, 0)) < 30
+}
+
+test "in the dark, the swarm stays as hot as it was" {
+  swarm = lit_for(10, Optics { lasers: [] }, hot_swarm())
+  expect (microkelvin(swarm) - microkelvin(hot_swarm())).abs() < 0.01
+}
+
+test "the cloud follows the focus of the beams" {
+  focus = vec2(30, -20)
+  expect count_near(lit_for(10, Optics { ..tuned(-10), focus }, cold_cloud()), focus) > 170
+}
+
+test "twisted beams spin the cloud, clockwise for a twist to the right" {
+  twist = F32(each(-20, 20))
+  whirl = lit_for(10, Optics { ..tuned(-10), twist }, cold_cloud())
+  expect whirl.count(atom => atom.at.cross(atom.momentum.in_units()) * twist > 0) > 180
+}

@@ -1,0 +1,51 @@
+// The lasers around the chamber, and everything about them that a visitor can adjust.
+import math { tau }
+import shading { Vec2, direction, saturate }
+import ../rules/heading { Heading }
+
+pub const laser_count = 6
+pub const rail_radius: F32 = 119
+pub const beam_radius: F32 = 30
+
+// The tuning can go this far to the red, which is negative, or to the blue.
+pub const tuning_range: F32 = 60
+pub const twist_range: F32 = 20
+
+// `angle` is the laser's place on the rail, clockwise from the right.
+pub data Laser { angle: F32, is_on: Bool = true }
+
+// The beams are aimed at `focus`, but each one misses it to the side by `twist`. `tuning` is the
+// momentum along a beam, in units, at which an atom absorbs best.
+pub data Optics {
+  lasers: List<Laser>,
+  focus: Vec2 = Vec2.zero(),
+  twist: F32 = 0,
+  tuning: F32 = -36,
+}
+
+pub fn Optics.new() -> Optics {
+  Optics {
+    lasers: List.filled_by(laser_count, k => Laser { angle: F32(k) * tau / F32(laser_count) }),
+  }
+}
+
+pub fn Laser.place(self) -> Vec2 { direction(@angle) * rail_radius }
+
+pub data Beam { source: Vec2, heading: Heading, direction: Vec2 }
+
+pub fn Optics.beam_of(self, laser: Laser) -> Beam {
+  source = laser.place()
+  to_focus = @focus - source
+  heading = Heading.nearest(to_focus - to_focus.normalize_or_zero().perpendicular() * @twist)
+  Beam { source, heading, direction: heading.direction() }
+}
+
+pub fn Optics.beams(self) -> List<Beam> {
+  @lasers.filter(laser => laser.is_on).map(laser => @beam_of(laser))
+}
+
+// A beam's brightness at this distance from its axis, from 0 to 1.
+pub fn brightness(off_axis: F32) -> F32 {
+  toward_edge = off_axis / beam_radius
+  saturate(1 - toward_edge * toward_edge)
+}
