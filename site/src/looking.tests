@@ -1,0 +1,46 @@
+// Helpers for the tests that open the page and look at its picture.
+import shading { Rgb, Vec2, rgb, vec2 }
+import test_tabs { BrowserTab, css, open_blank_tab, wait }
+
+// Drawing in software is slow, so frames are few, and are only drawn by `look`.
+pub fn open_lab() -> BrowserTab {
+  tab = open_blank_tab()
+  tab.add_gpu()
+  tab.resize(900, 528)
+  tab.set_frame_rate(15)
+  tab.visit("/")
+  tab.set_gpu_drawing(false)
+  tab
+}
+
+// A fresh picture, whose height is expected to reach this far from the middle of the chamber.
+pub fn look(tab: BrowserTab, reach: F32 = 132) -> Picture {
+  tab.set_gpu_drawing(true)
+  wait(150ms)
+  tab.set_gpu_drawing(false)
+  box = tab.bounding_box(css("canvas"))
+  middle = vec2(F32(box.width), F32(box.height)) / 2
+  Picture { tab, middle, scale: middle.y / reach }
+}
+
+// Its methods take places in the chamber's units.
+pub type Picture { tab: BrowserTab, middle: Vec2, scale: F32 }
+
+// Each channel is from 0 to 255.
+pub fn Picture.color(self, at: Vec2) -> Rgb {
+  pixel = (@middle + at * @scale).to_f64()
+  color = @tab.color_at(css("canvas"), pixel.x, pixel.y)
+  rgb(F32(color.r), F32(color.g), F32(color.b))
+}
+
+pub fn Picture.colors_along(self, from: Vec2, to: Vec2) -> List<Rgb> {
+  List.filled_by(30, k => @color(from.mix(to, F32(k) / 29)))
+}
+
+pub fn is_dark(color: Rgb) -> Bool { max(color.r, max(color.g, color.b)) < 60 }
+pub fn is_red(color: Rgb) -> Bool { color.r > 80 and color.r > 2 * color.g and color.r > color.b }
+pub fn is_gold(color: Rgb) -> Bool { color.r >= color.g > 70 and color.g > color.b + 15 }
+
+pub fn is_blue(color: Rgb) -> Bool {
+  color.b > 80 and color.b > color.r + 30 and color.b > color.g
+}
