@@ -4,6 +4,7 @@ import gpu
 import graphics
 import ./draw/scene
 import ./lab/world { steps_per_second }
+import ./panel/panel { Panel }
 import ./session
 
 const step_ms = 1000.0 / F64(steps_per_second)
@@ -46,7 +47,8 @@ task play {
 }
 
 view Page() {
-  <main>
+  <main class="dark">
+    <Panel/>
     <canvas
       role="img"
       aria-label="Atoms in a vacuum chamber, with six lasers around it"

@@ -1,6 +1,6 @@
 import shading { direction, vec2 }
 import test_tabs { css, open_blank_tab, open_tab, wait }
-import ./looking { is_blue, is_dark, is_gold, is_red, look, open_lab }
+import ./looking { figure, is_blue, is_dark, is_gold, is_red, look, open_lab }
 
 with test_tabs
 
@@ -14,6 +14,34 @@ test "the first screen has six red beams, a chamber and a hot swarm" {
 
   expect picture.color(vec2(0, -102)).b > picture.color(vec2(0, -109)).b + 20
   expect picture.colors_along(vec2(0, -95), vec2(0, -40)).count(is_gold) >= 2
+}
+
+test "red light makes a bright cold cloud, and starting over brings back the heat" {
+  set_time_limit(3m)
+  tab = open_lab()
+  expect 1200 < figure(tab, "temperature") < 1600
+  tab.type("Tuning", "-18")
+  expect tab.is_visible("18 to the red")
+  wait(10s)
+  expect figure(tab, "temperature") < 150
+  cloud = look(tab).color(vec2(0, 0))
+  expect is_blue(cloud) and cloud.b > 160
+
+  tab.click("Start over")
+  wait(300ms)
+  expect figure(tab, "temperature") > 1000
+}
+
+test "the beams turn blue with the tuning, and swing aside with the twist" {
+  set_time_limit(3m)
+  tab = open_lab()
+  tab.type("Tuning", "30")
+  expect tab.is_visible("30 to the blue")
+  expect is_blue(look(tab).color(vec2(112, 0)))
+
+  tab.type("Twist the beams", "20")
+  picture = look(tab)
+  expect picture.color(vec2(107, 14)).b > picture.color(vec2(107, -14)).b + 10
 }
 
 test "the picture comes back after the GPU is lost" {

@@ -23,6 +23,12 @@ pub fn look(tab: BrowserTab, reach: F32 = 132) -> Picture {
   Picture { tab, middle, scale: middle.y / reach }
 }
 
+// The number at the start of one of the panel's figures.
+pub fn figure(tab: BrowserTab, id: Str) -> Int {
+  text = tab.texts(css("#{id}"))[0]
+  text.cut(' ').0.replace(",", "").to_int() else panic("the figure isn't a number")
+}
+
 // Its methods take places in the chamber's units.
 pub type Picture { tab: BrowserTab, middle: Vec2, scale: F32 }
 
