@@ -53,6 +53,10 @@ view Page() {
       role="img"
       aria-label="Atoms in a vacuum chamber, with six lasers around it"
       on.mount={@screen = element}
+      on.pointerdown={session.press(event)}
+      on.pointermove={session.drag(event)}
+      on.pointerup={session.lift(event)}
+      on.pointercancel={session.lift(event)}
     ></canvas>
     if @has_gpu == false {
       <p role="alert">"This page needs a browser that has WebGPU."</p>

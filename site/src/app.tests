@@ -16,16 +16,19 @@ test "the first screen has six red beams, a chamber and a hot swarm" {
   expect picture.colors_along(vec2(0, -95), vec2(0, -40)).count(is_gold) >= 2
 }
 
-test "red light makes a bright cold cloud, and starting over brings back the heat" {
+test "red light makes a bright cold cloud where it's aimed, until the visitor starts over" {
   set_time_limit(3m)
   tab = open_lab()
   expect 1200 < figure(tab, "temperature") < 1600
   tab.type("Tuning", "-18")
   expect tab.is_visible("18 to the red")
+  look(tab).drag(vec2(0, 0), vec2(25, -15))
   wait(10s)
   expect figure(tab, "temperature") < 150
-  cloud = look(tab).color(vec2(0, 0))
+  picture = look(tab)
+  cloud = picture.color(vec2(25, -15))
   expect is_blue(cloud) and cloud.b > 160
+  expect picture.color(vec2(0, 10)).b < 120
 
   tab.click("Start over")
   wait(300ms)
@@ -42,6 +45,20 @@ test "the beams turn blue with the tuning, and swing aside with the twist" {
   tab.type("Twist the beams", "20")
   picture = look(tab)
   expect picture.color(vec2(107, 14)).b > picture.color(vec2(107, -14)).b + 10
+}
+
+test "a tapped laser goes dark, a dragged one moves, and the sight follows the aim" {
+  set_time_limit(3m)
+  tab = open_lab()
+  before = look(tab)
+  before.drag(vec2(124, 0), vec2(124, 0))
+  before.drag(vec2(-124, 0), vec2(0, -124))
+  before.drag(vec2(0, 0), vec2(0, 60))
+  after = look(tab)
+  expect is_dark(after.color(vec2(112, 0))) and is_dark(after.color(vec2(-112, 0)))
+  expect is_red(after.color(vec2(0, -112)))
+  expect after.color(vec2(130, 5)).b > after.color(vec2(-130, 5)).b + 40
+  expect not is_dark(after.color(vec2(14.2, 74.2)))
 }
 
 test "the picture comes back after the GPU is lost" {

@@ -1,6 +1,7 @@
 // Helpers for the tests that open the page and look at its picture.
 import shading { Rgb, Vec2, rgb, vec2 }
 import test_tabs { BrowserTab, css, open_blank_tab, wait }
+import vectors
 
 // Drawing in software is slow, so frames are few, and are only drawn by `look`.
 pub fn open_lab() -> BrowserTab {
@@ -32,9 +33,18 @@ pub fn figure(tab: BrowserTab, id: Str) -> Int {
 // Its methods take places in the chamber's units.
 pub type Picture { tab: BrowserTab, middle: Vec2, scale: F32 }
 
+fn Picture.pixel(self, at: Vec2) -> vectors.Vec2<F64> { (@middle + at * @scale).to_f64() }
+
+pub fn Picture.drag(self, from: Vec2, to: Vec2) {
+  @tab.point_at(css("canvas"), @pixel(from).x, @pixel(from).y)
+  @tab.pointer_down()
+  @tab.point_at(css("canvas"), @pixel(to).x, @pixel(to).y)
+  @tab.pointer_up()
+}
+
 // Each channel is from 0 to 255.
 pub fn Picture.color(self, at: Vec2) -> Rgb {
-  pixel = (@middle + at * @scale).to_f64()
+  pixel = @pixel(at)
   color = @tab.color_at(css("canvas"), pixel.x, pixel.y)
   rgb(F32(color.r), F32(color.g), F32(color.b))
 }

@@ -1,4 +1,7 @@
 // The page's one world, and the ways in which a visitor changes it.
+import shading { Vec2, vec2 }
+import ./draw/lens { Lens }
+import ./lab/hand { Hand }
 import ./lab/readings { Readings }
 import ./lab/world { World }
 
@@ -7,6 +10,10 @@ const steps_per_reading = 10
 
 pub var world = fresh_world()
 pub var readings = Readings(@world)
+var hand = Hand()
+
+// The hand follows the finger that came down last.
+var held_pointer: Int? = none
 
 fn fresh_world() -> World { World(Random.below(1_000_000)) }
 
@@ -18,3 +25,27 @@ pub fn step() {
 pub fn start_over() { @world = fresh_world() }
 pub fn tune(tuning: Int) { @world.optics.tuning = F32(tuning) }
 pub fn twist(amount: Int) { @world.optics.twist = F32(amount) }
+
+pub fn press(event: PointerEvent) {
+  if event.button != 0 { return }
+  @held_pointer = event.id
+  at = place_of(event)
+  @hand.press(edit @world, at)
+}
+
+pub fn drag(event: PointerEvent) {
+  if @held_pointer != event.id { return }
+  at = place_of(event)
+  @hand.drag(edit @world, at)
+}
+
+pub fn lift(event: PointerEvent) {
+  if @held_pointer != event.id { return }
+  @held_pointer = none
+  @hand.lift(edit @world)
+}
+
+fn place_of(event: PointerEvent) -> Vec2 {
+  lens = Lens(@world, vec2(F32(event.width), F32(event.height)))
+  lens.camera.top_left + vec2(F32(event.x), F32(event.y)) * lens.pixel
+}

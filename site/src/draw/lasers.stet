@@ -8,6 +8,8 @@ import ../lab/optics { Optics, beam_radius, brightness, rail_radius }
 import ./lens { Lens }
 import ./palette
 
+const sight_radius: F32 = 20
+
 data Fixture { at: Vec2, direction: Vec2, light: Rgb, seed: F32 }
 
 fn fixtures(optics: Optics) -> List<Fixture> {
@@ -33,6 +35,19 @@ pub fn draw(edit pass: RenderPass, optics: Optics, lens: Lens) {
     fixture => fixture.quad(-14, 4),
     (pixel, fixture) => fixture.housing_color(pixel.position_2d(), lens),
   )
+  pass.draw_quads(
+    gpu.Buffer.of([optics.focus]),
+    :add,
+    focus => Quad.square(focus, sight_radius + 1),
+    (pixel, focus) => sight_color(pixel.position_2d() - focus, lens),
+  )
+}
+
+// Four arcs mark the place where the beams are aimed.
+fn sight_color(offset: Vec2, lens: Lens) -> Rgba {
+  outside_ring = abs(offset.length() - sight_radius) - 0.2
+  inside_gap = 9 - min(abs(offset.x), abs(offset.y))
+  rgb(0.3, 0.36, 0.5).with_alpha(lens.cover(max(outside_ring, inside_gap)))
 }
 
 // A stretch of the beam's path, between two distances from the laser.

@@ -10,6 +10,7 @@ pub const beam_radius: F32 = 30
 // The tuning can go this far to the red, which is negative, or to the blue.
 pub const tuning_range: F32 = 60
 pub const twist_range: F32 = 20
+const focus_range: F32 = 70
 
 // `angle` is the laser's place on the rail, clockwise from the right.
 pub data Laser { angle: F32, is_on: Bool = true }
@@ -30,6 +31,13 @@ pub fn Optics.new() -> Optics {
 }
 
 pub fn Laser.place(self) -> Vec2 { direction(@angle) * rail_radius }
+
+// Moves the laser around its rail, by the angle between two places.
+pub fn Laser.slide(edit self, from: Vec2, to: Vec2) { @angle += from.cross(to).atan2(from.dot(to)) }
+
+pub fn Optics.aim_at(edit self, at: Vec2) {
+  @focus = if at.length() > focus_range { at.normalize_or_zero() * focus_range } else { at }
+}
 
 pub data Beam { source: Vec2, heading: Heading, direction: Vec2 }
 

@@ -39,4 +39,7 @@ view CoolingControls() {
       on.input={session.twist(value)}
     />
   </label>
+  <p>
+    "Drag in the chamber to aim the beams. Drag a laser along its rail, or tap it to switch it off."
+  </p>
 }

@@ -1,0 +1,50 @@
+// What a visitor's pointer does to the world. Places are in the chamber's units.
+import shading { Vec2 }
+import ../rules/chamber
+import ./world { World }
+
+const laser_reach: F32 = 26
+
+// A press that moves less than this is a tap.
+const tap_slack: F32 = 4
+
+type Grip = nothing | focus | tapping(laser: Size) | sliding(laser: Size)
+
+pub type Hand { grip: Grip = :nothing, at: Vec2 = Vec2.zero() }
+
+pub fn Hand.new() -> Hand { Hand {} }
+
+pub fn Hand.press(edit self, edit world: World, at: Vec2) {
+  (@grip, @at) = (grip_at(world, at), at)
+  @drag(edit world, at)
+}
+
+fn grip_at(world: World, at: Vec2) -> Grip {
+  if chamber.distance_outside(at) < 0 { return :focus }
+  distances = world.optics.lasers.map(laser => (laser.place() - at).length())
+  nearest = distances.find_min_by(distance => distance) else return :nothing
+  if distances[nearest] < laser_reach { :tapping(nearest) } else { :nothing }
+}
+
+pub fn Hand.drag(edit self, edit world: World, to: Vec2) {
+  match @grip {
+    :nothing => {}
+    :focus => world.optics.aim_at(to)
+    :tapping(_) if (to - @at).length() < tap_slack => return
+    :tapping(laser) | :sliding(laser) => {
+      world.optics.lasers[laser].slide(@at, to)
+      @grip = :sliding(laser)
+    }
+  }
+
+  @at = to
+}
+
+pub fn Hand.lift(edit self, edit world: World) {
+  if @grip is :tapping(index) {
+    edit laser = world.optics.lasers[index]
+    laser.is_on = not laser.is_on
+  }
+
+  @grip = :nothing
+}

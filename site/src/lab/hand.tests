@@ -1,0 +1,39 @@
+import shading { vec2 }
+
+fn stroke(edit world: World, from: Vec2, to: Vec2) {
+  var hand = Hand()
+  hand.press(edit world, from)
+  hand.drag(edit world, to)
+  hand.lift(edit world)
+
+  // Once it's lifted, the pointer moves nothing.
+  hand.drag(edit world, vec2(-9, -9))
+}
+
+test "a shaky tap switches a laser off without moving it, and another switches it on" {
+  var world = World(1, atom_count: 0)
+  stroke(edit world, vec2(120, 0), vec2(121, 2))
+  expect world.optics.beams().size == 5 and world.optics.lasers[0].angle == 0
+  stroke(edit world, vec2(120, 0), vec2(120, 0))
+  expect world.optics.beams().size == 6
+}
+
+test "a dragged laser slides along the rail, and stays on" {
+  var world = World(1, atom_count: 0)
+  stroke(edit world, vec2(120, 0), vec2(0, 60))
+  expect (world.optics.beams()[0].source - vec2(0, 119)).length() < 0.01
+}
+
+test "a drag in the chamber aims the beams, but not at a wall" {
+  var world = World(1, atom_count: 0)
+  stroke(edit world, vec2(0, 0), vec2(30, -20))
+  expect world.optics.focus == vec2(30, -20)
+  stroke(edit world, vec2(0, 0), vec2(0, 500))
+  expect world.optics.focus == vec2(0, 70)
+}
+
+test "a press on the bare table does nothing" {
+  var world = World(1, atom_count: 0)
+  stroke(edit world, vec2(130, 130), vec2(10, 0))
+  expect world.optics == World(1, atom_count: 0).optics
+}
