@@ -1,6 +1,6 @@
 import shading { direction, vec2 }
 import test_tabs { css, open_blank_tab, open_tab, wait }
-import ./looking { figure, is_blue, is_dark, is_gold, is_red, look, open_lab }
+import ./looking { figure, is_blue, is_dark, is_gold, is_red, is_spare, look, open_lab, trap }
 
 with test_tabs
 
@@ -59,6 +59,22 @@ test "a tapped laser goes dark, a dragged one moves, and the sight follows the a
   expect is_red(after.color(vec2(0, -112)))
   expect after.color(vec2(130, 5)).b > after.color(vec2(-130, 5)).b + 40
   expect not is_dark(after.color(vec2(14.2, 74.2)))
+}
+
+test "the traps catch atoms, and leave holes" {
+  set_time_limit(5m)
+  tab = open_lab()
+  tab.type("Tuning", "-16")
+  tab.click("2 · Catch")
+  wait(14s)
+  trapped = figure(tab, "trapped")
+  expect 170 < trapped < 260 and trapped + figure(tab, "flying") == 3000
+
+  picture = look(tab, reach: 20)
+  middle_row = List.filled_by(21, column => picture.color(trap(column, 10)))
+  expect 4 <= middle_row.count(is_spare) <= 17
+  hole = middle_row.find_where(color => color.g < 60) else panic("there are no holes")
+  expect is_blue(picture.color(trap(hole, 10) + vec2(0.45, 0)))
 }
 
 test "the picture comes back after the GPU is lost" {

@@ -3,7 +3,7 @@ import shading { Vec2, vec2 }
 import ./draw/lens { Lens }
 import ./lab/hand { Hand }
 import ./lab/readings { Readings }
-import ./lab/world { World }
+import ./lab/world { Stage, World }
 
 // Figures that changed on every frame couldn't be read.
 const steps_per_reading = 10
@@ -23,6 +23,7 @@ pub fn step() {
 }
 
 pub fn start_over() { @world = fresh_world() }
+pub fn enter(stage: Stage) { @world.enter(stage) }
 pub fn tune(tuning: Int) { @world.optics.tuning = F32(tuning) }
 pub fn twist(amount: Int) { @world.optics.twist = F32(amount) }
 

@@ -2,7 +2,7 @@
 import gpu
 import graphics { RenderPass }
 import shading {
-  Quad, Rgb, Rgba, Vec2, abs, exp, floor, fract, noise, random, rgb, smoothstep, vec2,
+  Quad, Rgb, Rgba, Vec2, abs, exp, floor, fract, mix, noise, random, rgb, smoothstep, vec2,
 }
 import ../lab/optics { Optics, beam_radius, brightness, rail_radius }
 import ./lens { Lens }
@@ -47,7 +47,7 @@ pub fn draw(edit pass: RenderPass, optics: Optics, lens: Lens) {
 fn sight_color(offset: Vec2, lens: Lens) -> Rgba {
   outside_ring = abs(offset.length() - sight_radius) - 0.2
   inside_gap = 9 - min(abs(offset.x), abs(offset.y))
-  rgb(0.3, 0.36, 0.5).with_alpha(lens.cover(max(outside_ring, inside_gap)))
+  rgb(0.3, 0.36, 0.5).with_alpha(lens.cover(max(outside_ring, inside_gap)) * (1 - lens.closeness))
 }
 
 // A stretch of the beam's path, between two distances from the laser.
@@ -72,7 +72,8 @@ fn Fixture.beam_color(self, at: Vec2, lens: Lens) -> Rgba {
   haze =
     0.2 * exp(here.x * -0.018) * smoothstep(135, 50, here.x) + 0.15 * exp(here.x * -0.08) + 0.002
   flashes = @flashes(here, lens) * 0.8 * exp(here.x * -0.016)
-  @light.with_alpha(profile * (haze * rays + flashes) * smoothstep(2 * rail_radius, 170, here.x))
+  light = haze * rays * mix(1, 0.35, lens.closeness) + flashes
+  @light.with_alpha(profile * light * smoothstep(2 * rail_radius, 170, here.x))
 }
 
 // Short dashes that stream along the beam in lanes, to show which way it shines.
@@ -81,7 +82,7 @@ fn Fixture.flashes(self, here: Vec2, lens: Lens) -> F32 {
   luck = random(floor(here.y / lane_width + @seed).to_int_clamped(-1000, 1000))
   phase = fract(here.x / 70 - lens.seconds * (1.2 + luck * 0.5) + luck * 37)
   off_lane = abs(fract(here.y / lane_width) - 0.5) * lane_width
-  smoothstep(0.8, 1, phase).powi(2) * lens.cover(off_lane - 0.12)
+  smoothstep(0.8, 1, phase).powi(2) * lens.cover(off_lane - mix(0.12, 0, lens.closeness))
 }
 
 fn Fixture.housing_color(self, at: Vec2, lens: Lens) -> Rgba {

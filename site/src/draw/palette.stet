@@ -16,3 +16,7 @@ pub fn atom_color(speed: F32) -> Rgb {
     .mix(rgb(1.1, 0.7, 0.16), smoothstep(11, 22, speed))
     .mix(rgb(1.3, 0.25, 0.04), smoothstep(22, 48, speed))
 }
+
+pub const trap = rgb(0.45, 0.3, 1.1)
+pub const spare = rgb(0.06, 0.7, 0.85)
+pub const collision = rgb(1.6, 0.5, 0.15)

@@ -7,6 +7,7 @@ import ./bench
 import ./lasers
 import ./lens { Lens }
 import ./swarm
+import ./traps
 
 pub fn draw(canvas: HTMLCanvasElement, world: World) {
   var frame = Frame.new(canvas)
@@ -30,6 +31,7 @@ fn draw_lab(edit pass: RenderPass, world: World, lens: Lens) {
   pass.fill(pixel => bench.color_at(pixel.position_2d(), lens))
   lasers.draw(edit pass, world.optics, lens)
   swarm.draw(edit pass, world.sample.flying, lens)
+  traps.draw(edit pass, world, lens)
 }
 
 // A copy that's a quarter as wide. Each of the four samples falls between four pixels, so no speck

@@ -85,6 +85,7 @@ fn odds(atom: Atom, optics: Optics, beam: Beam) -> F32 {
   if light == 0 { return 0 }
   doppler_shift = atom.momentum.in_units().dot(beam.direction)
   past_focus = (atom.at - optics.focus).dot(beam.direction)
-  field_shift = clamp(past_focus * field_slope, -line_width, line_width)
+  past_slack = past_focus - clamp(past_focus, -optics.slack, optics.slack)
+  field_shift = clamp(past_slack * field_slope, -line_width, line_width)
   best_odds * light * response(optics.tuning - doppler_shift - field_shift)
 }

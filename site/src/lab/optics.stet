@@ -16,12 +16,14 @@ const focus_range: F32 = 70
 pub data Laser { angle: F32, is_on: Bool = true }
 
 // The beams are aimed at `focus`, but each one misses it to the side by `twist`. `tuning` is the
-// momentum along a beam, in units, at which an atom absorbs best.
+// momentum along a beam, in units, at which an atom absorbs best. The cloud is free to spread
+// `slack` from the focus before it's pushed back.
 pub data Optics {
   lasers: List<Laser>,
   focus: Vec2 = Vec2.zero(),
   twist: F32 = 0,
   tuning: F32 = -36,
+  slack: F32 = 0,
 }
 
 pub fn Optics.new() -> Optics {

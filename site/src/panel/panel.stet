@@ -1,5 +1,8 @@
 // The words, figures and controls beside the picture.
+import widgets/tabs
 import ../lab/optics { twist_range }
+import ../lab/world { Stage }
+import ../rules/grid
 import ../session
 import ./tuner { Tuner }
 
@@ -7,7 +10,21 @@ pub view Panel() {
   <aside class="stack">
     <h1>"Catching Atoms Midair"</h1>
     <Figures/>
-    <CoolingControls/>
+    <tabs.Tabs
+      id="stages"
+      aria-label="Stages"
+      items={Stage.all}
+      selected={session.world.stage}
+      on.select={session.enter(value)}
+    >
+      view label(stage) { {stage.label} }
+    </tabs.Tabs>
+    <tabs.Panel id="stages" class="stack">
+      match session.world.stage {
+        :cooling => <CoolingControls/>
+        :catching => <CatchingControls/>
+      }
+    </tabs.Panel>
     <footer class="row">
       <button class="ghost small end" on.click={session.start_over()}>"Start over"</button>
     </footer>
@@ -16,9 +33,13 @@ pub view Panel() {
 
 view Figures() {
   live microkelvin = session.readings.microkelvin.round().to_int_clamped()
+  live flying = session.world.sample.flying.size
+  live trapped = grid.count(session.world.sample.held)
 
   <dl class="figures">
     <div><dt>"Temperature"</dt><dd id="temperature">"{@microkelvin.with_commas()} µK"</dd></div>
+    <div><dt>"Flying"</dt><dd id="flying">{@flying.with_commas()}</dd></div>
+    <div><dt>"Trapped"</dt><dd id="trapped">{@trapped}</dd></div>
   </dl>
 }
 
@@ -42,4 +63,11 @@ view CoolingControls() {
   <p>
     "Drag in the chamber to aim the beams. Drag a laser along its rail, or tap it to switch it off."
   </p>
+}
+
+view CatchingControls() {
+  <p>
+    "Each ring is a tiny trap of light. When a second atom falls into one, the pair collide and both fly out. So about half of the traps are empty, however long you wait."
+  </p>
+  <Tuner/>
 }

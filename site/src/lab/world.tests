@@ -1,0 +1,29 @@
+fn run_for(edit world: World, seconds: Int) {
+  for _ in 0..seconds * steps_per_second { world.step() }
+}
+
+fn loaded_world() -> World {
+  var world = World(1, atom_count: 1500)
+  world.optics.tuning = -16
+  run_for(edit world, 12)
+  world.enter(:catching)
+  run_for(edit world, 18)
+  world
+}
+
+test "a cold cloud fills about half of the traps, which let go when they're switched off" {
+  set_time_limit(2m)
+  var world = loaded_world()
+  expect 180 < grid.count(world.sample.held) < 260
+  expect world.sparks.any(spark => spark.cause == :collided)
+  world.enter(:cooling)
+  expect world.sample.flying.size == 1500
+}
+
+test "hot atoms are too fast to catch" {
+  var world = World(1)
+  world.optics.lasers = []
+  world.enter(:catching)
+  run_for(edit world, 3)
+  expect grid.count(world.sample.held) < 5
+}
