@@ -60,6 +60,7 @@ fn Bead.color_at(self, at: Vec2, lens: Lens) -> Rgba {
 fn spark_color(spark: Spark, at: Vec2) -> Rgba {
   (color, spread) = match spark.cause {
     :caught => (palette.spare * (0.5 * spark.age), 1 - spark.age)
+    :placed => (palette.picture, spark.age.sqrt())
     :collided => (palette.collision, spark.age.sqrt())
   }
 

@@ -4,7 +4,7 @@ import ../rules/grid { Site }
 
 const lifetime_steps: F32 = 30
 
-pub type Cause = caught | collided
+pub type Cause = caught | collided | placed
 
 // `age` runs from 0 to 1.
 pub data Spark { at: Vec2, cause: Cause, age: F32 = 0 }

@@ -1,0 +1,49 @@
+import random { Rng }
+import shading { Vec2 }
+import ../rules/atom { Atom }
+import ../rules/momentum { Momentum }
+
+fn random_pattern(edit rng: Rng) -> Pattern {
+  share = rng.float()
+  List.filled_by(grid.site_count, _ => rng.chance(share))
+}
+
+fn holding(held: Pattern) -> Sample {
+  var sample = Sample(List.filled(grid.count(held), Atom(Vec2.zero(), Momentum {})))
+  for site in grid.sites().filter(site => held[site]) { sample.fall_in(0, site, Momentum {}) }
+  sample
+}
+
+// Runs one beat, in which no two tweezers may touch the same trap.
+fn beat(edit tweezers: Tweezers, edit sample: Sample, wanted: Pattern) {
+  var sparks = List<Spark>(), touched = List<Site>()
+  for _ in 0..steps_per_beat { tweezers.step(edit sample, wanted, edit sparks) }
+  for job in tweezers.jobs {
+    from = job.came_from else continue
+    expect not touched.has(from) and not touched.has(job.route[0])
+    touched.extend([from, job.route[0]])
+  }
+}
+
+test "tweezers that work at once never meet, and fill a picture that's changed under them" (
+  seed: Int,
+) {
+  set_time_limit(3m)
+  var rng = random.new(seed), tweezers = Tweezers()
+  var sample = holding(random_pattern(edit rng))
+  abandoned = random_pattern(edit rng)
+  for _ in 0..rng.below(30) { beat(edit tweezers, edit sample, abandoned) }
+
+  wanted = random_pattern(edit rng)
+  beat(edit tweezers, edit sample, wanted)
+  while not tweezers.jobs.is_empty() { beat(edit tweezers, edit sample, wanted) }
+  filled = grid.sites().count(site => wanted[site] and sample.held[site])
+  expect filled == min(sample.total, grid.count(wanted))
+}
+
+test "five moves that have nothing in common are made together" {
+  var sample = holding(grid.sites().map(site => grid.row(site) == 0)), tweezers = Tweezers()
+  wanted: Pattern = grid.sites().map(site => grid.row(site) == 1)
+  for _ in 0..2 { beat(edit tweezers, edit sample, wanted) }
+  expect grid.count(sample.held[grid.side..]) == 5
+}
