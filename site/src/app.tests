@@ -1,6 +1,8 @@
 import shading { direction, vec2 }
 import test_tabs { css, open_blank_tab, open_tab, wait }
-import ./looking { figure, is_blue, is_dark, is_gold, is_red, is_spare, look, open_lab, trap }
+import ./looking {
+  figure, is_blue, is_dark, is_gold, is_pink, is_placed, is_red, is_spare, look, open_lab, trap,
+}
 
 with test_tabs
 
@@ -75,6 +77,39 @@ test "the traps catch atoms, and leave holes" {
   expect 4 <= middle_row.count(is_spare) <= 17
   hole = middle_row.find_where(color => color.g < 60) else panic("there are no holes")
   expect is_blue(picture.color(trap(hole, 10) + vec2(0.45, 0)))
+}
+
+test "a drawn line is filled, the spares go, and a tweezer carries an atom along its route" {
+  set_time_limit(5m)
+  tab = open_lab()
+  tab.type("Tuning", "-16")
+  tab.click("2 · Catch")
+  wait(4s)
+  tab.click("3 · Arrange")
+  expect tab.is_disabled("Let the spares go")
+  look(tab, reach: 20).drag(trap(1, 3), trap(4, 3))
+  wait(4s)
+  tab.click("Let the spares go")
+  expect figure(tab, "trapped") == 4 and figure(tab, "flying") == 2996
+  wait(1s)
+  line = look(tab, reach: 20)
+  for column in 0..7 {
+    expect is_placed(line.color(trap(column, 3))) == (1 <= column <= 4)
+  }
+
+  tab.click("Clear")
+  line.drag(trap(20, 3), trap(20, 3))
+  wait(500ms)
+  moving = look(tab, reach: 20)
+  expect is_gold(moving.color(trap(20, 3) + vec2(0, 0.45)))
+  expect is_pink(moving.color(trap(18, 3))) and not is_pink(moving.color(trap(5, 3)))
+  expect not is_spare(moving.color(trap(4, 3))) and is_spare(moving.color(trap(3, 3)))
+  expect moving.colors_along(trap(6, 3), trap(11, 3)).any(color => color.g > 200)
+  ring_top = vec2(0, -0.66)
+  expect moving.colors_along(trap(6, 3) + ring_top, trap(11, 3) + ring_top).any(is_pink)
+
+  wait(2s)
+  expect is_placed(look(tab, reach: 20).color(trap(20, 3)))
 }
 
 test "the picture comes back after the GPU is lost" {

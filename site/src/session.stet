@@ -4,6 +4,7 @@ import ./draw/lens { Lens }
 import ./lab/hand { Hand }
 import ./lab/readings { Readings }
 import ./lab/world { Stage, World }
+import ./rules/grid { Pattern }
 
 // Figures that changed on every frame couldn't be read.
 const steps_per_reading = 10
@@ -24,6 +25,8 @@ pub fn step() {
 
 pub fn start_over() { @world = fresh_world() }
 pub fn enter(stage: Stage) { @world.enter(stage) }
+pub fn ask_for(picture: Pattern) { @world.wanted = picture }
+pub fn release_spares() { @world.release_spares() }
 pub fn tune(tuning: Int) { @world.optics.tuning = F32(tuning) }
 pub fn twist(amount: Int) { @world.optics.twist = F32(amount) }
 

@@ -12,17 +12,17 @@ const sight_radius: F32 = 20
 
 data Fixture { at: Vec2, direction: Vec2, light: Rgb, seed: F32 }
 
-fn fixtures(optics: Optics) -> List<Fixture> {
+fn fixtures(optics: Optics, power: F32) -> List<Fixture> {
   List.filled_by(optics.lasers.size, k => {
     laser = optics.lasers[k]
     beam = optics.beam_of(laser)
-    light = palette.light_color(optics.tuning) * (if laser.is_on { 1 } else { 0 })
+    light = palette.light_color(optics.tuning) * (if laser.is_on { power } else { 0 })
     Fixture { at: beam.source, direction: beam.direction, light, seed: F32(k) * 100 }
   })
 }
 
-pub fn draw(edit pass: RenderPass, optics: Optics, lens: Lens) {
-  all = gpu.Buffer.of(fixtures(optics))
+pub fn draw(edit pass: RenderPass, optics: Optics, power: F32, lens: Lens) {
+  all = gpu.Buffer.of(fixtures(optics, power))
   pass.draw_quads(
     all,
     :add,

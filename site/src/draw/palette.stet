@@ -20,4 +20,5 @@ pub fn atom_color(speed: F32) -> Rgb {
 pub const trap = rgb(0.45, 0.3, 1.1)
 pub const spare = rgb(0.06, 0.7, 0.85)
 pub const picture = rgb(1.5, 0.72, 0.14)
+pub const tweezer = rgb(2, 0.35, 1.7)
 pub const collision = rgb(1.6, 0.5, 0.15)

@@ -6,6 +6,7 @@ import ../lab/world { World }
 import ./bench
 import ./lasers
 import ./lens { Lens }
+import ./routes
 import ./swarm
 import ./traps
 
@@ -29,8 +30,9 @@ pub fn draw(canvas: HTMLCanvasElement, world: World) {
 fn draw_lab(edit pass: RenderPass, world: World, lens: Lens) {
   pass.camera = lens.camera
   pass.fill(pixel => bench.color_at(pixel.position_2d(), lens))
-  lasers.draw(edit pass, world.optics, lens)
+  lasers.draw(edit pass, world.optics, 1 - world.dimming, lens)
   swarm.draw(edit pass, world.sample.flying, lens)
+  routes.draw(edit pass, world.tweezers, lens)
   traps.draw(edit pass, world, lens)
 }
 

@@ -1,9 +1,9 @@
 // The grid of traps, the atoms that they hold, and the sparks of catches and collisions.
 import gpu
 import graphics { RenderPass }
-import shading { Quad, Rgb, Rgba, Vec2, abs, exp, noise, rgb, smoothstep, vec2 }
+import shading { Quad, Rgb, Rgba, Vec2, abs, exp, noise, smoothstep, vec2, white }
 import ../lab/catching { trap_radius }
-import ../lab/sparks { Cause, Spark }
+import ../lab/sparks { Spark }
 import ../lab/world { World }
 import ../rules/grid
 import ./lens { Lens }
@@ -12,16 +12,19 @@ import ./palette
 const bead_radius: F32 = 1.3
 const spark_radius: F32 = 1.3
 
+data Trap { at: Vec2, is_wanted: Bool }
+
 // A bead is a held atom.
 data Bead { at: Vec2, color: Rgb }
 
 pub fn draw(edit pass: RenderPass, world: World, lens: Lens) {
   if lens.closeness == 0 { return }
   pass.draw_quads(
-    gpu.Buffer.of(grid.sites().map(grid.place)),
+    gpu.Buffer.of(grid.sites()
+      .map(site => Trap { at: grid.place(site), is_wanted: world.wanted[site] })),
     :add,
-    at => Quad.square(at, grid.spacing / 2),
-    (pixel, at) => trap_color(pixel.position_2d() - at, lens),
+    trap => Quad.square(trap.at, grid.spacing / 2),
+    (pixel, trap) => trap.color_at(pixel.position_2d(), lens),
   )
   pass.draw_quads(
     gpu.Buffer.of(beads(world)),
@@ -37,15 +40,33 @@ pub fn draw(edit pass: RenderPass, world: World, lens: Lens) {
   )
 }
 
-fn trap_color(offset: Vec2, lens: Lens) -> Rgba {
-  rim = lens.cover(abs(offset.length() - trap_radius) - 0.02)
-  well = smoothstep(trap_radius * 1.6, 0, offset.length())
-  palette.trap.with_alpha((rim * 0.16 + well * 0.07) * lens.closeness)
+fn Trap.color_at(self, at: Vec2, lens: Lens) -> Rgba {
+  distance = (at - @at).length()
+  rim = lens.cover(abs(distance - trap_radius) - 0.025)
+  well = smoothstep(trap_radius * 1.6, 0, distance)
+  color = if @is_wanted {
+    palette.picture * (rim * 0.45 + well * 0.03)
+  } else {
+    palette.trap * (rim * 0.13 + well * 0.05)
+  }
+
+  color.with_alpha(lens.closeness)
 }
 
 fn beads(world: World) -> List<Bead> {
-  full = grid.sites().filter(site => world.sample.held[site])
-  full.map(site => Bead { at: grid.place(site), color: palette.spare })
+  // The spares are dimmed along with the beams, so that the picture stands out.
+  spare = palette.spare * (1 - 0.86 * world.dimming)
+  var found: List<Bead?> = grid.sites().map(site => {
+    color = if world.wanted[site] { palette.picture } else { spare }
+    if world.sample.held[site] { some(Bead { at: grid.place(site), color }) } else { none }
+  })
+
+  for job in world.tweezers.jobs {
+    at = world.tweezers.place_of(job) else continue
+    found[job.route[0]] = Bead { at, color: white }
+  }
+
+  found.filter_map(bead => bead)
 }
 
 fn Bead.color_at(self, at: Vec2, lens: Lens) -> Rgba {

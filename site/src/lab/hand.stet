@@ -1,6 +1,7 @@
 // What a visitor's pointer does to the world. Places are in the chamber's units.
 import shading { Vec2 }
 import ../rules/chamber
+import ../rules/grid
 import ./world { World }
 
 const laser_reach: F32 = 26
@@ -8,7 +9,7 @@ const laser_reach: F32 = 26
 // A press that moves less than this is a tap.
 const tap_slack: F32 = 4
 
-type Grip = nothing | focus | tapping(laser: Size) | sliding(laser: Size)
+type Grip = nothing | focus | tapping(laser: Size) | sliding(laser: Size) | brush(marks: Bool)
 
 pub type Hand { grip: Grip = :nothing, at: Vec2 = Vec2.zero() }
 
@@ -20,6 +21,11 @@ pub fn Hand.press(edit self, edit world: World, at: Vec2) {
 }
 
 fn grip_at(world: World, at: Vec2) -> Grip {
+  // A stroke that starts on the picture rubs it out.
+  if world.stage == :arranging {
+    return :brush(not (grid.site_at(at) is some(site) and world.wanted[site]))
+  }
+
   if chamber.distance_outside(at) < 0 { return :focus }
   distances = world.optics.lasers.map(laser => (laser.place() - at).length())
   nearest = distances.find_min_by(distance => distance) else return :nothing
@@ -30,6 +36,7 @@ pub fn Hand.drag(edit self, edit world: World, to: Vec2) {
   match @grip {
     :nothing => {}
     :focus => world.optics.aim_at(to)
+    :brush(marks) => paint(edit world, @at, to, marks)
     :tapping(_) if (to - @at).length() < tap_slack => return
     :tapping(laser) | :sliding(laser) => {
       world.optics.lasers[laser].slide(@at, to)
@@ -38,6 +45,15 @@ pub fn Hand.drag(edit self, edit world: World, to: Vec2) {
   }
 
   @at = to
+}
+
+// A quick pointer jumps over several traps at a time, so this paints the line between.
+fn paint(edit world: World, from: Vec2, to: Vec2, marks: Bool) {
+  dabs = ((to - from).max_abs_component() / grid.spacing).ceil().to_int_clamped(1, 1000)
+  for dab in 1..=dabs {
+    site = grid.site_at(from.mix(to, F32(dab) / F32(dabs))) else continue
+    world.wanted[site] = marks
+  }
 }
 
 pub fn Hand.lift(edit self, edit world: World) {

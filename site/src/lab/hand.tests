@@ -37,3 +37,12 @@ test "a press on the bare table does nothing" {
   stroke(edit world, vec2(130, 130), vec2(10, 0))
   expect world.optics == World(1, atom_count: 0).optics
 }
+
+test "a quick stroke paints an unbroken line, and one that starts on the line rubs it out" {
+  var world = World(1, atom_count: 0)
+  world.enter(:arranging)
+  stroke(edit world, vec2(-40, 0), vec2(40, 0))
+  expect world.wanted == grid.sites().map(site => grid.row(site) == 10)
+  stroke(edit world, vec2(0, 0), vec2(40, 0))
+  expect world.wanted == grid.sites().map(site => grid.row(site) == 10 and grid.column(site) < 10)
+}

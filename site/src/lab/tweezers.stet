@@ -1,5 +1,6 @@
 // Movable spots of light, which carry out a plan. They hop in time with each other, and a move may
 // start early if its route shares no trap with an unfinished one that was planned before it.
+import shading { Vec2 }
 import ../rules/grid { Pattern, Site }
 import ../rules/plan { Plan }
 import ../rules/sample { Sample }
@@ -22,8 +23,11 @@ pub type Tweezers {
 // changed them.
 pub fn Tweezers.new() -> Tweezers { Tweezers { planned_for: grid.blank() } }
 
-// How much of this beat has passed, from 0 to 1.
-pub fn Tweezers.progress(self) -> F32 { F32(@steps_into_beat) / F32(steps_per_beat) }
+// Where a job's tweezer is now, if it has one.
+pub fn Tweezers.place_of(self, job: Job) -> Vec2? {
+  progress = F32(@steps_into_beat) / F32(steps_per_beat)
+  grid.place(try job.came_from).mix(grid.place(job.route[0]), progress)
+}
 
 pub fn Tweezers.step(edit self, edit sample: Sample, wanted: Pattern, edit sparks: List<Spark>) {
   @steps_into_beat = (@steps_into_beat + 1) % steps_per_beat

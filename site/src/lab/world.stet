@@ -1,30 +1,37 @@
 // The whole experiment, which moves on 60 steps a second.
 import random { Rng }
 import shading { Vec2, saturate }
-import ../rules/grid { Site }
+import ../rules/grid { Pattern, Site }
 import ../rules/sample { Sample }
 import ./catching
 import ./cooling
-import ./optics { Optics }
+import ./optics { Beam, Optics }
 import ./sparks { Spark }
+import ./tweezers { Tweezers }
 
 pub const steps_per_second = 60
 
 const zoom_steps: F32 = 110
+const dimming_steps: F32 = 30
 const released_momentum: F32 = 3
 
 pub table Stage | label: Str {
   cooling       | "1 · Cool"
   catching      | "2 · Catch"
+  arranging     | "3 · Arrange"
 }
 
-// `zoom` goes from 0, for a view of the whole chamber, to 1 for a view of the traps.
+// `zoom` goes from 0, for a view of the whole chamber, to 1 for a view of the traps. `dimming` goes
+// to 1 as the beams fade from sight. `wanted` is the picture.
 pub type World {
   pub optics: Optics,
+  pub wanted: Pattern,
   pub readonly stage: Stage = :cooling,
   pub readonly sample: Sample,
+  pub readonly tweezers: Tweezers,
   pub readonly sparks: List<Spark> = [],
   pub readonly zoom: F32 = 0,
+  pub readonly dimming: F32 = 0,
   pub readonly steps: Int = 0,
   rng: Rng,
 }
@@ -32,25 +39,29 @@ pub type World {
 pub fn World.new(seed: Int, atom_count: Size = 3000) -> World {
   var rng = random.new(seed)
   swarm = List.filled_by(atom_count, _ => cooling.hot_atom(edit rng))
-  World { optics: Optics(), sample: Sample(swarm), rng }
+  World { optics: Optics(), wanted: grid.blank(), sample: Sample(swarm), tweezers: Tweezers(), rng }
 }
 
 pub fn World.step(edit self) {
   @steps += 1
   @zoom = saturate(@zoom + (if @stage == :cooling { -1 } else { 1 }) / zoom_steps)
+  @dimming = saturate(@dimming + (if @stage == :arranging { 1 } else { -1 }) / dimming_steps)
   sparks.fade(edit @sparks)
 
-  beams = @optics.beams()
+  // The beams are off for arranging, so the cloud drifts away.
+  beams: List<Beam> = if @stage == :arranging { [] } else { @optics.beams() }
   @sample.update_flying((edit atom) => cooling.step(edit atom, @optics, beams, edit @rng))
   match @stage {
     :cooling => {}
     :catching => catching.step(edit @sample, edit @sparks, edit @rng)
+    :arranging => @tweezers.step(edit @sample, @wanted, edit @sparks)
   }
 }
 
 pub fn World.enter(edit self, stage: Stage) {
   if stage == @stage { return }
   @stage = stage
+  @tweezers = Tweezers()
   match stage {
     :cooling => {
       @optics.slack = 0
@@ -63,7 +74,20 @@ pub fn World.enter(edit self, stage: Stage) {
       twist: 0,
       slack: grid.reach * 0.7,
     }
+    :arranging => {}
   }
+}
+
+pub fn World.release_spares(edit self) {
+  @tweezers = Tweezers()
+  for site in grid.sites() {
+    if not @wanted[site] { @release(site) }
+  }
+}
+
+// How many of the picture's sites hold an atom.
+pub fn World.placed(self) -> Int {
+  grid.sites().count(site => @wanted[site] and @sample.held[site])
 }
 
 fn World.release(edit self, site: Site) {

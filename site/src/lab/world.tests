@@ -27,3 +27,17 @@ test "hot atoms are too fast to catch" {
   run_for(edit world, 3)
   expect grid.count(world.sample.held) < 5
 }
+
+test "only the picture is left once the spares go, even if the moves were interrupted" {
+  set_time_limit(2m)
+  var world = loaded_world()
+  world.wanted = grid.sites().map(site => grid.row(site) < 4)
+  for stage in [Stage.arranging, :catching, :arranging] {
+    world.enter(stage)
+    run_for(edit world, 1)
+  }
+
+  run_for(edit world, 25)
+  world.release_spares()
+  expect world.sample.held == world.wanted and world.placed() == 84
+}

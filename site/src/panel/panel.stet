@@ -23,6 +23,7 @@ pub view Panel() {
       match session.world.stage {
         :cooling => <CoolingControls/>
         :catching => <CatchingControls/>
+        :arranging => <ArrangingControls/>
       }
     </tabs.Panel>
     <footer class="row">
@@ -70,4 +71,21 @@ view CatchingControls() {
     "Each ring is a tiny trap of light. When a second atom falls into one, the pair collide and both fly out. So about half of the traps are empty, however long you wait."
   </p>
   <Tuner/>
+}
+
+view ArrangingControls() {
+  live wanted = grid.count(session.world.wanted)
+  live placed = session.world.placed()
+  live has_leftovers =
+    0 < @wanted and @placed == @wanted and @placed < grid.count(session.world.sample.held)
+
+  <p>
+    "Draw on the grid, and tweezers of light carry spare atoms into your picture. They never pass through a full trap. Start a stroke on the picture to rub it out."
+  </p>
+  <div class="row">
+    <button disabled={@wanted == 0} on.click={session.ask_for(grid.blank())}>"Clear"</button>
+    <button disabled={not @has_leftovers} on.click={session.release_spares()}>
+      "Let the spares go"
+    </button>
+  </div>
 }
