@@ -1,7 +1,8 @@
 import shading { direction, vec2 }
 import test_tabs { css, open_blank_tab, open_tab, wait }
 import ./looking {
-  figure, is_blue, is_dark, is_gold, is_pink, is_placed, is_red, is_spare, look, open_lab, trap,
+  figure, is_blue, is_dark, is_gold, is_pink, is_placed, is_red, is_spare, is_violet, look,
+  open_lab, trap,
 }
 
 with test_tabs
@@ -110,6 +111,19 @@ test "a drawn line is filled, the spares go, and a tweezer carries an atom along
 
   wait(2s)
   expect is_placed(look(tab, reach: 20).color(trap(20, 3)))
+}
+
+test "a ready-made picture is marked on the grid, the right way up" {
+  set_time_limit(3m)
+  tab = open_lab()
+  tab.click("3 · Arrange")
+  tab.click("Heart")
+  expect tab.attribute("Heart", "aria-pressed") == "true"
+  expect tab.attribute("Cat", "aria-pressed") == "false"
+  wait(2s)
+  picture = look(tab, reach: 20)
+  expect is_gold(picture.color(trap(10, 17) + vec2(0, 0.45)))
+  expect is_violet(picture.color(trap(10, 3) + vec2(0, 0.45)))
 }
 
 test "the picture comes back after the GPU is lost" {

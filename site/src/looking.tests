@@ -58,6 +58,11 @@ pub fn trap(column: Int, row: Int) -> Vec2 { vec2(F32(column - 10), F32(row - 10
 pub fn is_spare(color: Rgb) -> Bool { color.g > 150 and color.g > color.r + 20 }
 pub fn is_placed(color: Rgb) -> Bool { color.g > 200 and is_gold(color) }
 pub fn is_pink(color: Rgb) -> Bool { min(color.r, color.b) > max(color.g + 30, 110) }
+
+pub fn is_violet(color: Rgb) -> Bool {
+  color.b > 65 and color.b > color.r + 20 and color.r > color.g
+}
+
 pub fn is_dark(color: Rgb) -> Bool { max(color.r, max(color.g, color.b)) < 60 }
 pub fn is_red(color: Rgb) -> Bool { color.r > 80 and color.r > 2 * color.g and color.r > color.b }
 pub fn is_gold(color: Rgb) -> Bool { color.r >= color.g > 70 and color.g > color.b + 15 }

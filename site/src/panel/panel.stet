@@ -4,6 +4,7 @@ import ../lab/optics { twist_range }
 import ../lab/world { Stage }
 import ../rules/grid
 import ../session
+import ./gallery { Gallery }
 import ./tuner { Tuner }
 
 pub view Panel() {
@@ -82,6 +83,7 @@ view ArrangingControls() {
   <p>
     "Draw on the grid, and tweezers of light carry spare atoms into your picture. They never pass through a full trap. Start a stroke on the picture to rub it out."
   </p>
+  <Gallery/>
   <div class="row">
     <button disabled={@wanted == 0} on.click={session.ask_for(grid.blank())}>"Clear"</button>
     <button disabled={not @has_leftovers} on.click={session.release_spares()}>

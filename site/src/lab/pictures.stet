@@ -1,0 +1,151 @@
+// Ready-made pictures. Each needs well under half of the traps, which is about what a catch fills.
+import ../rules/grid { Pattern }
+
+pub table Picture | title: Str  | drawing: Str {
+  cat             | "Cat"       | cat_drawing
+  heart           | "Heart"     | heart_drawing
+  butterfly       | "Butterfly" | butterfly_drawing
+  snowflake       | "Snowflake" | snowflake_drawing
+  rocket          | "Rocket"    | rocket_drawing
+  whale           | "Whale"     | whale_drawing
+}
+
+// A drawing is as wide as the grid, and is centered from top to bottom.
+pub fn Picture.pattern(self) -> Pattern {
+  rows = @drawing.lines()
+  top = (grid.side - rows.size) / 2
+  var pattern = grid.blank()
+  for y, row in rows {
+    for x, mark in row.bytes { pattern[(top + y) * grid.side + x] = mark == '#' }
+  }
+
+  pattern
+}
+
+test "every picture fits the grid, and an ordinary catch" {
+  picture = each(Picture.all)
+  expect picture.drawing.lines().all(row => row.size == grid.side)
+  expect 80 <= grid.count(picture.pattern()) <= 170
+}
+
+const cat_drawing = """
+  ..##.............##..
+  ..###...........###..
+  ..#.##.........##.#..
+  ..#..##.......##..#..
+  ..#...#########...#..
+  ..#...............#..
+  .#.................#.
+  .#...##.......##...#.
+  .#...##.......##...#.
+  .#...##.......##...#.
+  .#.................#.
+  ####.....###.....####
+  .#........#........#.
+  ####...#..#..#...####
+  ..#.....##.##.....#..
+  ...##...........##...
+  .....###########.....
+  """
+
+const heart_drawing = """
+  ...#####.....#####...
+  ..#######...#######..
+  .###...###.###...###.
+  .##.....#####.....##.
+  .##.......#.......##.
+  .##...............##.
+  .###.............###.
+  ..###...........###..
+  ...###.........###...
+  ....###.......###....
+  .....###.....###.....
+  ......###...###......
+  .......###.###.......
+  ........#####........
+  .........###.........
+  ..........#..........
+  """
+
+const butterfly_drawing = """
+  .......#.....#.......
+  .###....#...#....###.
+  #...##...#.#...##...#
+  #.....#...#...#.....#
+  #.##...#..#..#...##.#
+  #.##....#.#.#....##.#
+  .#.......###.......#.
+  .#.......###.......#.
+  ..#################..
+  ....##...###...##....
+  ...#.....###.....#...
+  ..#..##..###..##..#..
+  ..#..##.#.#.#.##..#..
+  ..#.....#.#.#.....#..
+  ...#...#.....#...#...
+  ....###.......###....
+  """
+
+const snowflake_drawing = """
+  ..........#..........
+  ........#.#.#........
+  ....#....###....#....
+  ....#.....#.....#....
+  ..###...#.#.#...###..
+  .....#...###...#.....
+  ......#...#...#......
+  .......#..#..#.......
+  .#..#...#####...#..#.
+  ..#..#..#...#..#..#..
+  #########.#.#########
+  ..#..#..#...#..#..#..
+  .#..#...#####...#..#.
+  .......#..#..#.......
+  ......#...#...#......
+  .....#...###...#.....
+  ..###...#.#.#...###..
+  ....#.....#.....#....
+  ....#....###....#....
+  ........#.#.#........
+  ..........#..........
+  """
+
+const rocket_drawing = """
+  ..........#..........
+  .........###.........
+  ........#####........
+  .......#######.......
+  .......#.....#.......
+  ......#.......#......
+  ......#..###..#......
+  ......#..#.#..#......
+  ......#..###..#......
+  ......#.......#......
+  ......#.......#......
+  .....##.......##.....
+  ....###.......###....
+  ...####.......####...
+  ...###############...
+  ...##...........##...
+  ...#....#.#.#....#...
+  ........#.#.#........
+  ..........#..........
+  """
+
+const whale_drawing = """
+  ...##...##...........
+  ..#..#.#..#..........
+  ......#..............
+  ......#........##..##
+  ...............######
+  ....######......####.
+  ..##......##.....##..
+  .#..........#....##..
+  #............#..#.#..
+  #..##.........##..#..
+  #..##.............#..
+  #................#...
+  ######...#..#...#....
+  .#######..##..##.....
+  ...###########.......
+  """
