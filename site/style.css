@@ -15,6 +15,9 @@ aside p { color: var(--muted-foreground); }
 aside footer { margin-top: auto; }
 h1 { font-size: 1.55rem; font-weight: 400; }
 
+/* Its height is fixed, so that new advice doesn't move a slider from under the pointer. */
+#advice { display: grid; align-items: center; min-height: 2lh; padding-left: 0.7rem; border-left: 2px solid #8a6b2c; color: #ffd479; }
+
 .figures { display: grid; grid-template-columns: 3fr 2fr 2fr; margin: 0; }
 .figures dt { font-size: 0.75rem; color: var(--muted-foreground); }
 .figures dd { margin: 0; font-size: 1.3rem; font-variant-numeric: tabular-nums; white-space: nowrap; }

@@ -43,6 +43,7 @@ test "the beams turn blue with the tuning, and swing aside with the twist" {
   tab = open_lab()
   tab.type("Tuning", "30")
   expect tab.is_visible("30 to the blue")
+  expect tab.has_text(css("#advice"), "the swarm heats up")
   expect is_blue(look(tab).color(vec2(112, 0)))
 
   tab.type("Twist the beams", "20")
@@ -90,6 +91,7 @@ test "a drawn line is filled, the spares go, and a tweezer carries an atom along
   expect tab.is_disabled("Let the spares go")
   look(tab, reach: 20).drag(trap(1, 3), trap(4, 3))
   wait(4s)
+  expect tab.is_visible("Your picture is made of 4 atoms.")
   tab.click("Let the spares go")
   expect figure(tab, "trapped") == 4 and figure(tab, "flying") == 2996
   wait(1s)
@@ -117,6 +119,7 @@ test "a ready-made picture is marked on the grid, the right way up" {
   set_time_limit(3m)
   tab = open_lab()
   tab.click("3 · Arrange")
+  expect tab.is_visible("The traps are empty. Catch some atoms in step 2.")
   tab.click("Heart")
   expect tab.attribute("Heart", "aria-pressed") == "true"
   expect tab.attribute("Cat", "aria-pressed") == "false"

@@ -4,6 +4,7 @@ import ../lab/optics { twist_range }
 import ../lab/world { Stage }
 import ../rules/grid
 import ../session
+import ./advice { advice }
 import ./gallery { Gallery }
 import ./tuner { Tuner }
 
@@ -11,6 +12,7 @@ pub view Panel() {
   <aside class="stack">
     <h1>"Catching Atoms Midair"</h1>
     <Figures/>
+    <p id="advice">{advice(session.world, session.readings.microkelvin)}</p>
     <tabs.Tabs
       id="stages"
       aria-label="Stages"

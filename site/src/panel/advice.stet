@@ -1,0 +1,72 @@
+// A sentence or two on how the experiment is going, and what to try next.
+import ../lab/optics { Optics }
+import ../lab/world { World }
+import ../rules/grid
+
+const cold_microkelvin: F32 = 70
+const well_loaded = 195
+
+pub fn advice(world: World, microkelvin: F32) -> Text {
+  match world.stage {
+    :cooling => on_beams(world.optics) else on_cooling(world.optics.tuning, microkelvin)
+    :catching => on_beams(world.optics) else on_catching(grid.count(world.sample.held), microkelvin)
+    :arranging =>
+      on_arranging(grid.count(world.sample.held), grid.count(world.wanted), world.placed())
+  }
+}
+
+// Anything about the beams that keeps them from gathering a cloud.
+fn on_beams(optics: Optics) -> Text? {
+  if optics.lasers.all(laser => not laser.is_on) {
+    return "Every laser is off, so nothing slows the atoms."
+  }
+
+  if optics.tuning > 0 {
+    return "Blue light pushes the atoms that fly away from it, so the swarm heats up."
+  }
+
+  if optics.tuning > -5 {
+    return "This close to resonance, the light jostles more than it slows."
+  }
+
+  if optics.twist.abs() > 8 {
+    return "The beams miss the middle, and spin the cloud into a whirlpool."
+  }
+
+  none
+}
+
+fn on_cooling(tuning: F32, microkelvin: F32) -> Text {
+  if microkelvin < cold_microkelvin {
+    return "The atoms are cold enough to catch. Go on to step 2."
+  }
+
+  if tuning < -24 and microkelvin < 700 {
+    return "Slide the tuning toward the middle, to reach the slower atoms."
+  }
+
+  "The swarm is cooling. Keep the band of light on the left slope of the chart."
+}
+
+fn on_catching(trapped: Int, microkelvin: F32) -> Text {
+  if trapped >= well_loaded {
+    return "That's about as full as the grid gets. Go on to step 3."
+  }
+
+  if microkelvin > 2 * cold_microkelvin { return "Most atoms are still too fast to catch." }
+  "Slow atoms are falling into the traps."
+}
+
+fn on_arranging(trapped: Int, wanted: Int, placed: Int) -> Text {
+  if trapped == 0 { return "The traps are empty. Catch some atoms in step 2." }
+  if wanted == 0 { return "Draw on the grid, or pick a picture." }
+  if placed == wanted {
+    return "Your picture is made of {placed.with_noun("atom", "atoms")}."
+  }
+
+  if placed == trapped {
+    return "The picture needs {wanted - placed} more. Rub some out, or catch again."
+  }
+
+  "{placed} of {wanted} are in place."
+}
