@@ -129,6 +129,22 @@ test "a ready-made picture is marked on the grid, the right way up" {
   expect is_violet(picture.color(trap(10, 3) + vec2(0, 0.45)))
 }
 
+test "the page runs by itself until it's touched, and again when it's asked to" {
+  set_time_limit(3m)
+  tab = open_lab()
+  wait(2s)
+  expect tab.is_checked("Run by itself") and tab.value("Tuning") == "-33"
+  expect tab.has_text(css("#advice"), "The tuning slides inward")
+
+  tab.click(css("canvas"))
+  wait(1s)
+  expect not tab.is_checked("Run by itself") and tab.value("Tuning") == "-33"
+
+  tab.click("Run by itself")
+  wait(500ms)
+  expect tab.value("Tuning") == "-39"
+}
+
 test "the picture comes back after the GPU is lost" {
   set_time_limit(3m)
   tab = open_lab()

@@ -3,6 +3,7 @@ import shading { Vec2, vec2 }
 import ./draw/lens { Lens }
 import ./lab/hand { Hand }
 import ./lab/readings { Readings }
+import ./lab/tour { Tour }
 import ./lab/world { Stage, World }
 import ./rules/grid { Pattern }
 
@@ -11,6 +12,7 @@ const steps_per_reading = 10
 
 pub var world = fresh_world()
 pub var readings = Readings(@world)
+pub var tour: Tour? = Tour()
 var hand = Hand()
 
 // The hand follows the finger that came down last.
@@ -19,19 +21,51 @@ var held_pointer: Int? = none
 fn fresh_world() -> World { World(Random.below(1_000_000)) }
 
 pub fn step() {
+  if edit @tour is some(tour) { tour.step(edit @world) }
   @world.step()
   if @world.steps % steps_per_reading == 0 { @readings = Readings(@world) }
 }
 
-pub fn start_over() { @world = fresh_world() }
-pub fn enter(stage: Stage) { @world.enter(stage) }
-pub fn ask_for(picture: Pattern) { @world.wanted = picture }
-pub fn release_spares() { @world.release_spares() }
-pub fn tune(tuning: Int) { @world.optics.tuning = F32(tuning) }
-pub fn twist(amount: Int) { @world.optics.twist = F32(amount) }
+pub fn set_touring(is_on: Bool) {
+  @tour = if is_on { Tour() } else { none }
+}
+
+pub fn start_over() {
+  @world = fresh_world()
+  set_touring(@tour is not none)
+}
+
+// Any change that the visitor makes ends the tour.
+fn take_over() { @tour = none }
+
+pub fn enter(stage: Stage) {
+  take_over()
+  @world.enter(stage)
+}
+
+pub fn ask_for(picture: Pattern) {
+  take_over()
+  @world.wanted = picture
+}
+
+pub fn release_spares() {
+  take_over()
+  @world.release_spares()
+}
+
+pub fn tune(tuning: Int) {
+  take_over()
+  @world.optics.tuning = F32(tuning)
+}
+
+pub fn twist(amount: Int) {
+  take_over()
+  @world.optics.twist = F32(amount)
+}
 
 pub fn press(event: PointerEvent) {
   if event.button != 0 { return }
+  take_over()
   @held_pointer = event.id
   at = place_of(event)
   @hand.press(edit @world, at)

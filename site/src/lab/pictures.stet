@@ -1,13 +1,14 @@
 // Ready-made pictures. Each needs well under half of the traps, which is about what a catch fills.
 import ../rules/grid { Pattern }
 
+// The tour shows these in pairs, and makes the second of each pair from the atoms of the first.
 pub table Picture | title: Str  | drawing: Str {
-  cat             | "Cat"       | cat_drawing
   heart           | "Heart"     | heart_drawing
+  cat             | "Cat"       | cat_drawing
   butterfly       | "Butterfly" | butterfly_drawing
+  whale           | "Whale"     | whale_drawing
   snowflake       | "Snowflake" | snowflake_drawing
   rocket          | "Rocket"    | rocket_drawing
-  whale           | "Whale"     | whale_drawing
 }
 
 // A drawing is as wide as the grid, and is centered from top to bottom.

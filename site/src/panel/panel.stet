@@ -9,10 +9,13 @@ import ./gallery { Gallery }
 import ./tuner { Tuner }
 
 pub view Panel() {
+  live caption: Text =
+    session.tour?.act.caption else advice(session.world, session.readings.microkelvin)
+
   <aside class="stack">
     <h1>"Catching Atoms Midair"</h1>
     <Figures/>
-    <p id="advice">{advice(session.world, session.readings.microkelvin)}</p>
+    <p id="advice">{@caption}</p>
     <tabs.Tabs
       id="stages"
       aria-label="Stages"
@@ -30,6 +33,15 @@ pub view Panel() {
       }
     </tabs.Panel>
     <footer class="row">
+      <label>
+        <input
+          type="checkbox"
+          role="switch"
+          checked={session.tour is not none}
+          on.change={session.set_touring(checked)}
+        />
+        "Run by itself"
+      </label>
       <button class="ghost small end" on.click={session.start_over()}>"Start over"</button>
     </footer>
   </aside>

@@ -1,0 +1,21 @@
+import ./cooling
+
+test "round after round, the tour cools the swarm, finishes a new picture and heats it again" {
+  set_time_limit(3m)
+  var world = World(3), tour = Tour()
+  for picture in [Picture.cat, :whale, :rocket] {
+    play_until(:load, edit tour, edit world)
+    expect cooling.microkelvin(world.sample.flying) < 60
+    play_until(:gather, edit tour, edit world)
+    expect world.sample.held == picture.pattern()
+    play_until(:cool, edit tour, edit world)
+    expect cooling.microkelvin(world.sample.flying) > 800
+  }
+}
+
+fn play_until(act: Act, edit tour: Tour, edit world: World) {
+  while tour.act != act {
+    tour.step(edit world)
+    world.step()
+  }
+}
