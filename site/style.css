@@ -9,7 +9,7 @@ main { position: fixed; inset: 0; display: grid; grid-template: "panel picture" 
 canvas { grid-area: picture; width: 100%; height: 100%; touch-action: none; }
 main > [role=alert] { grid-area: picture; place-self: center; }
 
-aside { grid-area: panel; --gap: 1.1rem; padding: 1.5rem; overflow-y: auto; background: #080c16; border-right: 1px solid #182036; }
+aside { grid-area: panel; --gap: 0.85rem; padding: 1.25rem 1.5rem; overflow-y: auto; background: #080c16; border-right: 1px solid #182036; }
 aside > * { flex: none; }
 aside p { color: var(--muted-foreground); }
 aside footer { margin-top: auto; }

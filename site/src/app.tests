@@ -1,5 +1,7 @@
 import shading { direction, vec2 }
 import test_tabs { css, open_blank_tab, open_tab, wait }
+import ./lab/tour { Tour }
+import ./lab/world { World }
 import ./looking {
   figure, is_blue, is_dark, is_gold, is_pink, is_placed, is_red, is_spare, is_violet, look,
   open_lab, trap,
@@ -7,7 +9,7 @@ import ./looking {
 
 with test_tabs
 
-test "the first screen has six red beams, a chamber and a hot swarm" {
+test "the first screen has six red beams and a chamber" {
   set_time_limit(3m)
   picture = look(open_lab())
   for k in 0..6 {
@@ -16,7 +18,34 @@ test "the first screen has six red beams, a chamber and a hot swarm" {
   }
 
   expect picture.color(vec2(0, -102)).b > picture.color(vec2(0, -109)).b + 20
-  expect picture.colors_along(vec2(0, -95), vec2(0, -40)).count(is_gold) >= 2
+}
+
+test "the atoms, and the tagged one's ring and trail, are drawn where the world has them" {
+  set_time_limit(3m)
+  tab = open_lab()
+  picture = look(tab)
+  var twin = World(1), tour = Tour()
+
+  // Looking took 150 milliseconds, which is nine steps.
+  for _ in 0..9 {
+    tour.step(edit twin)
+    twin.step()
+  }
+
+  warm = twin.sample.flying.filter(
+    atom => 22 < atom.momentum.in_units().length() < 28 and atom.glow > 0.8
+  )
+  expect warm[..20].count(atom => is_gold(picture.color(atom.at))) >= 18
+  expect warm[..20].count(atom => is_gold(picture.color(-atom.at))) <= 10
+
+  tag = twin.tag else panic("no atom is tagged")
+  head = tag.trail[tag.trail.size - 1].at
+  for at in [head, head + vec2(0, 3), head - vec2(0, 3), tag.trail[tag.trail.size - 4].at] {
+    expect picture.color(at).b > 130 and picture.color(at).g > 130
+  }
+
+  expect tab.has_text(css("#tagged"), "absorbed {tag.flashes} flash")
+  expect tab.has_text(css("#tagged"), "is now {tag.momentum.to_fixed(0)}.")
 }
 
 test "red light makes a bright cold cloud where it's aimed, until the visitor starts over" {
@@ -78,7 +107,7 @@ test "the traps catch atoms, and leave holes" {
   middle_row = List.filled_by(21, column => picture.color(trap(column, 10)))
   expect 4 <= middle_row.count(is_spare) <= 17
   hole = middle_row.find_where(color => color.g < 60) else panic("there are no holes")
-  expect is_blue(picture.color(trap(hole, 10) + vec2(0.45, 0)))
+  expect is_violet(picture.color(trap(hole, 10) + vec2(0.45, 0)))
 }
 
 test "a drawn line is filled, the spares go, and a tweezer carries an atom along its route" {
@@ -102,7 +131,7 @@ test "a drawn line is filled, the spares go, and a tweezer carries an atom along
 
   tab.click("Clear")
   line.drag(trap(20, 3), trap(20, 3))
-  wait(500ms)
+  wait(800ms)
   moving = look(tab, reach: 20)
   expect is_gold(moving.color(trap(20, 3) + vec2(0, 0.45)))
   expect is_pink(moving.color(trap(18, 3))) and not is_pink(moving.color(trap(5, 3)))
@@ -111,7 +140,7 @@ test "a drawn line is filled, the spares go, and a tweezer carries an atom along
   ring_top = vec2(0, -0.66)
   expect moving.colors_along(trap(6, 3) + ring_top, trap(11, 3) + ring_top).any(is_pink)
 
-  wait(2s)
+  wait(3s)
   expect is_placed(look(tab, reach: 20).color(trap(20, 3)))
 }
 

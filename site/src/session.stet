@@ -10,15 +10,14 @@ import ./rules/grid { Pattern }
 // Figures that changed on every frame couldn't be read.
 const steps_per_reading = 10
 
-pub var world = fresh_world()
+// Every visit begins with the same swarm, which lets the tests know where to look for its atoms.
+pub var world = World(1)
 pub var readings = Readings(@world)
 pub var tour: Tour? = Tour()
 var hand = Hand()
 
 // The hand follows the finger that came down last.
 var held_pointer: Int? = none
-
-fn fresh_world() -> World { World(Random.below(1_000_000)) }
 
 pub fn step() {
   if edit @tour is some(tour) { tour.step(edit @world) }
@@ -31,7 +30,7 @@ pub fn set_touring(is_on: Bool) {
 }
 
 pub fn start_over() {
-  @world = fresh_world()
+  @world = World(Random.below(1_000_000))
   set_touring(@tour is not none)
 }
 

@@ -1,24 +1,18 @@
-// Each tweezer that's at work, and the rest of its route.
+// The tweezers, and the routes of the plan. A route shows once it's clear, and is faint until its
+// move begins.
 import gpu
 import graphics { RenderPass }
-import shading { Quad, Rgba, Vec2, abs, saturate, smoothstep }
+import shading { Quad, Rgba, Vec2, abs, smoothstep }
 import ../lab/tweezers { Tweezers }
-import ../rules/grid
+import ../rules/grid { Pattern }
 import ./lens { Lens }
+import ./lines { Line }
 import ./palette
 
 const ring_radius: F32 = 0.68
-const leg_radius: F32 = 0.15
 
-data Leg { from: Vec2, to: Vec2 }
-
-pub fn draw(edit pass: RenderPass, tweezers: Tweezers, lens: Lens) {
-  pass.draw_quads(
-    gpu.Buffer.of(legs(tweezers)),
-    :max,
-    leg => Quad.stroke(leg.from, leg.to, leg_radius),
-    (pixel, leg) => leg.color_at(pixel.position_2d(), lens),
-  )
+pub fn draw(edit pass: RenderPass, tweezers: Tweezers, held: Pattern, lens: Lens) {
+  lines.draw(edit pass, legs(tweezers, held), 0.05, lens)
   pass.draw_quads(
     gpu.Buffer.of(tweezers.jobs.filter_map(job => tweezers.place_of(job))),
     :add,
@@ -27,23 +21,19 @@ pub fn draw(edit pass: RenderPass, tweezers: Tweezers, lens: Lens) {
   )
 }
 
-fn legs(tweezers: Tweezers) -> List<Leg> {
-  var found = List<Leg>()
+fn legs(tweezers: Tweezers, held: Pattern) -> List<Line> {
+  var found = List<Line>()
   for job in tweezers.jobs {
-    var from = tweezers.place_of(job) else continue
+    if job.route[1..].any(site => held[site]) { continue }
+    light: F32 = if job.came_from is none { 0.08 } else { 0.45 }
+    var from = tweezers.place_of(job) else grid.place(job.route[0])
     for site in job.route {
-      found.push(Leg { from, to: grid.place(site) })
+      found.push(Line { from, to: grid.place(site), color: palette.tweezer * light })
       from = grid.place(site)
     }
   }
 
   found
-}
-
-fn Leg.color_at(self, at: Vec2, lens: Lens) -> Rgba {
-  span = @to - @from
-  along = saturate((at - @from).dot(span) / max(span.length_squared(), 0.0001))
-  palette.tweezer.opaque() * (0.45 * lens.cover((at - @from - span * along).length() - 0.05))
 }
 
 fn ring_color(offset: Vec2, lens: Lens) -> Rgba {

@@ -6,8 +6,10 @@ import ../lab/world { World }
 import ./bench
 import ./lasers
 import ./lens { Lens }
+import ./palette
 import ./routes
 import ./swarm
+import ./trail
 import ./traps
 
 pub fn draw(canvas: HTMLCanvasElement, world: World) {
@@ -32,7 +34,11 @@ fn draw_lab(edit pass: RenderPass, world: World, lens: Lens) {
   pass.fill(pixel => bench.color_at(pixel.position_2d(), lens))
   lasers.draw(edit pass, world.optics, 1 - world.dimming, lens)
   swarm.draw(edit pass, world.sample.flying, lens)
-  routes.draw(edit pass, world.tweezers, lens)
+  if world.tag is some(tag) {
+    trail.draw(edit pass, tag.trail, palette.light_color(world.optics.tuning), lens)
+  }
+
+  routes.draw(edit pass, world.tweezers, world.sample.held, lens)
   traps.draw(edit pass, world, lens)
 }
 

@@ -50,18 +50,18 @@ pub fn response(detuning: F32) -> F32 {
 
 // In each step an atom gives off the flash that it last absorbed, may absorb another, and flies on.
 pub fn step(edit atom: Atom, optics: Optics, beams: [Beam], edit rng: Rng) {
-  if atom.is_excited { atom.emit(Heading.random(edit rng)) }
+  if atom.absorbed is not none { atom.emit(Heading.random(edit rng)) }
   shine_on(edit atom, optics, beams, F32(rng.float()))
   atom.fly()
 }
 
 // `luck` is a random number from 0 to 1.
 fn shine_on(edit atom: Atom, optics: Optics, beams: [Beam], luck: F32) {
-  proved require not atom.is_excited
+  proved require atom.absorbed is none
   spec before = old atom.momentum
 
   // The atom gets exactly one flash from one of the beams, or else nothing.
-  claim if atom.is_excited {
+  claim if atom.absorbed is not none {
     any beam in beams {
       atom.momentum.x == before.x + beam.heading.x and atom.momentum.y == before.y + beam.heading.y
     }

@@ -7,7 +7,7 @@ import ../rules/sample { Sample }
 import ./sparks { Spark }
 
 const tweezer_count = 5
-const steps_per_beat = 6
+const steps_per_beat = 9
 
 // What's left of a move. The atom belongs to the first site of `route`, and during this beat it
 // glides there from `came_from`. That's none until a tweezer has taken hold of it.

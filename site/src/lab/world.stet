@@ -7,6 +7,7 @@ import ./catching
 import ./cooling
 import ./optics { Beam, Optics }
 import ./sparks { Spark }
+import ./tag { Tag }
 import ./tweezers { Tweezers }
 
 pub const steps_per_second = 60
@@ -29,6 +30,7 @@ pub type World {
   pub readonly stage: Stage = :cooling,
   pub readonly sample: Sample,
   pub readonly tweezers: Tweezers,
+  pub readonly tag: Tag? = none,
   pub readonly sparks: List<Spark> = [],
   pub readonly zoom: F32 = 0,
   pub readonly dimming: F32 = 0,
@@ -52,15 +54,23 @@ pub fn World.step(edit self) {
   beams: List<Beam> = if @stage == :arranging { [] } else { @optics.beams() }
   @sample.update_flying((edit atom) => cooling.step(edit atom, @optics, beams, edit @rng))
   match @stage {
-    :cooling => {}
+    :cooling => @follow_tag()
     :catching => catching.step(edit @sample, edit @sparks, edit @rng)
     :arranging => @tweezers.step(edit @sample, @wanted, edit @sparks)
   }
 }
 
+fn World.follow_tag(edit self) {
+  // A tag is drawn for the wide view, and would be enormous in the close one.
+  if @zoom > 0 { return }
+  if @tag?.is_done() != false { @tag = Tag.of_fastest(@sample.flying) }
+  if edit @tag is some(tag) { tag.follow(@sample.flying) }
+}
+
 pub fn World.enter(edit self, stage: Stage) {
   if stage == @stage { return }
   @stage = stage
+  @tag = none
   @tweezers = Tweezers()
   match stage {
     :cooling => {

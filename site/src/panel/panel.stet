@@ -63,7 +63,7 @@ view CoolingControls() {
   live twist = session.world.optics.twist.round().to_int_clamped()
 
   <p>
-    "Light that's tuned to the red is absorbed by atoms that fly toward it, and each flash slows them a little."
+    "Light that's tuned to the red is absorbed by atoms that fly toward it, and each flash pushes them back by one unit."
   </p>
   <Tuner/>
   <label>
@@ -78,6 +78,17 @@ view CoolingControls() {
   </label>
   <p>
     "Drag in the chamber to aim the beams. Drag a laser along its rail, or tap it to switch it off."
+  </p>
+  <TaggedAtom/>
+}
+
+view TaggedAtom() {
+  tag = session.world.tag else return
+
+  <p id="tagged">
+    "The ringed atom has absorbed {tag.flashes.with_noun("flash", "flashes")}."
+    <br/>
+    "Its momentum was {tag.first_momentum.to_fixed(0)} units, and is now {tag.momentum.to_fixed(0)}."
   </p>
 }
 

@@ -10,37 +10,37 @@ pub const stride: F32 = 0.025
 
 const afterglow: F32 = 0.85
 
-// An atom is excited from when it absorbs a flash until it gives one off. That sets `glow` to 1,
+// An atom holds the flash that it has `absorbed` until it gives one off. That sets `glow` to 1,
 // from which it fades.
 pub type Atom {
   pub readonly at: Vec2,
   pub readonly momentum: Momentum,
-  pub readonly is_excited: Bool = false,
+  pub readonly absorbed: Heading? = none,
   pub readonly glow: F32 = 0,
 }
 
 pub fn Atom.new(at: Vec2, momentum: Momentum) -> Atom { Atom { at, momentum } }
 
 pub fn Atom.absorb(edit self, beam: Heading) {
-  proved require not @is_excited
+  proved require @absorbed is none
 
   // The change is along the beam, and is exactly one unit long.
   claim @momentum.x == old @momentum.x + beam.x and @momentum.y == old @momentum.y + beam.y
   claim @momentum.is_one_unit_from(old @momentum)
-  claim @is_excited
+  claim @absorbed == beam
 
   @momentum = Momentum { x: @momentum.x + beam.x, y: @momentum.y + beam.y }
-  @is_excited = true
+  @absorbed = beam
 }
 
 // The atom recoils from the flash that it gives off, which is why light can't stop it altogether.
 pub fn Atom.emit(edit self, flash: Heading) {
-  proved require @is_excited
+  proved require @absorbed is not none
   claim @momentum.x + flash.x == old @momentum.x and @momentum.y + flash.y == old @momentum.y
-  claim not @is_excited
+  claim @absorbed is none
 
   @momentum = Momentum { x: @momentum.x - flash.x, y: @momentum.y - flash.y }
-  @is_excited = false
+  @absorbed = none
   @glow = 1
 }
 
