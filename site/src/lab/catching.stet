@@ -3,7 +3,7 @@ import math { tau }
 import random { Rng }
 import shading { direction }
 import ../rules/atom { Atom }
-import ../rules/grid { Site }
+import ../rules/grid { Pattern, Site }
 import ../rules/momentum { Momentum }
 import ../rules/sample { Sample }
 import ./sparks { Spark }
@@ -16,11 +16,12 @@ const trap_depth: F32 = 5
 const catch_chance = 0.01
 const collision_momentum: F32 = 18
 
-pub fn step(edit sample: Sample, edit sparks: List<Spark>, edit rng: Rng) {
+// No atom falls into a trap that's `shielded`.
+pub fn step(edit sample: Sample, shielded: Pattern, edit sparks: List<Spark>, edit rng: Rng) {
   // Going backward, a catch only reorders atoms that have had their turn.
   for index in reverse 0..sample.flying.size {
     site = trap_around(sample.flying[index]) else continue
-    if not rng.chance(catch_chance) { continue }
+    if shielded[site] or not rng.chance(catch_chance) { continue }
     apart = Momentum.of_units(direction(F32(rng.float()) * tau) * collision_momentum)
     sample.fall_in(index, site, apart)
     sparks.push(Spark(site, if sample.held[site] { :caught } else { :collided }))

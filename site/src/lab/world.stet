@@ -23,10 +23,12 @@ pub table Stage | label: Str {
 }
 
 // `zoom` goes from 0, for a view of the whole chamber, to 1 for a view of the traps. `dimming` goes
-// to 1 as the beams fade from sight. `wanted` is the picture.
+// to 1 as the beams fade from sight. `wanted` is the picture, and `shielded` is the part of it that
+// was in place when catching last began.
 pub type World {
   pub optics: Optics,
   pub wanted: Pattern,
+  pub readonly shielded: Pattern,
   pub readonly stage: Stage = :cooling,
   pub readonly sample: Sample,
   pub readonly tweezers: Tweezers,
@@ -41,7 +43,14 @@ pub type World {
 pub fn World.new(seed: Int, atom_count: Size = 3000) -> World {
   var rng = random.new(seed)
   swarm = List.filled_by(atom_count, _ => cooling.hot_atom(edit rng))
-  World { optics: Optics(), wanted: grid.blank(), sample: Sample(swarm), tweezers: Tweezers(), rng }
+  World {
+    optics: Optics(),
+    wanted: grid.blank(),
+    shielded: grid.blank(),
+    sample: Sample(swarm),
+    tweezers: Tweezers(),
+    rng,
+  }
 }
 
 pub fn World.step(edit self) {
@@ -55,7 +64,7 @@ pub fn World.step(edit self) {
   @sample.update_flying((edit atom) => cooling.step(edit atom, @optics, beams, edit @rng))
   match @stage {
     :cooling => @follow_tag()
-    :catching => catching.step(edit @sample, edit @sparks, edit @rng)
+    :catching => catching.step(edit @sample, @shielded, edit @sparks, edit @rng)
     :arranging => @tweezers.step(edit @sample, @wanted, edit @sparks)
   }
 }
@@ -77,12 +86,12 @@ pub fn World.enter(edit self, stage: Stage) {
       @optics.slack = 0
       for site in grid.sites() { @release(site) }
     }
-    // The cloud is brought over the traps, and allowed to spread across them.
-    :catching => @optics = Optics {
-      ..@optics,
-      focus: Vec2.zero(),
-      twist: 0,
-      slack: grid.reach * 0.7,
+    :catching => {
+      // The cloud is brought over the traps, and allowed to spread across them.
+      @optics = Optics { ..@optics, focus: Vec2.zero(), twist: 0, slack: grid.reach * 0.7 }
+
+      // Without a shield, no picture could ever have much more than half of the traps.
+      @shielded = grid.sites().map(site => @is_placed(site))
     }
     :arranging => {}
   }
@@ -96,9 +105,9 @@ pub fn World.release_spares(edit self) {
 }
 
 // How many of the picture's sites hold an atom.
-pub fn World.placed(self) -> Int {
-  grid.sites().count(site => @wanted[site] and @sample.held[site])
-}
+pub fn World.placed(self) -> Int { grid.sites().count(site => @is_placed(site)) }
+
+fn World.is_placed(self, site: Site) -> Bool { @wanted[site] and @sample.held[site] }
 
 fn World.release(edit self, site: Site) {
   @sample.release(site, cooling.thermal(released_momentum, edit @rng))

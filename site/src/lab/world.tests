@@ -41,3 +41,18 @@ test "only the picture is left once the spares go, even if the moves were interr
   world.release_spares()
   expect world.sample.held == world.wanted and world.placed() == 84
 }
+
+test "a picture that's too large for one catch is finished by a second" {
+  set_time_limit(2m)
+  var world = loaded_world()
+  world.wanted = grid.sites().map(site => grid.column(site) % 3 != 0)
+  world.enter(:arranging)
+  run_for(edit world, 15)
+  expect world.placed() == grid.count(world.sample.held) < 294
+
+  world.enter(:catching)
+  run_for(edit world, 20)
+  world.enter(:arranging)
+  run_for(edit world, 25)
+  expect world.placed() == 294
+}

@@ -4,12 +4,12 @@ import ../lab/world { World }
 import ../rules/grid
 
 const cold_microkelvin: F32 = 70
-const well_loaded = 195
+const well_loaded_percent = 44
 
 pub fn advice(world: World, microkelvin: F32) -> Text {
   match world.stage {
     :cooling => on_beams(world.optics) else on_cooling(world.optics.tuning, microkelvin)
-    :catching => on_beams(world.optics) else on_catching(grid.count(world.sample.held), microkelvin)
+    :catching => on_beams(world.optics) else on_catching(percent_loaded(world), microkelvin)
     :arranging =>
       on_arranging(grid.count(world.sample.held), grid.count(world.wanted), world.placed())
   }
@@ -19,6 +19,10 @@ pub fn advice(world: World, microkelvin: F32) -> Text {
 fn on_beams(optics: Optics) -> Text? {
   if optics.lasers.all(laser => not laser.is_on) {
     return "Every laser is off, so nothing slows the atoms."
+  }
+
+  if optics.lasers.any(laser => not laser.is_on) {
+    return "With a laser off, the cloud can slip away. Tap the laser in step 1 to light it."
   }
 
   if optics.tuning > 0 {
@@ -48,8 +52,15 @@ fn on_cooling(tuning: F32, microkelvin: F32) -> Text {
   "The swarm is cooling. Keep the band of light on the left slope of the chart."
 }
 
-fn on_catching(trapped: Int, microkelvin: F32) -> Text {
-  if trapped >= well_loaded {
+// How full the traps are, leaving out those that are shielded.
+fn percent_loaded(world: World) -> Int {
+  open = grid.sites().filter(site => not world.shielded[site])
+  if open.is_empty() { return 100 }
+  100 * open.count(site => world.sample.held[site]) / open.size
+}
+
+fn on_catching(percent: Int, microkelvin: F32) -> Text {
+  if percent >= well_loaded_percent {
     return "That's about as full as the grid gets. Go on to step 3."
   }
 

@@ -94,7 +94,7 @@ view TaggedAtom() {
 
 view CatchingControls() {
   <p>
-    "Each ring is a tiny trap of light. When a second atom falls into one, the pair collide and both fly out. So about half of the traps are empty, however long you wait."
+    "Each ring is a tiny trap of light. When a second atom falls into one, the pair collide and both fly out. So about half of the traps are empty, however long you wait. Atoms that you've already arranged in a picture are shielded."
   </p>
   <Tuner/>
 }
