@@ -52,6 +52,7 @@ view Page() {
     <canvas
       role="img"
       aria-label="Atoms in a vacuum chamber, with six lasers around it"
+      data-steps={session.world.steps}
       on.mount={@screen = element}
       on.pointerdown={session.press(event)}
       on.pointermove={session.drag(event)}

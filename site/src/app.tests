@@ -4,7 +4,7 @@ import ./lab/tour { Tour }
 import ./lab/world { World }
 import ./looking {
   figure, is_blue, is_dark, is_gold, is_pink, is_placed, is_red, is_spare, is_violet, look,
-  open_lab, trap,
+  open_lab, steps_taken, trap,
 }
 
 with test_tabs
@@ -25,9 +25,7 @@ test "the atoms, and the tagged one's ring and trail, are drawn where the world 
   tab = open_lab()
   picture = look(tab)
   var twin = World(1), tour = Tour()
-
-  // Looking took 150 milliseconds, which is nine steps.
-  for _ in 0..9 {
+  for _ in 0..steps_taken(tab) {
     tour.step(edit twin)
     twin.step()
   }
@@ -94,20 +92,29 @@ test "a tapped laser goes dark, a dragged one moves, and the sight follows the a
   expect not is_dark(after.color(vec2(14.2, 74.2)))
 }
 
-test "the traps catch atoms, and leave holes" {
+test "the traps catch atoms and leave holes, and a collision makes a spark" {
   set_time_limit(5m)
   tab = open_lab()
+  var twin = World(1)
   tab.type("Tuning", "-16")
+  twin.optics.tuning = -16
   tab.click("2 · Catch")
+  twin.enter(:catching)
   wait(14s)
+  picture = look(tab, reach: 20)
+  for _ in 0..steps_taken(tab) { twin.step() }
+
   trapped = figure(tab, "trapped")
   expect 170 < trapped < 260 and trapped + figure(tab, "flying") == 3000
+  expect trapped == twin.sample.held.count(is_held => is_held)
+  top_row = List.filled_by(21, column => is_spare(picture.color(trap(column, 0))))
+  expect top_row == twin.sample.held[..21]
+  hole = top_row.find(false) else panic("there are no holes")
+  expect is_violet(picture.color(trap(hole, 0) + vec2(0.45, 0)))
 
-  picture = look(tab, reach: 20)
-  middle_row = List.filled_by(21, column => picture.color(trap(column, 10)))
-  expect 4 <= middle_row.count(is_spare) <= 17
-  hole = middle_row.find_where(color => color.g < 60) else panic("there are no holes")
-  expect is_violet(picture.color(trap(hole, 10) + vec2(0.45, 0)))
+  spark = twin.sparks.last_where(spark => spark.cause == :collided and spark.age > 0.1)
+    else panic("nothing has collided")
+  expect is_gold(picture.color(spark.at + vec2(1.2 * spark.age.sqrt(), 0)))
 }
 
 test "a drawn line is filled, the spares go, and a tweezer carries an atom along its route" {
@@ -184,4 +191,15 @@ test "the picture comes back after the GPU is lost" {
 
 test "a browser with no GPU is told what it needs" {
   expect open_tab("/").is_visible("This page needs a browser that has WebGPU.")
+}
+
+test "the chart's band of light stands over the tuning, and its bars show a hot swarm" {
+  tab = open_tab("/")
+  tab.type("Tuning", "-20")
+  expect tab.attribute(css(`.beam[x="-21"]`), "opacity") == "1"
+  expect tab.attribute(css(`.beam[x="-13"]`), "opacity") == "0.5"
+  heights = [2, 62].map(
+    child => tab.attribute(css(".atoms:nth-child({child})"), "height")?.to_float() else 0.0
+  )
+  expect heights[0] < 7 and 17 < heights[1] < 22
 }

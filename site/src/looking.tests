@@ -30,6 +30,11 @@ pub fn figure(tab: BrowserTab, id: Str) -> Int {
   text.cut(' ').0.replace(",", "").to_int() else panic("the figure isn't a number")
 }
 
+// A twin of the page's world that has taken as many steps says where things ought to be drawn.
+pub fn steps_taken(tab: BrowserTab) -> Int {
+  tab.attribute(css("canvas"), "data-steps")?.to_int() else panic("the canvas has no step count")
+}
+
 // Its methods take places in the chamber's units.
 pub type Picture { tab: BrowserTab, middle: Vec2, scale: F32 }
 
