@@ -1,0 +1,64 @@
+// The words and controls for each stage.
+import ../lab/optics { twist_range }
+import ../rules/grid
+import ../session
+import ./gallery { Gallery }
+import ./tuner { Tuner }
+
+pub view CoolingControls() {
+  live twist = session.world.optics.twist.round().to_int_clamped()
+
+  <p>
+    "Light that's tuned to the red is absorbed by atoms that fly toward it, and each flash pushes them back by one unit."
+  </p>
+  <Tuner/>
+  <label>
+    "Twist the beams"
+    <input
+      type="range"
+      min={-twist_range}
+      max={twist_range}
+      value={@twist}
+      on.input={session.twist(value)}
+    />
+  </label>
+  <p>
+    "Drag in the chamber to aim the beams. Drag a laser along its rail, or tap it to switch it off."
+  </p>
+  <TaggedAtom/>
+}
+
+view TaggedAtom() {
+  tag = session.world.tag else return
+
+  <p id="tagged">
+    "The ringed atom has absorbed {tag.flashes.with_noun("flash", "flashes")}."
+    <br/>
+    "Its momentum was {tag.first_momentum.to_fixed(0)} units, and is now {tag.momentum.to_fixed(0)}."
+  </p>
+}
+
+pub view CatchingControls() {
+  <p>
+    "Each ring is a tiny trap of light. When a second atom falls into one, the pair collide and both fly out. So about half of the traps are empty, however long you wait. Atoms that you've already arranged in a picture are shielded."
+  </p>
+  <Tuner/>
+}
+
+pub view ArrangingControls() {
+  live wanted = grid.count(session.world.wanted)
+  live placed = session.world.placed()
+  live has_leftovers =
+    0 < @wanted and @placed == @wanted and @placed < grid.count(session.world.sample.held)
+
+  <p>
+    "Draw on the grid, and tweezers of light carry spare atoms into your picture. They never pass through a full trap. Start a stroke on the picture to rub it out."
+  </p>
+  <Gallery/>
+  <div class="row">
+    <button disabled={@wanted == 0} on.click={session.ask_for(grid.blank())}>"Clear"</button>
+    <button disabled={not @has_leftovers} on.click={session.release_spares()}>
+      "Let the spares go"
+    </button>
+  </div>
+}
