@@ -1,4 +1,6 @@
 import shading { vec2 }
+import ./pictures { Picture }
+import ./world { Stage }
 
 fn stroke(edit world: World, from: Vec2, to: Vec2) {
   var hand = Hand()
@@ -45,4 +47,33 @@ test "a quick stroke paints an unbroken line, and one that starts on the line ru
   expect world.wanted == grid.sites().map(site => grid.row(site) == 10)
   stroke(edit world, vec2(0, 0), vec2(40, 0))
   expect world.wanted == grid.sites().map(site => grid.row(site) == 10 and grid.column(site) < 10)
+}
+
+type Gesture = press(i8, i8) | drag(i8, i8) | lift | enter(Stage) | pick(Picture) | release_spares
+
+test "no order of gestures blocks a move, or puts an atom outside the chamber" (
+  gestures: List<Gesture>,
+) {
+  set_time_limit(3m)
+  var world = World(1, atom_count: 100), hand = Hand()
+  world.optics.tuning = -16
+  world.enter(:catching)
+  for _ in 0..600 { world.step() }
+  world.enter(:arranging)
+  expect grid.count(world.sample.held) > 3
+
+  for gesture in gestures {
+    match gesture {
+      :press(x, y) => hand.press(edit world, vec2(F32(x), F32(y)))
+      :drag(x, y) => hand.drag(edit world, vec2(F32(x), F32(y)))
+      :lift => hand.lift(edit world)
+      :enter(stage) => world.enter(stage)
+      :pick(picture) => world.wanted = picture.pattern()
+      :release_spares => world.release_spares()
+    }
+
+    for _ in 0..20 { world.step() }
+  }
+
+  expect world.sample.flying.all(atom => chamber.distance_outside(atom.at) < 0.01)
 }
