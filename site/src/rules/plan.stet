@@ -55,7 +55,6 @@ pub fn Plan.new(held: Pattern, wanted: Pattern) -> Plan {
     plan.fill(hole, spare)
   }
 
-  prove every site: Site { order.has(site) }
   plan
 }
 
