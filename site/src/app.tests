@@ -1,5 +1,5 @@
 import shading { direction, vec2 }
-import test_tabs { css, open_blank_tab, open_tab, wait }
+import test_tabs { BrowserTab, css, open_blank_tab, open_tab, wait }
 import ./lab/tour { Tour }
 import ./lab/world { World }
 import ./looking {
@@ -8,6 +8,16 @@ import ./looking {
 }
 
 with test_tabs
+
+fn touring_twin(tab: BrowserTab) -> World {
+  var twin = World(1), tour = Tour()
+  for _ in 0..steps_taken(tab) {
+    tour.step(edit twin)
+    twin.step()
+  }
+
+  twin
+}
 
 test "the first screen has six red beams and a chamber" {
   set_time_limit(3m)
@@ -24,12 +34,7 @@ test "the atoms, and the tagged one's ring and trail, are drawn where the world 
   set_time_limit(3m)
   tab = open_lab()
   picture = look(tab)
-  var twin = World(1), tour = Tour()
-  for _ in 0..steps_taken(tab) {
-    tour.step(edit twin)
-    twin.step()
-  }
-
+  twin = touring_twin(tab)
   warm = twin.sample.flying.filter(
     atom => 22 < atom.momentum.in_units().length() < 28 and atom.glow > 0.8
   )
@@ -44,6 +49,18 @@ test "the atoms, and the tagged one's ring and trail, are drawn where the world 
 
   expect tab.has_text(css("#tagged"), "absorbed {tag.flashes} flash")
   expect tab.has_text(css("#tagged"), "is now {tag.momentum.to_fixed(0)}.")
+}
+
+test "a barb on the trail points back at the beam that its flash came from" {
+  set_time_limit(3m)
+  tab = open_lab()
+  wait(900ms)
+  picture = look(tab)
+  tag = touring_twin(tab).tag else panic("no atom is tagged")
+  hit = tag.trail.last_where(step => step.push != vec2(0, 0)) else panic("there was no flash")
+  (upstream, downstream) =
+    (picture.color(hit.at - hit.push * 4), picture.color(hit.at + hit.push * 4))
+  expect upstream.r > 150 and upstream.r > downstream.r + 40
 }
 
 test "red light makes a bright cold cloud where it's aimed, until the visitor starts over" {
@@ -89,7 +106,10 @@ test "a tapped laser goes dark, a dragged one moves, and the sight follows the a
   expect is_dark(after.color(vec2(112, 0))) and is_dark(after.color(vec2(-112, 0)))
   expect is_red(after.color(vec2(0, -112)))
   expect after.color(vec2(130, 5)).b > after.color(vec2(-130, 5)).b + 40
-  expect not is_dark(after.color(vec2(14.2, 74.2)))
+  for k in 0..4 {
+    arc = after.color(vec2(0, 60) + direction((F32(k) + 0.5) * 1.571) * 20)
+    expect arc.b > 100 and arc.g > 80
+  }
 }
 
 test "the traps catch atoms and leave holes, and a collision makes a spark" {
@@ -145,7 +165,8 @@ test "a drawn line is filled, the spares go, and a tweezer carries an atom along
   expect not is_spare(moving.color(trap(4, 3))) and is_spare(moving.color(trap(3, 3)))
   expect moving.colors_along(trap(6, 3), trap(11, 3)).any(color => color.g > 200)
   ring_top = vec2(0, -0.66)
-  expect moving.colors_along(trap(6, 3) + ring_top, trap(11, 3) + ring_top).any(is_pink)
+  above_route = moving.colors_along(trap(6, 3) + ring_top, trap(11, 3) + ring_top)
+  expect above_route.any(color => is_pink(color) and color.r > 200)
 
   wait(3s)
   expect is_placed(look(tab, reach: 20).color(trap(20, 3)))
