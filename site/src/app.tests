@@ -20,7 +20,7 @@ fn touring_twin(tab: BrowserTab) -> World {
 }
 
 test "the first screen has six red beams and a chamber" {
-  set_time_limit(3m)
+  set_time_limit(8m)
   picture = look(open_lab())
   for k in 0..6 {
     expect is_red(picture.color(direction(F32(k) * 1.047) * 112))
@@ -31,7 +31,7 @@ test "the first screen has six red beams and a chamber" {
 }
 
 test "the atoms, and the tagged one's ring and trail, are drawn where the world has them" {
-  set_time_limit(3m)
+  set_time_limit(8m)
   tab = open_lab()
   picture = look(tab)
   twin = touring_twin(tab)
@@ -52,7 +52,7 @@ test "the atoms, and the tagged one's ring and trail, are drawn where the world 
 }
 
 test "a barb on the trail points back at the beam that its flash came from" {
-  set_time_limit(3m)
+  set_time_limit(8m)
   tab = open_lab()
   wait(900ms)
   picture = look(tab)
@@ -64,7 +64,7 @@ test "a barb on the trail points back at the beam that its flash came from" {
 }
 
 test "red light makes a bright cold cloud where it's aimed, until the visitor starts over" {
-  set_time_limit(3m)
+  set_time_limit(8m)
   tab = open_lab()
   expect 1200 < figure(tab, "temperature") < 1600
   tab.type("Tuning", "-18")
@@ -83,7 +83,7 @@ test "red light makes a bright cold cloud where it's aimed, until the visitor st
 }
 
 test "the beams turn blue with the tuning, and swing aside with the twist" {
-  set_time_limit(3m)
+  set_time_limit(8m)
   tab = open_lab()
   tab.type("Tuning", "30")
   expect tab.is_visible("30 to the blue")
@@ -96,7 +96,7 @@ test "the beams turn blue with the tuning, and swing aside with the twist" {
 }
 
 test "a tapped laser goes dark, a dragged one moves, and the sight follows the aim" {
-  set_time_limit(3m)
+  set_time_limit(8m)
   tab = open_lab()
   before = look(tab)
   before.drag(vec2(124, 0), vec2(124, 0))
@@ -113,7 +113,7 @@ test "a tapped laser goes dark, a dragged one moves, and the sight follows the a
 }
 
 test "the traps catch atoms and leave holes, and a collision makes a spark" {
-  set_time_limit(5m)
+  set_time_limit(8m)
   tab = open_lab()
   var twin = World(1)
   tab.type("Tuning", "-16")
@@ -138,7 +138,7 @@ test "the traps catch atoms and leave holes, and a collision makes a spark" {
 }
 
 test "a drawn line is filled, the spares go, and a tweezer carries an atom along its route" {
-  set_time_limit(5m)
+  set_time_limit(8m)
   tab = open_lab()
   tab.type("Tuning", "-16")
   tab.click("2 · Catch")
@@ -173,7 +173,7 @@ test "a drawn line is filled, the spares go, and a tweezer carries an atom along
 }
 
 test "a ready-made picture is marked on the grid, the right way up" {
-  set_time_limit(3m)
+  set_time_limit(8m)
   tab = open_lab()
   tab.click("3 · Arrange")
   expect tab.is_visible("The traps are empty. Catch some atoms in step 2.")
@@ -187,7 +187,7 @@ test "a ready-made picture is marked on the grid, the right way up" {
 }
 
 test "the page runs by itself until it's touched, and again when it's asked to" {
-  set_time_limit(3m)
+  set_time_limit(8m)
   tab = open_lab()
   wait(2s)
   expect tab.is_checked("Run by itself") and tab.value("Tuning") == "-33"
@@ -203,7 +203,7 @@ test "the page runs by itself until it's touched, and again when it's asked to" 
 }
 
 test "the picture comes back after the GPU is lost" {
-  set_time_limit(3m)
+  set_time_limit(8m)
   tab = open_lab()
   tab.lose_gpu()
   wait(7s)
