@@ -13,15 +13,16 @@ const steps_per_beat = 9
 // glides there from `came_from`. That's none until a tweezer has taken hold of it.
 pub data Job { route: List<Site>, came_from: Site? = none }
 
+// `planned_for` is the picture that the jobs will make, if they're a whole plan.
 pub type Tweezers {
   pub readonly jobs: List<Job> = [],
-  planned_for: Pattern,
+  planned_for: Pattern? = none,
   steps_into_beat: Int = 0,
 }
 
 // The plan rests on the traps staying as they are, so make new tweezers if anything else has
 // changed them.
-pub fn Tweezers.new() -> Tweezers { Tweezers { planned_for: grid.blank() } }
+pub fn Tweezers.new() -> Tweezers { Tweezers {} }
 
 // Where a job's tweezer is now, if it has one.
 pub fn Tweezers.place_of(self, job: Job) -> Vec2? {
@@ -49,6 +50,7 @@ fn Tweezers.let_go(edit self, edit sparks: List<Spark>) {
 // The moves that are under way are finished first, so that no atom is dropped halfway.
 fn Tweezers.replan(edit self, held: Pattern, wanted: Pattern) {
   @jobs.retain(job => job.came_from is not none)
+  @planned_for = none
   if not @jobs.is_empty() { return }
   @jobs = Plan(held, wanted).moves.map(move => Job { route: move.route })
   @planned_for = wanted
