@@ -27,7 +27,7 @@ pub fn Tweezers.new() -> Tweezers { Tweezers {} }
 // Where a job's tweezer is now, if it has one.
 pub fn Tweezers.place_of(self, job: Job) -> Vec2? {
   progress = F32(@steps_into_beat) / F32(steps_per_beat)
-  grid.place(try job.came_from).mix(grid.place(job.route[0]), progress)
+  grid.between(try job.came_from, job.route[0], progress)
 }
 
 pub fn Tweezers.step(edit self, edit sample: Sample, wanted: Pattern, edit sparks: List<Spark>) {

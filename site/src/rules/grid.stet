@@ -1,6 +1,8 @@
 // The square of sites, in the middle of the chamber, where the traps stand.
 import shading { Vec2, vec2 }
 
+part proofs/grid
+
 pub const side = 21
 pub const site_count = side * side
 pub const spacing: F32 = 1.6
@@ -33,7 +35,37 @@ pub fn distance(from: Site, to: Site) -> Int {
 }
 
 pub fn place(site: Site) -> Vec2 {
+  claim (result.x - (F32(column(site)) - F32(column(middle))) * spacing).abs() <= 0.0001
+  claim (result.y - (F32(row(site)) - F32(row(middle))) * spacing).abs() <= 0.0001
+
   (vec2(F32(column(site)), F32(row(site))) + 0.5) * spacing - reach
+}
+
+// Where an atom is on its way between two traps, as `progress` runs from 0 to 1.
+pub fn between(from: Site, to: Site, progress: F32) -> Vec2 { place(from).mix(place(to), progress) }
+
+// How far a trap stands from a place, in spacings.
+spec fn spacings_from(site: Site, at: Vec2) -> F32 { (place(site) - at).length() / spacing }
+
+// The claims about moves take a `distance` of 1 to mean next door. That's true of just the traps
+// that stand one spacing apart, and any other two are at least a diagonal apart.
+pub proof fn neighbors_stand_side_by_side(a: Site, b: Site) {
+  claim if distance(a, b) == 1 { 0.99 < spacings_from(a, place(b)) < 1.01 } by {
+    neighbors_are_near(a, b)
+  }
+
+  claim if distance(a, b) != 1 and a != b { spacings_from(a, place(b)) > 1.4 } by {
+    others_are_far(a, b)
+  }
+}
+
+// On its way next door, an atom doesn't brush against any other trap.
+pub proof fn a_hop_passes_no_trap(from: Site, to: Site, progress: F32, other: Site) {
+  require distance(from, to) <= 1, 0 <= progress <= 1, other != from, other != to
+  claim spacings_from(other, between(from, to, progress)) > 0.99
+
+  is_off_the_way(from, to, progress, other)
+  length_is_at_least(place(other) - between(from, to, progress))
 }
 
 // The site that's nearest to a place, unless that's off the grid.
