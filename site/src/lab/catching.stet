@@ -16,10 +16,26 @@ const trap_depth: F32 = 5
 const catch_chance = 0.01
 const collision_momentum: F32 = 18
 
-// No atom falls into a trap that's `shielded`.
 pub fn step(edit sample: Sample, shielded: Pattern, edit sparks: List<Spark>, edit rng: Rng) {
+  claim sample.total == old sample.total
+
+  // A shielded trap stays as it is, and so does one that has no slow atom inside it.
+  claim every site: Site {
+    if sample.held[site] != (old sample.held)[site] {
+      not shielded[site] and any atom in old sample.flying { trap_around(atom) == site }
+    }
+  }
+
   // Going backward, a catch only reorders atoms that have had their turn.
   for index in reverse 0..sample.flying.size {
+    invariant index <= sample.flying.size
+    invariant every i in 0..index { identical(sample.flying[i], (old sample.flying)[i]) }
+    invariant every site: Site {
+      if sample.held[site] != (old sample.held)[site] {
+        not shielded[site] and any atom in old sample.flying { trap_around(atom) == site }
+      }
+    }
+
     site = trap_around(sample.flying[index]) else continue
     if shielded[site] or not rng.chance(catch_chance) { continue }
     apart = Momentum.of_units(direction(F32(rng.float()) * tau) * collision_momentum)
@@ -30,6 +46,11 @@ pub fn step(edit sample: Sample, shielded: Pattern, edit sparks: List<Spark>, ed
 
 // The trap that could catch this atom now.
 fn trap_around(atom: Atom) -> Site? {
+  claim if result is some(site) {
+    (atom.at - grid.place(site)).length() < trap_radius
+      and atom.momentum.in_units().length() < trap_depth
+  }
+
   site = try grid.site_at(atom.at)
   is_inside = (atom.at - grid.place(site)).length() < trap_radius
   if is_inside and atom.momentum.in_units().length() < trap_depth { site } else { none }

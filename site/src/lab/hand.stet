@@ -15,7 +15,16 @@ pub type Hand { grip: Grip = :nothing, at: Vec2 = Vec2.zero() }
 
 pub fn Hand.new() -> Hand { Hand {} }
 
+// A hand changes the lasers and the picture, and never touches an atom or a shield.
+spec fn leaves_atoms_alone(before: World, after: World) -> Bool {
+  identical(after.sample, before.sample)
+    and after.shielded == before.shielded
+    and after.stage == before.stage
+}
+
 pub fn Hand.press(edit self, edit world: World, at: Vec2) {
+  claim leaves_atoms_alone(old world, world)
+
   (@grip, @at) = (grip_at(world, at), at)
   @drag(edit world, at)
 }
@@ -33,6 +42,8 @@ fn grip_at(world: World, at: Vec2) -> Grip {
 }
 
 pub fn Hand.drag(edit self, edit world: World, to: Vec2) {
+  claim leaves_atoms_alone(old world, world)
+
   match @grip {
     :nothing => {}
     :focus => world.optics.aim_at(to)
@@ -57,6 +68,8 @@ fn paint(edit world: World, from: Vec2, to: Vec2, marks: Bool) {
 }
 
 pub fn Hand.lift(edit self, edit world: World) {
+  claim leaves_atoms_alone(old world, world)
+
   if @grip is :tapping(index) {
     edit laser = world.optics.lasers[index]
     laser.is_on = not laser.is_on

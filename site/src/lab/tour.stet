@@ -26,6 +26,8 @@ pub type Tour { pub readonly act: Act = :cool, steps: Int = 0, pictures_shown: S
 pub fn Tour.new() -> Tour { Tour {} }
 
 pub fn Tour.step(edit self, edit world: World) {
+  claim world.atom_count() == (old world).atom_count()
+
   if @steps == 0 {
     @begin_act(edit world)
   } else if not world.tweezers.jobs.is_empty() {

@@ -39,8 +39,17 @@ pub type World {
   pub readonly steps: Int = 0,
   rng: Rng,
 }
+  // The traps are off for cooling.
+  claim if @stage == :cooling {
+    every site: Site { not @sample.held[site] }
+  }
+
+// The atoms that a visitor could count, which are the panel's two figures.
+pub spec fn World.atom_count(self) -> Int { @sample.flying.size + grid.count(@sample.held) }
 
 pub fn World.new(seed: Int, atom_count: Size = 3000) -> World {
+  claim result.atom_count() == atom_count
+
   var rng = random.new(seed)
   swarm = List.filled_by(atom_count, _ => cooling.hot_atom(edit rng))
   World {
@@ -54,6 +63,16 @@ pub fn World.new(seed: Int, atom_count: Size = 3000) -> World {
 }
 
 pub fn World.step(edit self) {
+  claim @atom_count() == (old self).atom_count()
+  claim @stage == old @stage and @wanted == old @wanted and @shielded == old @shielded
+
+  // A catch never knocks an atom out of a shielded trap.
+  claim if @stage == :catching {
+    every site: Site {
+      if @shielded[site] { @sample.held[site] == (old @sample.held)[site] }
+    }
+  }
+
   @steps += 1
   @zoom = saturate(@zoom + (if @stage == :cooling { -1 } else { 1 }) / zoom_steps)
   @dimming = saturate(@dimming + (if @stage == :arranging { 1 } else { -1 }) / dimming_steps)
@@ -77,8 +96,20 @@ fn World.follow_tag(edit self) {
 }
 
 pub fn World.enter(edit self, stage: Stage) {
+  claim @atom_count() == (old self).atom_count()
+  claim @stage == stage and @wanted == old @wanted
+
+  // Only going back to cooling lets any atom go.
+  claim if stage != :cooling { identical(@sample, old @sample) }
+
+  // A catch begins by shielding every atom that's in the picture, and no other trap.
+  claim if stage == :catching and old @stage != :catching {
+    every site: Site { @shielded[site] == (@wanted[site] and @sample.held[site]) }
+  } else {
+    @shielded == old @shielded
+  }
+
   if stage == @stage { return }
-  @stage = stage
   @tag = none
   @tweezers = Tweezers()
   match stage {
@@ -95,9 +126,19 @@ pub fn World.enter(edit self, stage: Stage) {
     }
     :arranging => {}
   }
+
+  @stage = stage
 }
 
 pub fn World.release_spares(edit self) {
+  claim @atom_count() == (old self).atom_count()
+  claim @stage == old @stage and @wanted == old @wanted and @shielded == old @shielded
+
+  // Every spare goes, and every atom of the picture stays.
+  claim every site: Site {
+    @sample.held[site] == (@wanted[site] and (old @sample.held)[site])
+  }
+
   @tweezers = Tweezers()
   for site in grid.sites() {
     if not @wanted[site] { @release(site) }

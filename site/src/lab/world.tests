@@ -56,3 +56,15 @@ test "a picture that's too large for one catch is finished by a second" {
   run_for(edit world, 25)
   expect world.placed() == 294
 }
+
+test "a second catch spares every atom of the picture, and knocks out some of the others" {
+  set_time_limit(2m)
+  var world = loaded_world()
+  world.enter(:arranging)
+  before = copy world.sample.held
+  world.wanted = grid.sites().map(site => site % 2 == 0)
+  world.enter(:catching)
+  run_for(edit world, 10)
+  lost = grid.sites().filter(site => before[site] and not world.sample.held[site])
+  expect lost.size > 20 and lost.all(site => site % 2 == 1)
+}

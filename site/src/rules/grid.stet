@@ -19,6 +19,7 @@ pub type Pattern = List<Bool> where it.size == site_count
 
 pub fn sites() -> List<Site> {
   claim every site: Site { result.has(site) }
+  claim result.size == site_count and every site: Site { result[site] == site }
 
   List.filled_by(site_count, site => site)
 }

@@ -13,6 +13,8 @@ pub type Sample {
   claim @flying.size + grid.count(@held) == @total
 
 pub fn Sample.new(take swarm: List<Atom>) -> Sample {
+  claim result.total == swarm.size and every site: Site { not result.held[site] }
+
   total = swarm.size
   Sample { flying: swarm, held: grid.blank(), total }
 }
