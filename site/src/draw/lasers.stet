@@ -4,7 +4,8 @@ import graphics { RenderPass }
 import shading {
   Quad, Rgb, Rgba, Vec2, abs, exp, floor, fract, mix, noise, random, rgb, smoothstep, vec2,
 }
-import ../lab/optics { Optics, beam_radius, brightness, rail_radius }
+import ../lab/optics { Optics, rail_radius }
+import ../rules/beam { beam_radius, brightness }
 import ./lens { Lens }
 import ./palette
 

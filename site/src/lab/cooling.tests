@@ -6,13 +6,14 @@ fn hot_swarm() -> List<Atom> {
 }
 
 fn lit_for(seconds: Int, optics: Optics, take atoms: List<Atom>) -> List<Atom> {
-  var rng = random.new(2)
+  var rng = random.new(2), sample = Sample(atoms)
   beams = optics.beams()
-  for _ in 0..seconds * 60 {
-    for edit atom in atoms { step(edit atom, optics, beams, edit rng) }
-  }
+  for _ in 0..seconds * 60 { step(edit sample, optics, beams, edit rng) }
+  sample.flying
+}
 
-  atoms
+fn odds(atom: Atom, optics: Optics, beam: Beam) -> F32 {
+  atom.odds(beam, (lit, light) => response_to(light, lit, optics))
 }
 
 fn tuned(tuning: F32) -> Optics { Optics { ..Optics(), tuning } }

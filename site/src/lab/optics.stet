@@ -1,11 +1,11 @@
 // The lasers around the chamber, and everything about them that a visitor can adjust.
 import math { tau }
-import shading { Vec2, direction, saturate }
+import shading { Vec2, direction }
+import ../rules/beam { Beam }
 import ../rules/heading { Heading }
 
 pub const laser_count = 6
 pub const rail_radius: F32 = 119
-pub const beam_radius: F32 = 30
 
 // The tuning can go this far to the red, which is negative, or to the blue.
 pub const tuning_range: F32 = 60
@@ -41,21 +41,13 @@ pub fn Optics.aim_at(edit self, at: Vec2) {
   @focus = if at.length() > focus_range { at.normalize_or_zero() * focus_range } else { at }
 }
 
-pub data Beam { source: Vec2, heading: Heading, direction: Vec2 }
-
 pub fn Optics.beam_of(self, laser: Laser) -> Beam {
   source = laser.place()
   to_focus = @focus - source
   heading = Heading.nearest(to_focus - to_focus.normalize_or_zero().perpendicular() * @twist)
-  Beam { source, heading, direction: heading.direction() }
+  Beam(source, heading)
 }
 
 pub fn Optics.beams(self) -> List<Beam> {
   @lasers.filter(laser => laser.is_on).map(laser => @beam_of(laser))
-}
-
-// A beam's brightness at this distance from its axis, from 0 to 1.
-pub fn brightness(off_axis: F32) -> F32 {
-  toward_edge = off_axis / beam_radius
-  saturate(1 - toward_edge * toward_edge)
 }

@@ -1,11 +1,12 @@
 // The whole experiment, which moves on 60 steps a second.
 import random { Rng }
 import shading { Vec2, saturate }
+import ../rules/beam { Beam }
 import ../rules/grid { Pattern, Site }
 import ../rules/sample { Sample }
 import ./catching
 import ./cooling
-import ./optics { Beam, Optics }
+import ./optics { Optics }
 import ./sparks { Spark }
 import ./tag { Tag }
 import ./tweezers { Tweezers }
@@ -80,7 +81,7 @@ pub fn World.step(edit self) {
 
   // The beams are off for arranging, so the cloud drifts away.
   beams: List<Beam> = if @stage == :arranging { [] } else { @optics.beams() }
-  @sample.update_flying((edit atom) => cooling.step(edit atom, @optics, beams, edit @rng))
+  cooling.step(edit @sample, @optics, beams, edit @rng)
   match @stage {
     :cooling => @follow_tag()
     :catching => catching.step(edit @sample, @shielded, edit @sparks, edit @rng)

@@ -1,14 +1,19 @@
-// An atom in flight. Other modules can't write its fields, so its momentum changes in three ways
-// only: it absorbs a flash, gives one off, or bounces.
+// An atom in flight. Other modules can only change it by a `step`, so its momentum changes in three
+// ways only: it absorbs a flash from a beam, gives one off, or bounces.
+import random { Rng }
 import shading { Vec2 }
+import ./beam { Beam }
 import ./chamber { Walls }
-import ./heading { Heading }
+import ./heading { Heading, unit }
 import ./momentum { Momentum }
 
 // How far an atom flies in one step, for each unit of its momentum.
 pub const stride: F32 = 0.025
 
 const afterglow: F32 = 0.85
+
+// The odds that an atom absorbs a flash in one step, on the axis of a beam that's in tune.
+const best_odds: F32 = 1.5
 
 // An atom holds the flash that it has `absorbed` until it gives one off. That sets `glow` to 1,
 // from which it fades.
@@ -21,7 +26,86 @@ pub type Atom {
 
 pub fn Atom.new(at: Vec2, momentum: Momentum) -> Atom { Atom { at, momentum } }
 
-pub fn Atom.absorb(edit self, beam: Heading) {
+// All that may happen to an atom in one step. It absorbs no flash, or one from a beam that it's in,
+// and gains exactly that. If it held a flash, it recoils by one unit. Then it flies on.
+pub spec fn Atom.follows(self, before: Atom, beams: [Beam]) -> Bool {
+  opaque
+
+  is_from_a_beam = any beam in beams {
+    @absorbed == beam.heading and beam.brightness_at(before.at) != 0
+  }
+
+  (@absorbed is none or is_from_a_beam) and any pushed: Momentum {
+    is_pushed(before, @absorbed, pushed) and @has_flown(before.at, pushed)
+  }
+}
+
+spec fn is_pushed(before: Atom, flash: Heading?, pushed: Momentum) -> Bool {
+  recoil_x = pushed.x - before.momentum.x - (flash?.x else 0)
+  recoil_y = pushed.y - before.momentum.y - (flash?.y else 0)
+  if before.absorbed is none { return recoil_x == 0 and recoil_y == 0 }
+  recoil_x * recoil_x + recoil_y * recoil_y == unit * unit
+}
+
+// An atom flies straight unless it reaches a wall.
+spec fn Atom.has_flown(self, from: Vec2, momentum: Momentum) -> Bool {
+  to = from + momentum.in_units() * stride
+  if chamber.distance_outside(to) <= 0 {
+    identical(@at, to) and @momentum == momentum
+  } else {
+    @momentum.is_mirror_of(momentum)
+  }
+}
+
+// In each step an atom gives off the flash that it last absorbed, may absorb another, and flies on.
+// `response` says how well a beam is in tune with it, from 0 to 1.
+pub fn Atom.step(edit self, beams: [Beam], edit rng: Rng, response: fn(Atom, Beam) -> F32) {
+  claim @follows(old self, beams)
+
+  if @absorbed is not none { @emit(Heading.random(edit rng)) }
+  @shine_on(beams, F32(rng.float()), response)
+  prove is_pushed(old self, @absorbed, @momentum)
+  @fly()
+}
+
+// `luck` is a random number from 0 to 1.
+fn Atom.shine_on(edit self, beams: [Beam], luck: F32, response: fn(Atom, Beam) -> F32) {
+  proved require @absorbed is none
+  spec before = old @momentum
+  claim identical(@at, old @at)
+
+  // The atom gets exactly one flash from one of the beams that it's in, or else nothing.
+  claim if @absorbed is not none {
+    any beam in beams {
+      @absorbed == beam.heading
+        and beam.brightness_at(@at) != 0
+        and @momentum.x == before.x + beam.heading.x
+        and @momentum.y == before.y + beam.heading.y
+    }
+  } else {
+    @momentum == before
+  }
+
+  var left = luck * (1 + beams.sum(beam => @odds(beam, response))) - 1
+  if left < 0 { return }
+  for beam in beams {
+    invariant not (left < 0)
+
+    left -= @odds(beam, response)
+    if left < 0 {
+      prove beam.brightness_at(@at) != 0
+      @absorb(beam.heading)
+      return
+    }
+  }
+}
+
+pub inline fn Atom.odds(self, beam: Beam, response: fn(Atom, Beam) -> F32) -> F32 {
+  light = beam.brightness_at(@at)
+  if light == 0 { 0 } else { best_odds * light * response(self, beam) }
+}
+
+fn Atom.absorb(edit self, beam: Heading) {
   proved require @absorbed is none
 
   // The change is along the beam, and is exactly one unit long.
@@ -34,7 +118,7 @@ pub fn Atom.absorb(edit self, beam: Heading) {
 }
 
 // The atom recoils from the flash that it gives off, which is why light can't stop it altogether.
-pub fn Atom.emit(edit self, flash: Heading) {
+fn Atom.emit(edit self, flash: Heading) {
   proved require @absorbed is not none
   claim @momentum.x + flash.x == old @momentum.x and @momentum.y + flash.y == old @momentum.y
   claim @absorbed is none
@@ -45,7 +129,9 @@ pub fn Atom.emit(edit self, flash: Heading) {
 }
 
 // Moves the atom on by one step.
-pub fn Atom.fly(edit self) {
+fn Atom.fly(edit self) {
+  claim @has_flown(old @at, old @momentum) and @absorbed == old @absorbed
+
   // The walls do none of the cooling.
   claim @momentum.squared() == (old @momentum).squared()
 

@@ -1,5 +1,4 @@
 import shading { vec2 }
-import ./heading { unit }
 
 test "a flash that's met head on takes one unit off, and the recoil is one unit too" {
   var atom = Atom(vec2(0, 0), Momentum { x: 5 * unit })
@@ -22,4 +21,17 @@ test "no atom leaves the chamber, however fast it is" (x: i32, y: i32) {
     atom.fly()
     expect chamber.distance_outside(atom.at) < 0.01
   }
+}
+
+test "an atom absorbs only the beam that it's in, and recoils from that flash in the next step" {
+  var atom = Atom(vec2(0, 0), Momentum {}), rng = random.new(1)
+  beams = [
+    Beam(vec2(-119, 31), Heading { x: unit, y: 0 }),
+    Beam(vec2(29, -119), Heading { x: 0, y: unit }),
+  ]
+  atom.step(beams, edit rng, (_, _) => 1_000_000)
+  expect atom.momentum == Momentum { y: unit }
+  atom.step([], edit rng, (_, _) => 1_000_000)
+  expect atom.absorbed is none
+  expect ((atom.momentum.in_units() - vec2(0, 1)).length() - 1).abs() < 0.0001
 }

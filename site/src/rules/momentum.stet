@@ -14,6 +14,12 @@ pub fn Momentum.in_units(self) -> Vec2 { vec2(F32(@x), F32(@y)) / F32(unit) }
 
 pub spec fn Momentum.squared(self) -> Int { @x * @x + @y * @y }
 
+// One is the other as it's seen in level, upright or diagonal mirrors.
+pub spec fn Momentum.is_mirror_of(self, other: Momentum) -> Bool {
+  (@x.abs() == other.x.abs() and @y.abs() == other.y.abs())
+    or (@x.abs() == other.y.abs() and @y.abs() == other.x.abs())
+}
+
 pub spec fn Momentum.is_one_unit_from(self, other: Momentum) -> Bool {
   (x, y) = (@x - other.x, @y - other.y)
   x * x + y * y == unit * unit

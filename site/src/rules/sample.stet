@@ -1,5 +1,7 @@
 // All the atoms in the chamber. Each one is either flying or held in a trap.
+import random { Rng }
 import ./atom { Atom }
+import ./beam { Beam }
 import ./grid { Pattern, Site }
 import ./momentum { Momentum }
 
@@ -19,10 +21,18 @@ pub fn Sample.new(take swarm: List<Atom>) -> Sample {
   Sample { flying: swarm, held: grid.blank(), total }
 }
 
-pub fn Sample.update_flying(edit self, update: fn(edit Atom)) {
+// The caller says how likely each flash is, but has no way to push an atom itself.
+pub fn Sample.step(edit self, beams: [Beam], edit rng: Rng, response: fn(Atom, Beam) -> F32) {
   claim @total == old @total and @held == old @held
+  claim @flying_follows(old self, beams)
 
-  for edit atom in @flying { update(edit atom) }
+  for edit atom in @flying { atom.step(beams, edit rng, response) }
+}
+
+// Every flying atom has taken one step in these beams.
+pub spec fn Sample.flying_follows(self, before: Sample, beams: [Beam]) -> Bool {
+  @flying.size == before.flying.size
+    and every i, atom in @flying { atom.follows(before.flying[i], beams) }
 }
 
 // A flying atom falls into a trap. If there's one there already, the light makes the two collide,
