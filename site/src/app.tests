@@ -1,7 +1,7 @@
 import shading { direction, vec2 }
 import test_tabs { BrowserTab, css, open_blank_tab, open_tab, wait }
 import ./lab/tour { Tour }
-import ./lab/world { World }
+import ./lab/world { Stage, World }
 import ./looking {
   figure, is_blue, is_dark, is_gold, is_pink, is_placed, is_red, is_spare, is_violet, look,
   open_lab, steps_taken, trap,
@@ -109,6 +109,22 @@ test "a tapped laser goes dark, a dragged one moves, and the sight follows the a
   for k in 0..4 {
     arc = after.color(vec2(0, 60) + direction((F32(k) + 0.5) * 1.571) * 20)
     expect arc.b > 100 and arc.g > 80
+  }
+}
+
+test "the beams are drawn lit for catching, and dark for arranging" {
+  set_time_limit(8m)
+  stage = each(Stage.catching, :arranging)
+  tab = open_lab()
+  tab.click(stage.label)
+  wait(400ms)
+
+  // The view is still zooming in, and reaches about this far.
+  reds = look(tab, reach: 90).colors_along(vec2(75, -5), vec2(85, 5)).map(color => color.r)
+  if stage == :catching {
+    expect reds.all(red => red > 50)
+  } else {
+    expect reds.count(red => red < 10) > 15
   }
 }
 

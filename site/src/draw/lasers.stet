@@ -4,7 +4,8 @@ import graphics { RenderPass }
 import shading {
   Quad, Rgb, Rgba, Vec2, abs, exp, floor, fract, mix, noise, random, rgb, smoothstep, vec2,
 }
-import ../lab/optics { Optics, rail_radius }
+import ../lab/optics { rail_radius }
+import ../lab/world { World }
 import ../rules/beam { beam_radius, brightness }
 import ./lens { Lens }
 import ./palette
@@ -13,17 +14,29 @@ const sight_radius: F32 = 20
 
 data Fixture { at: Vec2, direction: Vec2, light: Rgb, seed: F32 }
 
-fn fixtures(optics: Optics, power: F32) -> List<Fixture> {
+fn fixtures(world: World) -> List<Fixture> {
+  // Each laser is drawn where its beam starts, pointing the way that its flashes push.
+  claim result.size == world.optics.lasers.size
+  claim every k, laser in world.optics.lasers {
+    identical(result[k].at, world.optics.beam_of(laser).source)
+      and identical(result[k].direction, world.optics.beam_of(laser).heading.direction())
+      and identical(
+        result[k].light,
+        palette.light_color(world.optics.tuning) * world.power_of(laser),
+      )
+  }
+
+  optics = world.optics
   List.filled_by(optics.lasers.size, k => {
     laser = optics.lasers[k]
     beam = optics.beam_of(laser)
-    light = palette.light_color(optics.tuning) * (if laser.is_on { power } else { 0 })
+    light = palette.light_color(optics.tuning) * world.power_of(laser)
     Fixture { at: beam.source, direction: beam.direction, light, seed: F32(k) * 100 }
   })
 }
 
-pub fn draw(edit pass: RenderPass, optics: Optics, power: F32, lens: Lens) {
-  all = gpu.Buffer.of(fixtures(optics, power))
+pub fn draw(edit pass: RenderPass, world: World, lens: Lens) {
+  all = gpu.Buffer.of(fixtures(world))
   pass.draw_quads(
     all,
     :add,
@@ -37,7 +50,7 @@ pub fn draw(edit pass: RenderPass, optics: Optics, power: F32, lens: Lens) {
     (pixel, fixture) => fixture.housing_color(pixel.position_2d(), lens),
   )
   pass.draw_quads(
-    gpu.Buffer.of([optics.focus]),
+    gpu.Buffer.of([world.optics.focus]),
     :add,
     focus => Quad.square(focus, sight_radius + 1),
     (pixel, focus) => sight_color(pixel.position_2d() - focus, lens),

@@ -32,7 +32,7 @@ pub fn draw(canvas: HTMLCanvasElement, world: World) {
 fn draw_lab(edit pass: RenderPass, world: World, lens: Lens) {
   pass.camera = lens.camera
   pass.fill(pixel => bench.color_at(pixel.position_2d(), lens))
-  lasers.draw(edit pass, world.optics, 1 - world.dimming, lens)
+  lasers.draw(edit pass, world, lens)
   swarm.draw(edit pass, world.sample.flying, lens)
   if world.tag is some(tag) {
     trail.draw(edit pass, tag.trail, palette.light_color(world.optics.tuning), lens)

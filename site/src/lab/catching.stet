@@ -18,6 +18,9 @@ const collision_momentum: F32 = 18
 
 pub fn step(edit sample: Sample, shielded: Pattern, edit sparks: List<Spark>, edit rng: Rng) {
   claim sample.total == old sample.total
+  claim every atom in sample.flying {
+    has_collided(atom) or any before in old sample.flying { identical(atom, before) }
+  }
 
   // A shielded trap stays as it is, and so does one that has no slow atom inside it.
   claim every site: Site {
@@ -29,6 +32,10 @@ pub fn step(edit sample: Sample, shielded: Pattern, edit sparks: List<Spark>, ed
   // Going backward, a catch only reorders atoms that have had their turn.
   for index in reverse 0..sample.flying.size {
     invariant index <= sample.flying.size
+    invariant every atom in sample.flying {
+      has_collided(atom) or any before in old sample.flying { identical(atom, before) }
+    }
+
     invariant every i in 0..index { identical(sample.flying[i], (old sample.flying)[i]) }
     invariant every site: Site {
       if sample.held[site] != (old sample.held)[site] {
@@ -42,6 +49,11 @@ pub fn step(edit sample: Sample, shielded: Pattern, edit sparks: List<Spark>, ed
     sample.fall_in(index, site, apart)
     sparks.push(Spark(site, if sample.held[site] { :caught } else { :collided }))
   }
+}
+
+// An atom that has just been knocked out starts from the middle of a trap, and holds no flash.
+pub spec fn has_collided(atom: Atom) -> Bool {
+  atom.absorbed is none and any site: Site { identical(atom.at, grid.place(site)) }
 }
 
 // The trap that could catch this atom now.

@@ -6,7 +6,7 @@ import ../rules/grid { Pattern, Site }
 import ../rules/sample { Sample }
 import ./catching
 import ./cooling
-import ./optics { Optics }
+import ./optics { Laser, Optics }
 import ./sparks { Spark }
 import ./tag { Tag }
 import ./tweezers { Tweezers }
@@ -40,6 +40,8 @@ pub type World {
   pub readonly steps: Int = 0,
   rng: Rng,
 }
+  claim 0 <= @dimming <= 1
+
   // The traps are off for cooling.
   claim if @stage == :cooling {
     every site: Site { not @sample.held[site] }
@@ -67,6 +69,24 @@ pub fn World.step(edit self) {
   claim @atom_count() == (old self).atom_count()
   claim @stage == old @stage and @wanted == old @wanted and @shielded == old @shielded
 
+  // Each flying atom has taken one step in the beams, unless it has just flown out of a collision.
+  claim if @stage == :catching {
+    every atom in @sample.flying {
+      catching.has_collided(atom)
+        or any before in old @sample.flying { atom.follows(before, @beams()) }
+    }
+  } else {
+    @sample.flying_follows(old @sample, @beams())
+  }
+
+  // Those beams come from lasers that the visitor sees lit, and none shines during arranging.
+  claim identical(@optics, old @optics)
+  claim every beam in @beams() {
+    @stage != :arranging and any laser in @optics.lasers {
+      identical(beam, @optics.beam_of(laser)) and @power_of(laser) > 0
+    }
+  }
+
   // A catch never knocks an atom out of a shielded trap.
   claim if @stage == :catching {
     every site: Site {
@@ -79,14 +99,29 @@ pub fn World.step(edit self) {
   @dimming = saturate(@dimming + (if @stage == :arranging { 1 } else { -1 }) / dimming_steps)
   sparks.fade(edit @sparks)
 
-  // The beams are off for arranging, so the cloud drifts away.
-  beams: List<Beam> = if @stage == :arranging { [] } else { @optics.beams() }
+  beams = @beams()
   cooling.step(edit @sample, @optics, beams, edit @rng)
   match @stage {
     :cooling => @follow_tag()
     :catching => catching.step(edit @sample, @shielded, edit @sparks, edit @rng)
     :arranging => @tweezers.step(edit @sample, @wanted, edit @sparks)
   }
+}
+
+// The beams are off for arranging, so the cloud drifts away.
+pub fn World.beams(self) -> List<Beam> {
+  claim every laser in @optics.lasers {
+    if @power_of(laser) > 0 and @stage != :arranging {
+      any beam in result { identical(beam, @optics.beam_of(laser)) }
+    }
+  }
+
+  if @stage == :arranging { [] } else { @optics.beams() }
+}
+
+// How brightly a laser is drawn, from 0 to 1.
+pub fn World.power_of(self, laser: Laser) -> F32 {
+  if laser.is_on { 1 - @dimming } else { 0 }
 }
 
 fn World.follow_tag(edit self) {
@@ -99,6 +134,8 @@ fn World.follow_tag(edit self) {
 pub fn World.enter(edit self, stage: Stage) {
   claim @atom_count() == (old self).atom_count()
   claim @stage == stage and @wanted == old @wanted
+
+  claim @sample.keeps_flying(old @sample)
 
   // Only going back to cooling lets any atom go.
   claim if stage != :cooling { identical(@sample, old @sample) }
@@ -134,6 +171,8 @@ pub fn World.enter(edit self, stage: Stage) {
 pub fn World.release_spares(edit self) {
   claim @atom_count() == (old self).atom_count()
   claim @stage == old @stage and @wanted == old @wanted and @shielded == old @shielded
+
+  claim @sample.keeps_flying(old @sample)
 
   // Every spare goes, and every atom of the picture stays.
   claim every site: Site {

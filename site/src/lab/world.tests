@@ -20,6 +20,19 @@ test "a cold cloud fills about half of the traps, which let go when they're swit
   expect world.sample.flying.size == 1500
 }
 
+test "the beams stop pushing as arranging begins, and are dark half a second later" {
+  var world = World(1, atom_count: 300)
+  run_for(edit world, 1)
+  expect world.sample.flying.any(atom => atom.absorbed is not none)
+  world.enter(:arranging)
+  for _ in 0..=steps_per_second / 2 {
+    world.step()
+    expect world.sample.flying.all(atom => atom.absorbed is none)
+  }
+
+  expect world.optics.lasers.all(laser => world.power_of(laser) == 0)
+}
+
 test "hot atoms are too fast to catch" {
   var world = World(1)
   world.optics.lasers = []

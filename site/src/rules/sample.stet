@@ -35,6 +35,12 @@ pub spec fn Sample.flying_follows(self, before: Sample, beams: [Beam]) -> Bool {
     and every i, atom in @flying { atom.follows(before.flying[i], beams) }
 }
 
+// The atoms that were flying are untouched, though others may have joined them.
+pub spec fn Sample.keeps_flying(self, before: Sample) -> Bool {
+  @flying.size >= before.flying.size
+    and every i, atom in before.flying { identical(@flying[i], atom) }
+}
+
 // A flying atom falls into a trap. If there's one there already, the light makes the two collide,
 // and they fly off in opposite directions, with the momentum `apart`. That's what leaves holes.
 pub fn Sample.fall_in(edit self, index: Size, site: Site, apart: Momentum) {
