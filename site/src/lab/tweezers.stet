@@ -2,16 +2,43 @@
 // start early if its route shares no trap with an unfinished one that was planned before it.
 import shading { Vec2 }
 import ../rules/grid { Pattern, Site }
+import ../rules/move { Move, is_clear_route }
 import ../rules/plan { Plan }
 import ../rules/sample { Sample }
 import ./sparks { Spark }
+
+part proofs/tweezers
 
 const tweezer_count = 5
 const steps_per_beat = 9
 
 // What's left of a move. The atom belongs to the first site of `route`, and during this beat it
 // glides there from `came_from`. That's none until a tweezer has taken hold of it.
-pub data Job { route: List<Site>, came_from: Site? = none }
+pub data Job { route: List<Site>, came_from: Site? = none } where route.size >= 1
+
+spec fn Job.is_apart_from(self, other: Job) -> Bool {
+  every site in @route { not other.route.has(site) }
+}
+
+// Which traps would be full if these jobs were finished one after another.
+spec fn after(jobs: [Job], held: Pattern) -> [Bool] {
+  claim result.size == grid.site_count
+
+  last = jobs.last() else return held
+  after(jobs[..jobs.size - 1], held)
+    .with_item_at(last.route[0], false)
+    .with_item_at(last.route[last.route.size - 1], true)
+}
+
+// Each job is clear once the earlier ones are done, and none has started before those that share a
+// trap with it.
+spec fn are_clear(jobs: [Job], held: Pattern) -> Bool {
+  last = jobs.last() else return true
+  earlier = jobs[..jobs.size - 1]
+  are_clear(earlier, held)
+    and is_clear_route(last.route, after(earlier, held))
+    and (last.came_from is none or every job in earlier { job.is_apart_from(last) })
+}
 
 // `planned_for` is the picture that the jobs will make, if they're a whole plan.
 pub type Tweezers {
@@ -19,10 +46,20 @@ pub type Tweezers {
   planned_for: Pattern? = none,
   steps_into_beat: Int = 0,
 }
+  claim 0 <= @steps_into_beat < steps_per_beat
 
 // The plan rests on the traps staying as they are, so make new tweezers if anything else has
 // changed them.
-pub fn Tweezers.new() -> Tweezers { Tweezers {} }
+pub fn Tweezers.new() -> Tweezers {
+  claim result.is_unused()
+
+  Tweezers {}
+}
+
+pub spec fn Tweezers.is_unused(self) -> Bool { @jobs.is_empty() and @planned_for is none }
+
+// What the tweezers rely on, and keep true, of the traps that are full.
+pub spec fn Tweezers.fit(self, held: Pattern) -> Bool { are_clear(@jobs, held) }
 
 // Where a job's tweezer is now, if it has one.
 pub fn Tweezers.place_of(self, job: Job) -> Vec2? {
@@ -31,44 +68,80 @@ pub fn Tweezers.place_of(self, job: Job) -> Vec2? {
 }
 
 pub fn Tweezers.step(edit self, edit sample: Sample, wanted: Pattern, edit sparks: List<Spark>) {
+  proved require @fit(sample.held)
+  claim @fit(sample.held)
+  claim sample.total == old sample.total and identical(sample.flying, old sample.flying)
+
+  // No hop is ever blocked.
+  claim never panics
+
   @steps_into_beat = (@steps_into_beat + 1) % steps_per_beat
   if @steps_into_beat != 0 { return }
-  @let_go(edit sparks)
+  @let_go(proof_only(sample.held), edit sparks)
   if wanted != @planned_for { @replan(sample.held, wanted) }
   @carry(edit sample)
-  @take_hold()
+  @take_hold(proof_only(sample.held))
 }
 
-fn Tweezers.let_go(edit self, edit sparks: List<Spark>) {
+fn Tweezers.let_go(edit self, held: ProofOnly<Pattern>, edit sparks: List<Spark>) {
+  proved require are_clear(@jobs, held)
+  claim are_clear(@jobs, held) and every job in @jobs { job.route.size > 1 }
+
   for job in @jobs {
     if job.route is [end] { sparks.push(Spark(end, :placed)) }
   }
 
+  proof finished_jobs_can_go(@jobs, held)
   @jobs.retain(job => job.route.size > 1)
 }
 
 // The moves that are under way are finished first, so that no atom is dropped halfway.
 fn Tweezers.replan(edit self, held: Pattern, wanted: Pattern) {
+  proved require are_clear(@jobs, held) and every job in @jobs { job.route.size > 1 }
+  claim are_clear(@jobs, held) and every job in @jobs { job.route.size > 1 }
+
+  proof waiting_jobs_can_go(@jobs, held)
   @jobs.retain(job => job.came_from is not none)
   @planned_for = none
   if not @jobs.is_empty() { return }
-  @jobs = Plan(held, wanted).moves.map(move => Job { route: move.route })
+  moves = Plan(held, wanted).moves
+  @jobs = moves.map(move => Job { route: move.route })
+  proof a_plan_is_clear(moves, @jobs, held)
   @planned_for = wanted
 }
 
 fn Tweezers.carry(edit self, edit sample: Sample) {
-  for edit job in @jobs {
-    if job.came_from is none { continue }
+  proved require are_clear(@jobs, sample.held) and every job in @jobs { job.route.size > 1 }
+  claim are_clear(@jobs, sample.held)
+  claim sample.total == old sample.total and identical(sample.flying, old sample.flying)
+
+  for k in 0..@jobs.size {
+    invariant @jobs.size == old @jobs.size and are_clear(@jobs, sample.held)
+    invariant every i in k..@jobs.size { identical(@jobs[i], (old @jobs)[i]) }
+
+    if @jobs[k].came_from is none { continue }
+    spec (jobs, held) = (@jobs, sample.held)
+    proof a_started_job_is_clear(jobs, held, k)
+    edit job = @jobs[k]
     from = job.route.remove(0)
     if not sample.hop(from, job.route[0]) { panic("a planned route was blocked") }
     job.came_from = from
+    proof a_hop_blocks_nothing(jobs, held, k, @jobs, sample.held)
   }
 }
 
-fn Tweezers.take_hold(edit self) {
+fn Tweezers.take_hold(edit self, held: ProofOnly<Pattern>) {
+  proved require are_clear(@jobs, held)
+  claim are_clear(@jobs, held)
+
   var idle = tweezer_count - @jobs.count(job => job.came_from is not none)
   var is_reserved = grid.blank()
-  for edit job in @jobs {
+  for k, edit job in @jobs {
+    invariant every i in 0..k { may_follow(@jobs[i], old @jobs, i) }
+    invariant every i in 0..k {
+      every site in (old @jobs)[i].route { is_reserved[site] }
+    }
+
     if job.came_from is none and idle > 0 and not job.route.any(site => is_reserved[site]) {
       job.came_from = job.route[0]
       idle -= 1
@@ -76,4 +149,6 @@ fn Tweezers.take_hold(edit self) {
 
     for site in job.route { is_reserved[site] = true }
   }
+
+  proof starting_blocks_nothing(old @jobs, @jobs, held)
 }

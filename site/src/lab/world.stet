@@ -42,6 +42,10 @@ pub type World {
 }
   claim 0 <= @dimming <= 1
 
+  // Only the tweezers change the traps while they have a plan, so nothing gets in its way.
+  claim @tweezers.fit(@sample.held)
+  claim @stage == :arranging or @tweezers.is_unused()
+
   // The traps are off for cooling.
   claim if @stage == :cooling {
     every site: Site { not @sample.held[site] }
@@ -191,5 +195,7 @@ pub fn World.placed(self) -> Int { grid.sites().count(site => @is_placed(site)) 
 fn World.is_placed(self, site: Site) -> Bool { @wanted[site] and @sample.held[site] }
 
 fn World.release(edit self, site: Site) {
+  proved require @tweezers.is_unused()
+
   @sample.release(site, cooling.thermal(released_momentum, edit @rng))
 }

@@ -7,12 +7,17 @@ pub data Move { route: List<Site> } where route.size >= 2
 pub fn Move.from(self) -> Site { @route[0] }
 pub fn Move.to(self) -> Site { @route[@route.size - 1] }
 
-// The move picks up an atom, skips no trap, and finds every trap after the first one empty.
-pub spec fn Move.is_clear(self, held: [Bool]) -> Bool {
-  held.size == grid.site_count and held[@route[0]] and every i in 1..@route.size {
-    grid.distance(@route[i - 1], @route[i]) == 1 and not held[@route[i]]
+// The route starts at an atom, skips no trap, visits none twice, and finds every trap after the
+// first one empty.
+pub spec fn is_clear_route(route: [Site], held: [Bool]) -> Bool {
+  held.size == grid.site_count and route.size > 0 and held[route[0]] and every i in 1..route.size {
+    grid.distance(route[i - 1], route[i]) == 1
+      and not held[route[i]]
+      and every j in 0..i { route[j] != route[i] }
   }
 }
+
+pub spec fn Move.is_clear(self, held: [Bool]) -> Bool { is_clear_route(@route, held) }
 
 // Looks from an empty trap toward a full one, and fetches the first atom that's in the way.
 pub fn Move.into(gap: Site, toward: Site, held: Pattern) -> Move {
@@ -22,6 +27,10 @@ pub fn Move.into(gap: Site, toward: Site, held: Pattern) -> Move {
 
   var route: List<Site> = [gap]
   while not held[route[0]] {
+    invariant every i, site in route {
+      grid.distance(site, toward) == grid.distance(route[0], toward) + i
+    }
+
     decreases grid.distance(route[0], toward)
 
     route.insert(0, step(route[0], toward, held))

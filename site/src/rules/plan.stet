@@ -3,7 +3,7 @@ import ./grid { Pattern, Site }
 import ./move { Move }
 
 // Which traps are full once these moves have been made, in order.
-spec fn after(moves: [Move], held: Pattern) -> [Bool] {
+pub spec fn after(moves: [Move], held: Pattern) -> [Bool] {
   claim result.size == grid.site_count
 
   last = moves.last() else return held
@@ -13,7 +13,7 @@ spec fn after(moves: [Move], held: Pattern) -> [Bool] {
 }
 
 // Each move is clear of the atoms as the earlier moves have left them.
-spec fn are_clear(moves: [Move], held: Pattern) -> Bool {
+pub spec fn are_clear(moves: [Move], held: Pattern) -> Bool {
   last = moves.last() else return true
   earlier = moves[..moves.size - 1]
   are_clear(earlier, held) and last.is_clear(after(earlier, held))
@@ -58,7 +58,7 @@ pub fn Plan.new(held: Pattern, wanted: Pattern) -> Plan {
   plan
 }
 
-spec fn is_within(part: Pattern, whole: Pattern) -> Bool {
+pub spec fn is_within(part: Pattern, whole: Pattern) -> Bool {
   every site: Site {
     if part[site] { whole[site] }
   }
