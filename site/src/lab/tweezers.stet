@@ -47,6 +47,7 @@ pub type Tweezers {
   steps_into_beat: Int = 0,
 }
   claim 0 <= @steps_into_beat < steps_per_beat
+  claim @jobs.count(job => job.came_from is not none) <= tweezer_count
 
 // The plan rests on the traps staying as they are, so make new tweezers if anything else has
 // changed them.
@@ -59,12 +60,62 @@ pub fn Tweezers.new() -> Tweezers {
 pub spec fn Tweezers.is_unused(self) -> Bool { @jobs.is_empty() and @planned_for is none }
 
 // What the tweezers rely on, and keep true, of the traps that are full.
-pub spec fn Tweezers.fit(self, held: Pattern) -> Bool { are_clear(@jobs, held) }
+pub spec fn Tweezers.fit(self, held: Pattern) -> Bool {
+  are_clear(@jobs, held) and are_gliding(@jobs, held)
+}
+
+// A tweezer holds its atom still, or has brought it from a trap next door that's now empty. No two
+// have come from the same trap.
+spec fn are_gliding(jobs: [Job], held: Pattern) -> Bool {
+  every k, job in jobs {
+    if job.came_from is some(from) and from != job.route[0] {
+      grid.distance(from, job.route[0]) == 1
+        and not held[from]
+        and every i in 0..k { jobs[i].came_from != from }
+    }
+  }
+}
+
+// Two tweezers never touch the same trap in a beat, whether to leave it or to reach it.
+pub proof fn tweezers_never_meet(tweezers: Tweezers, held: Pattern, first: Int, second: Int) {
+  require tweezers.fit(held), 0 <= first < second < tweezers.jobs.size
+
+  spec (a, b) = (tweezers.jobs[first], tweezers.jobs[second])
+  claim if a.came_from is some(a_from) and b.came_from is some(b_from) {
+    a_from != b_from and a_from != b.route[0] and a.route[0] != b_from and a.route[0] != b.route[0]
+  }
+
+  if a.came_from is not none { a_started_job_is_clear(tweezers.jobs, held, first) }
+  if b.came_from is not none { a_started_job_is_clear(tweezers.jobs, held, second) }
+}
+
+// Wherever a tweezer is drawn, it has an atom, and is a spacing away from every other full trap.
+pub proof fn a_tweezer_passes_no_full_trap(tweezers: Tweezers, held: Pattern, k: Int, other: Site) {
+  require tweezers.fit(held), 0 <= k < tweezers.jobs.size
+
+  spec job = tweezers.jobs[k]
+  claim if tweezers.place_of(job) is some(at) {
+    held[job.route[0]]
+      and (other == job.route[0] or not held[other] or grid.spacings_from(other, at) > 0.99)
+  }
+
+  if job.came_from is some(from) {
+    a_started_job_is_clear(tweezers.jobs, held, k)
+    if held[other] and other != job.route[0] {
+      grid.a_hop_passes_no_trap(from, job.route[0], tweezers.progress(), other)
+    }
+  }
+}
 
 // Where a job's tweezer is now, if it has one.
 pub fn Tweezers.place_of(self, job: Job) -> Vec2? {
-  progress = F32(@steps_into_beat) / F32(steps_per_beat)
-  grid.between(try job.came_from, job.route[0], progress)
+  grid.between(try job.came_from, job.route[0], @progress())
+}
+
+fn Tweezers.progress(self) -> F32 {
+  claim 0 <= result <= 1
+
+  F32(@steps_into_beat) / F32(steps_per_beat)
 }
 
 pub fn Tweezers.step(edit self, edit sample: Sample, wanted: Pattern, edit sparks: List<Spark>) {
@@ -112,31 +163,37 @@ fn Tweezers.replan(edit self, held: Pattern, wanted: Pattern) {
 
 fn Tweezers.carry(edit self, edit sample: Sample) {
   proved require are_clear(@jobs, sample.held) and every job in @jobs { job.route.size > 1 }
-  claim are_clear(@jobs, sample.held)
+  claim are_clear(@jobs, sample.held) and are_gliding(@jobs, sample.held)
   claim sample.total == old sample.total and identical(sample.flying, old sample.flying)
 
   for k in 0..@jobs.size {
     invariant @jobs.size == old @jobs.size and are_clear(@jobs, sample.held)
     invariant every i in k..@jobs.size { identical(@jobs[i], (old @jobs)[i]) }
+    invariant every i in 0..k { has_hopped(@jobs[i], (old @jobs)[i], sample.held) }
 
     if @jobs[k].came_from is none { continue }
     spec (jobs, held) = (@jobs, sample.held)
     proof a_started_job_is_clear(jobs, held, k)
+    proof a_started_job_is_clear(old @jobs, old sample.held, k)
     edit job = @jobs[k]
     from = job.route.remove(0)
     if not sample.hop(from, job.route[0]) { panic("a planned route was blocked") }
     job.came_from = from
     proof a_hop_blocks_nothing(jobs, held, k, @jobs, sample.held)
   }
+
+  proof hopped_jobs_glide(old @jobs, old sample.held, @jobs, sample.held)
 }
 
 fn Tweezers.take_hold(edit self, held: ProofOnly<Pattern>) {
-  proved require are_clear(@jobs, held)
-  claim are_clear(@jobs, held)
+  proved require @fit(held)
+  claim @fit(held)
 
   var idle = tweezer_count - @jobs.count(job => job.came_from is not none)
   var is_reserved = grid.blank()
   for k, edit job in @jobs {
+    invariant idle >= 0
+      and idle + @jobs.count(other => other.came_from is not none) == tweezer_count
     invariant every i in 0..k { may_follow(@jobs[i], old @jobs, i) }
     invariant every i in 0..k {
       every site in (old @jobs)[i].route { is_reserved[site] }
@@ -151,4 +208,5 @@ fn Tweezers.take_hold(edit self, held: ProofOnly<Pattern>) {
   }
 
   proof starting_blocks_nothing(old @jobs, @jobs, held)
+  proof started_jobs_glide(old @jobs, @jobs, held)
 }

@@ -46,7 +46,7 @@ pub fn place(site: Site) -> Vec2 {
 pub fn between(from: Site, to: Site, progress: F32) -> Vec2 { place(from).mix(place(to), progress) }
 
 // How far a trap stands from a place, in spacings.
-spec fn spacings_from(site: Site, at: Vec2) -> F32 { (place(site) - at).length() / spacing }
+pub spec fn spacings_from(site: Site, at: Vec2) -> F32 { (place(site) - at).length() / spacing }
 
 // The claims about moves take a `distance` of 1 to mean next door. That's true of just the traps
 // that stand one spacing apart, and any other two are at least a diagonal apart.

@@ -119,3 +119,35 @@ proof fn starting_blocks_nothing(jobs: [Job], now: [Job], held: Pattern) {
     starting_blocks_nothing(jobs[..jobs.size - 1], now[..now.size - 1], held)
   }
 }
+
+// A job that had started has gone one trap further, and the trap that it left is still empty.
+spec fn has_hopped(job: Job, before: Job, held: Pattern) -> Bool {
+  if before.came_from is none { return identical(job, before) }
+  job.came_from == before.route[0] and job.route == before.route[1..] and not held[before.route[0]]
+}
+
+proof fn hopped_jobs_glide(jobs: [Job], held: Pattern, now: [Job], now_held: Pattern) {
+  require are_clear(jobs, held), now.size == jobs.size
+  require every k, job in now { has_hopped(job, jobs[k], now_held) }
+  claim are_gliding(now, now_held)
+
+  prove every k, job in jobs {
+    if job.came_from is not none {
+      is_clear_route(job.route, held) and every i in 0..k { jobs[i].route[0] != job.route[0] }
+    }
+  } by {
+    a_started_job_is_clear(jobs, held, k)
+  }
+}
+
+proof fn started_jobs_glide(jobs: [Job], now: [Job], held: Pattern) {
+  require are_gliding(jobs, held), are_clear(now, held), now.size == jobs.size
+  require every k, job in now { may_follow(job, jobs, k) }
+  claim are_gliding(now, held)
+
+  prove every k, job in now {
+    if job.came_from is not none { held[job.route[0]] }
+  } by {
+    a_started_job_is_clear(now, held, k)
+  }
+}
