@@ -61,7 +61,39 @@ pub spec fn Tweezers.is_unused(self) -> Bool { @jobs.is_empty() and @planned_for
 
 // What the tweezers rely on, and keep true, of the traps that are full.
 pub spec fn Tweezers.fit(self, held: Pattern) -> Bool {
-  are_clear(@jobs, held) and are_gliding(@jobs, held)
+  are_clear(@jobs, held) and are_gliding(@jobs, held) and @are_on_course(held) and @are_at_work()
+}
+
+spec fn Tweezers.are_on_course(self, held: Pattern) -> Bool {
+  if @planned_for is some(picture) { plan.is_best(after(@jobs, held), picture) }
+}
+
+spec fn Tweezers.are_at_work(self) -> Bool {
+  @jobs.is_empty() or any job in @jobs { job.came_from is not none }
+}
+
+spec fn sites_left(jobs: [Job]) -> Int { jobs.sum(job => job.route.size) }
+
+// The jobs are all done within this many steps.
+spec fn Tweezers.steps_left(self) -> Int {
+  claim result > 0
+
+  (sites_left(@jobs) + 1) * steps_per_beat - @steps_into_beat
+}
+
+// While a picture stays the same, the tweezers plan for it just once. Every other step brings the
+// end of their jobs nearer, until they rest with the picture filled or every atom in it.
+pub spec fn Tweezers.have_advanced(self, before: Tweezers, held: Pattern, wanted: Pattern) -> Bool {
+  if before.planned_for != wanted {
+    return @planned_for == wanted or @steps_left() < before.steps_left()
+  }
+
+  @planned_for == wanted
+    and if @jobs.is_empty() {
+      plan.is_best(held, wanted)
+    } else {
+      @steps_left() < before.steps_left()
+    }
 }
 
 // A tweezer holds its atom still, or has brought it from a trap next door that's now empty. No two
@@ -120,7 +152,7 @@ fn Tweezers.progress(self) -> F32 {
 
 pub fn Tweezers.step(edit self, edit sample: Sample, wanted: Pattern, edit sparks: List<Spark>) {
   proved require @fit(sample.held)
-  claim @fit(sample.held)
+  claim @fit(sample.held) and @have_advanced(old self, sample.held, wanted)
   claim sample.total == old sample.total and identical(sample.flying, old sample.flying)
 
   // No hop is ever blocked.
@@ -137,12 +169,16 @@ pub fn Tweezers.step(edit self, edit sample: Sample, wanted: Pattern, edit spark
 fn Tweezers.let_go(edit self, held: ProofOnly<Pattern>, edit sparks: List<Spark>) {
   proved require are_clear(@jobs, held)
   claim are_clear(@jobs, held) and every job in @jobs { job.route.size > 1 }
+  claim after(@jobs, held) == after(old @jobs, held)
+  claim identical(self, Tweezers { ..old self, jobs: @jobs })
+  claim identical(@jobs, old @jobs) or sites_left(@jobs) < sites_left(old @jobs)
 
   for job in @jobs {
     if job.route is [end] { sparks.push(Spark(end, :placed)) }
   }
 
   proof finished_jobs_can_go(@jobs, held)
+  proof fewer_jobs_leave_less(@jobs, job => job.route.size > 1)
   @jobs.retain(job => job.route.size > 1)
 }
 
@@ -150,8 +186,14 @@ fn Tweezers.let_go(edit self, held: ProofOnly<Pattern>, edit sparks: List<Spark>
 fn Tweezers.replan(edit self, held: Pattern, wanted: Pattern) {
   proved require are_clear(@jobs, held) and every job in @jobs { job.route.size > 1 }
   claim are_clear(@jobs, held) and every job in @jobs { job.route.size > 1 }
+  claim @are_on_course(held) and @steps_into_beat == old @steps_into_beat
+  claim @planned_for == wanted
+    or identical(@jobs, old @jobs)
+    or sites_left(@jobs) < sites_left(old @jobs)
+  claim @planned_for == wanted or not @jobs.is_empty()
 
   proof waiting_jobs_can_go(@jobs, held)
+  proof fewer_jobs_leave_less(@jobs, job => job.came_from is not none)
   @jobs.retain(job => job.came_from is not none)
   @planned_for = none
   if not @jobs.is_empty() { return }
@@ -164,10 +206,19 @@ fn Tweezers.replan(edit self, held: Pattern, wanted: Pattern) {
 fn Tweezers.carry(edit self, edit sample: Sample) {
   proved require are_clear(@jobs, sample.held) and every job in @jobs { job.route.size > 1 }
   claim are_clear(@jobs, sample.held) and are_gliding(@jobs, sample.held)
+  claim after(@jobs, sample.held) == after(old @jobs, old sample.held)
+  claim @planned_for == old @planned_for
+    and @steps_into_beat == old @steps_into_beat
+    and @jobs.size == old @jobs.size
+  claim sites_left(@jobs)
+    == sites_left(old @jobs) - (old @jobs).count(job => job.came_from is not none)
   claim sample.total == old sample.total and identical(sample.flying, old sample.flying)
 
   for k in 0..@jobs.size {
     invariant @jobs.size == old @jobs.size and are_clear(@jobs, sample.held)
+    invariant after(@jobs, sample.held) == after(old @jobs, old sample.held)
+    invariant sites_left(@jobs)
+      == sites_left(old @jobs) - (old @jobs)[..k].count(job => job.came_from is not none)
     invariant every i in k..@jobs.size { identical(@jobs[i], (old @jobs)[i]) }
     invariant every i in 0..k { has_hopped(@jobs[i], (old @jobs)[i], sample.held) }
 
@@ -186,14 +237,24 @@ fn Tweezers.carry(edit self, edit sample: Sample) {
 }
 
 fn Tweezers.take_hold(edit self, held: ProofOnly<Pattern>) {
-  proved require @fit(held)
-  claim @fit(held)
+  proved require are_clear(@jobs, held) and are_gliding(@jobs, held) and @are_on_course(held)
+  claim @fit(held) and sites_left(@jobs) == sites_left(old @jobs)
+  claim @planned_for == old @planned_for
+    and @steps_into_beat == old @steps_into_beat
+    and @jobs.size == old @jobs.size
 
   var idle = tweezer_count - @jobs.count(job => job.came_from is not none)
   var is_reserved = grid.blank()
   for k, edit job in @jobs {
     invariant idle >= 0
       and idle + @jobs.count(other => other.came_from is not none) == tweezer_count
+    invariant if k == 0 {
+      every site: Site { not is_reserved[site] }
+    } else {
+      idle < tweezer_count
+    }
+
+    invariant sites_left(@jobs) == sites_left(old @jobs)
     invariant every i in 0..k { may_follow(@jobs[i], old @jobs, i) }
     invariant every i in 0..k {
       every site in (old @jobs)[i].route { is_reserved[site] }

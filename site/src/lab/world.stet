@@ -91,6 +91,11 @@ pub fn World.step(edit self) {
     }
   }
 
+  // Arranging always gets on with the picture.
+  claim if @stage == :arranging {
+    @tweezers.have_advanced(old @tweezers, @sample.held, @wanted)
+  }
+
   // A catch never knocks an atom out of a shielded trap.
   claim if @stage == :catching {
     every site: Site {

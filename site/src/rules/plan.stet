@@ -32,8 +32,7 @@ pub fn Plan.new(held: Pattern, wanted: Pattern) -> Plan {
   claim terminates
   claim result.start == held
 
-  // The picture is filled, unless every atom is already in it.
-  claim is_within(wanted, result.outcome) or is_within(result.outcome, wanted)
+  claim is_best(result.outcome, wanted)
   claim grid.count(result.outcome) == grid.count(held)
 
   // No part of the picture that was filled ends up empty.
@@ -58,8 +57,13 @@ pub fn Plan.new(held: Pattern, wanted: Pattern) -> Plan {
   plan
 }
 
-pub spec fn is_within(part: Pattern, whole: Pattern) -> Bool {
-  every site: Site {
+// The picture is filled, unless every atom is already in it.
+pub spec fn is_best(held: [Bool], wanted: Pattern) -> Bool {
+  is_within(wanted, held) or is_within(held, wanted)
+}
+
+spec fn is_within(part: [Bool], whole: [Bool]) -> Bool {
+  part.size == grid.site_count and whole.size == grid.site_count and every site: Site {
     if part[site] { whole[site] }
   }
 }

@@ -151,3 +151,14 @@ proof fn started_jobs_glide(jobs: [Job], now: [Job], held: Pattern) {
     a_started_job_is_clear(now, held, k)
   }
 }
+
+proof fn fewer_jobs_leave_less(jobs: [Job], is_kept: fn(Job) -> Bool) {
+  claim identical(jobs.filter(is_kept), jobs) or sites_left(jobs.filter(is_kept)) < sites_left(jobs)
+
+  if jobs.last() is some(last) {
+    spec earlier = jobs[..jobs.size - 1]
+    fewer_jobs_leave_less(earlier, is_kept)
+    prove identical(jobs, earlier + [last])
+    filter_join(earlier, [last], is_kept)
+  }
+}
