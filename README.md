@@ -35,7 +35,9 @@ The page has only been seen on a GPU that's drawn in software, so its frame rate
 
 ## What's simplified
 
-Absorption falls off smoothly as light goes out of tune, so an atom that isn't flying toward a red beam still takes a flash now and then. A magnetic field, centered where the beams are aimed, gathers the slow atoms. Temperatures are those of sodium with the same momenta, but sizes, times and colors are chosen for the eye. A trap simply stops the atom that it catches, and gives it a random push when it lets go.
+SPEC.md has only the atoms that fly toward a beam absorb it, but here that's true of most flashes, and not all. Absorption falls off smoothly as light goes out of tune, so some flashes go to an atom that isn't flying toward the beam, and speed it up. In a hot swarm that's 10 to 15% of the flashes at a tuning of 36 to the red, 20 to 30% at 12, and nearly half close to resonance. In a cold cloud it's about 40% at 12.
+
+A magnetic field, centered where the beams are aimed, gathers the slow atoms. Temperatures are those of sodium with the same momenta, but sizes, times and colors are chosen for the eye. A trap simply stops the atom that it catches, and gives it a random push when it lets go.
 
 ## The code
 

@@ -1,6 +1,6 @@
 // Doppler cooling. An atom that flies toward a beam sees its light as bluer than it is. So a beam
-// that's tuned to the red is absorbed by the atoms that fly toward it, and each flash slows them.
-// Detunings and momenta are both measured in units of one flash.
+// that's tuned to the red is absorbed mostly by the atoms that fly toward it, and each flash slows
+// them. Detunings and momenta are both measured in units of one flash.
 import math { tau }
 import random { Rng }
 import shading { clamp, direction, ln, vec2 }

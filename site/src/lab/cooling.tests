@@ -1,8 +1,8 @@
 import shading { Vec2 }
 
-fn hot_swarm() -> List<Atom> {
+fn hot_swarm(count: Size = 200) -> List<Atom> {
   var rng = random.new(1)
-  List.filled_by(200, _ => hot_atom(edit rng))
+  List.filled_by(count, _ => hot_atom(edit rng))
 }
 
 fn lit_for(seconds: Int, optics: Optics, take atoms: List<Atom>) -> List<Atom> {
@@ -65,4 +65,29 @@ test "twisted beams spin the cloud, clockwise for a twist to the right" {
   twist = F32(each(-20, 20))
   whirl = lit_for(10, Optics { ..tuned(-10), twist }, cold_cloud())
   expect whirl.count(atom => atom.at.cross(atom.momentum.in_units()) * twist > 0) > 180
+}
+
+// Of the flashes that a swarm absorbs in its next step, the percentage that go to atoms which
+// aren't flying toward the beam.
+fn percent_not_head_on(optics: Optics, atoms: List<Atom>) -> Int {
+  var rng = random.new(3), flashes = 0, others = 0
+  for _ in 0..200 {
+    var sample = Sample(atoms)
+    step(edit sample, optics, optics.beams(), edit rng)
+    for k, atom in sample.flying {
+      flash = atom.absorbed else continue
+      flashes += 1
+      if atoms[k].momentum.in_units().dot(flash.direction()) >= 0 { others += 1 }
+    }
+  }
+
+  100 * others / flashes
+}
+
+test "most flashes are met head on, but the rest are as common as README.md says" {
+  swarm = hot_swarm(count: 3000)
+  expect 10 <= percent_not_head_on(tuned(-36), swarm) <= 15
+  expect 20 <= percent_not_head_on(tuned(-12), swarm) <= 30
+  expect 35 <= percent_not_head_on(tuned(-12), cold_cloud()) <= 45
+  expect 45 <= percent_not_head_on(tuned(-1), swarm) <= 50
 }

@@ -9,7 +9,7 @@ pub view CoolingControls() {
   live twist = session.world.optics.twist.round().to_int_clamped()
 
   <p>
-    "Light that's tuned to the red is absorbed by atoms that fly toward it, and each flash pushes them back by one unit."
+    "Light that's tuned to the red is absorbed mostly by atoms that fly toward it, and each flash pushes them back by one unit."
   </p>
   <Tuner/>
   <label>
