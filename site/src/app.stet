@@ -7,6 +7,9 @@ import ./lab/world { steps_per_second }
 import ./panel/panel { Panel }
 import ./session
 
+// README.md calls the claims proved, so none may be left to tests.
+must be proved
+
 const step_ms = 1000.0 / F64(steps_per_second)
 
 var screen: HTMLCanvasElement? = none

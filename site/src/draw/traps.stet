@@ -4,8 +4,9 @@ import graphics { RenderPass }
 import shading { Quad, Rgb, Rgba, Vec2, abs, exp, noise, smoothstep, vec2, white }
 import ../lab/catching { trap_radius }
 import ../lab/sparks { Spark }
+import ../lab/tweezers
 import ../lab/world { World }
-import ../rules/grid
+import ../rules/grid { Site }
 import ./lens { Lens }
 import ./palette
 
@@ -54,6 +55,9 @@ fn Trap.color_at(self, at: Vec2, lens: Lens) -> Rgba {
 }
 
 fn beads(world: World) -> List<Bead> {
+  // Each held atom is drawn once, whether or not it's being carried.
+  claim result.size == grid.count(world.sample.held)
+
   // The spares are dimmed along with the beams, so that the picture stands out.
   spare = palette.spare * (1 - 0.86 * world.dimming)
   var found: List<Bead?> = grid.sites().map(site => {
@@ -61,8 +65,12 @@ fn beads(world: World) -> List<Bead> {
     if world.sample.held[site] { some(Bead { at: grid.place(site), color }) } else { none }
   })
 
-  for job in world.tweezers.jobs {
+  for k, job in world.tweezers.jobs {
+    invariant found.size == grid.site_count
+      and every site: Site { (found[site] is not none) == world.sample.held[site] }
+
     at = world.tweezers.place_of(job) else continue
+    proof tweezers.a_tweezer_passes_no_full_trap(world.tweezers, world.sample.held, k, job.route[0])
     found[job.route[0]] = Bead { at, color: white }
   }
 
