@@ -143,7 +143,6 @@ fn World.follow_tag(edit self) {
 pub fn World.enter(edit self, stage: Stage) {
   claim @atom_count() == (old self).atom_count()
   claim @stage == stage and @wanted == old @wanted
-
   claim @sample.keeps_flying(old @sample)
 
   // Only going back to cooling lets any atom go.
@@ -180,7 +179,6 @@ pub fn World.enter(edit self, stage: Stage) {
 pub fn World.release_spares(edit self) {
   claim @atom_count() == (old self).atom_count()
   claim @stage == old @stage and @wanted == old @wanted and @shielded == old @shielded
-
   claim @sample.keeps_flying(old @sample)
 
   // Every spare goes, and every atom of the picture stays.
