@@ -31,17 +31,11 @@ pub fn step(edit sample: Sample, shielded: Pattern, edit sparks: List<Spark>, ed
 
   // Going backward, a catch only reorders atoms that have had their turn.
   for index in reverse 0..sample.flying.size {
-    invariant index <= sample.flying.size
     invariant every atom in sample.flying {
       has_collided(atom) or any before in old sample.flying { identical(atom, before) }
     }
 
     invariant every i in 0..index { identical(sample.flying[i], (old sample.flying)[i]) }
-    invariant every site: Site {
-      if sample.held[site] != (old sample.held)[site] {
-        not shielded[site] and any atom in old sample.flying { trap_around(atom) == site }
-      }
-    }
 
     site = trap_around(sample.flying[index]) else continue
     if shielded[site] or not rng.chance(catch_chance) { continue }

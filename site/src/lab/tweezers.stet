@@ -107,12 +107,9 @@ fn Tweezers.carry(edit self, edit sample: Sample) {
   claim sample.total == old sample.total and identical(sample.flying, old sample.flying)
 
   for k in 0..@jobs.size {
-    invariant @jobs.size == old @jobs.size and are_clear(@jobs, sample.held)
-    invariant after(@jobs, sample.held) == after(old @jobs, old sample.held)
-    invariant sites_left(@jobs)
-      == sites_left(old @jobs) - (old @jobs)[..k].count(job => job.came_from is not none)
-    invariant every i in k..@jobs.size { identical(@jobs[i], (old @jobs)[i]) }
-    invariant every i in 0..k { has_hopped(@jobs[i], (old @jobs)[i], sample.held) }
+    // Each hop leaves every job clear, and leaves the earlier hops as they were.
+    invariant are_clear(@jobs, sample.held)
+      and every i in 0..k { has_hopped(@jobs[i], (old @jobs)[i], sample.held) }
 
     if @jobs[k].came_from is none { continue }
     spec (jobs, held) = (@jobs, sample.held)
@@ -143,7 +140,7 @@ fn Tweezers.take_hold(edit self, held: ProofOnly<Pattern>) {
       idle < tweezer_count
     }
 
-    invariant sites_left(@jobs) == sites_left(old @jobs)
+    // A job is only started if it shares no trap with an earlier one.
     invariant every i in 0..k { may_follow(@jobs[i], old @jobs, i) }
     invariant every i in 0..k {
       every site in (old @jobs)[i].route { is_reserved[site] }

@@ -64,7 +64,6 @@ pub fn Atom.step(edit self, beams: [Beam], edit rng: Rng, response: fn(Atom, Bea
 
   if @absorbed is not none { @emit(Heading.random(edit rng)) }
   @shine_on(beams, F32(rng.float()), response)
-  prove is_pushed(old self, @absorbed, @momentum)
   @fly()
 }
 

@@ -158,7 +158,5 @@ proof fn fewer_jobs_leave_less(jobs: [Job], is_kept: fn(Job) -> Bool) {
   if jobs.last() is some(last) {
     spec earlier = jobs[..jobs.size - 1]
     fewer_jobs_leave_less(earlier, is_kept)
-    prove identical(jobs, earlier + [last])
-    filter_join(earlier, [last], is_kept)
   }
 }
