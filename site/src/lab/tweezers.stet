@@ -52,6 +52,7 @@ pub fn Tweezers.step(edit self, edit sample: Sample, wanted: Pattern, edit spark
 
   // So no hop is ever blocked.
   claim never panics
+  claim terminates
 
   @steps_into_beat = (@steps_into_beat + 1) % steps_per_beat
   if @steps_into_beat != 0 { return }
