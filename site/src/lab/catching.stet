@@ -51,7 +51,7 @@ pub spec fn has_collided(atom: Atom) -> Bool {
 }
 
 // The trap that could catch this atom now.
-fn trap_around(atom: Atom) -> Site? {
+pub fn trap_around(atom: Atom) -> Site? {
   claim if result is some(site) {
     (atom.at - grid.place(site)).length() < trap_radius
       and atom.momentum.in_units().length() < trap_depth

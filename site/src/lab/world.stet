@@ -1,6 +1,7 @@
 // The whole experiment, which moves on 60 steps a second.
 import random { Rng }
 import shading { Vec2, saturate }
+import ../rules/atom { Atom }
 import ../rules/beam { Beam }
 import ../rules/grid { Pattern, Site }
 import ../rules/sample { Sample }
@@ -100,6 +101,16 @@ pub fn World.step(edit self) {
   claim if @stage == :catching {
     every site: Site {
       if @shielded[site] { @sample.held[site] == (old @sample.held)[site] }
+    }
+  }
+
+  // Any other trap changes only if a slow atom has just flown into it.
+  claim every site: Site {
+    if @stage == :catching and @sample.held[site] != (old @sample.held)[site] {
+      any atom: Atom {
+        catching.trap_around(atom) == site
+          and any before in old @sample.flying { atom.follows(before, @beams()) }
+      }
     }
   }
 
