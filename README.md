@@ -14,22 +14,29 @@ It needs a browser that has WebGPU.
 
 ## The rules
 
-These are proved.
+These are proved, for the world that the page runs.
 
-- **Each absorbed flash changes an atom's momentum by exactly one unit, along the beam.** When the beams shine on an atom, it gets one flash from one of them, or nothing. The flash that it gives off kicks it back by one unit too. Momentum is kept in whole numbers, and light travels in the 324 directions for which one unit comes out exact.
-- **A bounce off a wall never changes an atom's speed.**
-- **A trap keeps at most one atom, and no atom is lost or made.** An atom that falls into a full trap empties it, and the flying and trapped atoms always add up to the same total.
-- **A planned move never passes through an occupied trap.** It starts at an atom, and goes from neighbor to neighbor through traps that are empty once the earlier moves have been made.
-- **A plan fills the whole picture, or else uses every trapped atom.** Planning always ends, and no part of the picture that was filled ends up empty.
-- **A carried atom can only hop into an empty trap next door.**
+- **Each absorbed flash changes an atom's momentum by exactly one unit, along the beam.** In each step of the world, a flying atom absorbs one flash from a beam that it's in, or none. The flash that it gives off in the next step kicks it back by one unit too. Only a wall or a trap changes its momentum otherwise. Momentum is kept in whole numbers, and light travels only in directions for which one unit comes out exact.
+- **Atoms are pushed only by lasers that are lit.** Each beam comes from a laser that's switched on, and the drawing is given that beam's source and direction, and a power above zero. No beam shines during Arrange, though they take half a second to fade from sight.
+- **An atom bounces only at a wall, and a bounce never changes its speed.**
+- **A trap keeps at most one atom, and no atom is lost or made.** An atom that falls into a full trap empties it. The flying and trapped atoms add up to the same total after a step, a change of stage, letting the spares go, and anything that the pointer or the tour does. The drawing is given as many trapped atoms as there are.
+- **A catch never knocks an atom out of the picture.** Every atom that's in the picture when Catch begins is shielded until it ends. One that a tweezer was still carrying there isn't. Any other trap changes only when a slow atom is inside it.
+- **Letting the spares go frees every spare, and no atom of the picture.** Returning to Cool empties every trap, and no other change of stage touches an atom.
+- **A planned move never passes through an occupied trap.** It starts at an atom, and goes from neighbor to neighbor through traps that are empty once the earlier moves have been made. Neighbors are just the traps that stand one spacing apart, along a row or a column.
+- **That holds with up to five moves under way at once,** however the picture or the stage changes. No hop is ever blocked, no two tweezers touch the same trap, and a carried atom stays a spacing away from every other full trap, give or take 1%.
+- **A plan fills the whole picture, or else uses every trapped atom.** Planning always ends, and no part of the picture that was filled is empty at the plan's end.
+- **The tweezers finish.** If the picture is left alone during Arrange, each step brings them nearer to rest, and they rest only when it's filled or every trapped atom is in it.
+
+The proofs stop at the world's state, and at the lists of lasers and trapped atoms that go to the GPU. They don't cover the shaders, the panel, or session.stet, which passes on the visitor's input and makes a new world for "Start over". Apart from the tweezers' work, they don't rule out a panic. They'd also hold if no atom ever absorbed a flash or fell into a trap.
 
 These are only tested.
 
-- The tweezers make up to five of a plan's moves at once. They never meet, and they finish the picture even if it changes under them. Each hop is also checked as it's made, and a blocked one would be a panic.
-- Which atoms absorb a flash, and so that red light cools, blue light heats, and the cloud follows the aim.
-- Atoms stay inside the chamber, hot ones aren't caught, and about half of the traps fill.
-- The grid's geometry, which says which traps are neighbors, and on which the proofs about moves rely.
-- The controls, the tour and the page's figures work, and the beams, atoms, traps and tweezers are drawn where the world has them.
+- How likely an atom is to absorb a flash, and so that red light cools, blue light heats, and the cloud follows the aim. The shares under "What's simplified" are tested too.
+- There are 324 directions for light, and they balance.
+- Atoms stay inside the chamber, a hot swarm is too fast to catch, and about half of the traps fill.
+- Five tweezers do work together when they can, and a hole is filled from the nearest spare.
+- The beams are drawn dark once they've faded for Arrange.
+- The controls, the tour and the page's figures work, a stroke marks the traps under it, and the beams, atoms, traps and tweezers appear where the world has them.
 
 The page has only been seen on a GPU that's drawn in software, so its frame rate on a real one hasn't been measured.
 
@@ -43,8 +50,8 @@ A magnetic field, centered where the beams are aimed, gathers the slow atoms. Te
 
 It's in site/src. The atoms move on the CPU, where their rules can be proved, and the GPU draws them.
 
-- rules/ has atoms, traps and plans, with their claims.
-- lab/ runs the experiment. Start at world.stet.
+- rules/ has atoms, beams, traps and plans, with their claims.
+- lab/ runs the experiment. Start at world.stet, whose claims tie the rules together. The tweezers' promises are in lab/spec/, and each proofs/ folder has lemmas.
 - draw/ has the shaders. Start at scene.stet.
 - panel/ has the words and controls, which reach the world through session.stet.
 
