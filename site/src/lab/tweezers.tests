@@ -1,18 +1,5 @@
-import random { Rng }
-import shading { Vec2 }
-import ../rules/atom { Atom }
-import ../rules/momentum { Momentum }
-
-fn random_pattern(edit rng: Rng) -> Pattern {
-  share = rng.float()
-  List.filled_by(grid.site_count, _ => rng.chance(share))
-}
-
-fn holding(held: Pattern) -> Sample {
-  var sample = Sample(List.filled(grid.count(held), Atom(Vec2.zero(), Momentum {})))
-  for site in grid.sites().filter(site => held[site]) { sample.fall_in(0, site, Momentum {}) }
-  sample
-}
+import random
+import ./loading { holding, random_pattern }
 
 // Runs one beat, in which no two tweezers may touch the same trap.
 fn beat(edit tweezers: Tweezers, edit sample: Sample, wanted: Pattern) {
