@@ -81,3 +81,21 @@ test "a second catch spares every atom of the picture, and knocks out some of th
   lost = grid.sites().filter(site => before[site] and not world.sample.held[site])
   expect lost.size > 20 and lost.all(site => site % 2 == 1)
 }
+
+test "an arranged atom that's being moved up to make room isn't knocked out by a catch" {
+  set_time_limit(2m)
+  var world = loaded_world()
+  world.enter(:arranging)
+  world.wanted = grid.sites().map(site => [0, 2].has(site - grid.middle))
+  run_for(edit world, 3)
+  world.release_spares()
+
+  // The atom at 2 stays in the picture, but has to go on to 6, since the spare can't pass it.
+  world.wanted = grid.sites().map(site => [2, 6].has(site - grid.middle))
+  while not world.sample.held[grid.middle + 4] { world.step() }
+  world.enter(:catching)
+  for _ in 0..20 * steps_per_second {
+    world.step()
+    expect world.sample.held[grid.middle + 4]
+  }
+}
