@@ -1,3 +1,5 @@
+import ./loading { holding, random_pattern }
+
 fn run_for(edit world: World, seconds: Int) {
   for _ in 0..seconds * steps_per_second { world.step() }
 }
@@ -97,5 +99,24 @@ test "an arranged atom that's being moved up to make room isn't knocked out by a
   for _ in 0..20 * steps_per_second {
     world.step()
     expect world.sample.held[grid.middle + 4]
+  }
+}
+
+test "whenever a catch begins, it shields as many atoms as have ever been in place" (seed: Int) {
+  set_time_limit(2m)
+  var rng = random.new(seed), most_placed = 0
+  var world = World {
+    ..World(1, atom_count: 0),
+    stage: :arranging,
+    sample: holding(random_pattern(edit rng)),
+    wanted: random_pattern(edit rng),
+  }
+
+  for _ in 0..60 {
+    for _ in 0..7 { world.step() }
+    most_placed = max(most_placed, world.placed())
+    var interrupted = copy world
+    interrupted.enter(:catching)
+    expect grid.count(interrupted.shielded) >= most_placed
   }
 }
