@@ -20,7 +20,7 @@ These are proved, for the world that the page runs.
 - **Atoms are pushed only by lasers that are lit.** Each beam comes from a laser that's switched on, and the drawing is given that beam's source and direction, and a power above zero. No beam shines during Arrange, though they take half a second to fade from sight.
 - **An atom bounces only at a wall, and a bounce never changes its speed.**
 - **A trap keeps at most one atom, and no atom is lost or made.** An atom that falls into a full trap empties it. The flying and trapped atoms add up to the same total after a step, a change of stage, letting the spares go, and anything that the pointer or the tour does. The drawing is given as many trapped atoms as there are.
-- **A catch never knocks an atom out of the picture.** Every atom that's in the picture when Catch begins is shielded until it ends. One that a tweezer was still carrying there isn't. Any other trap changes only when a slow atom is inside it.
+- **A catch never knocks out an atom that you've arranged.** Every atom that's in the picture or in a tweezer when Catch begins is shielded until it ends. Any other trap changes only when a slow atom is inside it. That includes a hole in the picture, which may fill and empty again.
 - **Letting the spares go frees every spare, and no atom of the picture.** Returning to Cool empties every trap, and no other change of stage touches an atom.
 - **A planned move never passes through an occupied trap.** It starts at an atom, and goes from neighbor to neighbor through traps that are empty once the earlier moves have been made. Neighbors are just the traps that stand one spacing apart, along a row or a column.
 - **That holds with up to five moves under way at once,** however the picture or the stage changes. No hop is ever blocked, no two tweezers touch the same trap, and a carried atom stays a spacing away from every other full trap, give or take 1%.

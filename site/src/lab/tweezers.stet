@@ -39,6 +39,11 @@ pub fn Tweezers.place_of(self, job: Job) -> Vec2? {
   grid.between(try job.came_from, job.route[0], @progress())
 }
 
+// Whether a tweezer has hold of the atom that belongs to this site.
+pub fn Tweezers.have_hold_of(self, site: Site) -> Bool {
+  @jobs.any(job => job.came_from is not none and job.route[0] == site)
+}
+
 fn Tweezers.progress(self) -> F32 {
   claim 0 <= result <= 1
 

@@ -25,8 +25,8 @@ pub table Stage | label: Str {
 }
 
 // `zoom` goes from 0, for a view of the whole chamber, to 1 for a view of the traps. `dimming` goes
-// to 1 as the beams fade from sight. `wanted` is the picture, and `shielded` is the part of it that
-// was in place when catching last began.
+// to 1 as the beams fade from sight. `wanted` is the picture, and `shielded` has the atoms that
+// were in it, or being carried to it, when catching last began.
 pub type World {
   pub optics: Optics,
   pub wanted: Pattern,
@@ -159,16 +159,20 @@ pub fn World.enter(edit self, stage: Stage) {
   // Only going back to cooling lets any atom go.
   claim if stage != :cooling { identical(@sample, old @sample) }
 
-  // A catch begins by shielding every atom that's in the picture, and no other trap.
+  // A catch begins by shielding every atom that's in the picture or in a tweezer, and no other
+  // trap.
   claim if stage == :catching and old @stage != :catching {
-    every site: Site { @shielded[site] == (@wanted[site] and @sample.held[site]) }
+    every site: Site {
+      @shielded[site]
+        == (@sample.held[site] and (@wanted[site] or (old @tweezers).have_hold_of(site)))
+    }
   } else {
     @shielded == old @shielded
   }
 
   if stage == @stage { return }
   @tag = none
-  @tweezers = Tweezers()
+  interrupted = replace(edit @tweezers, Tweezers())
   match stage {
     :cooling => {
       @optics.slack = 0
@@ -179,7 +183,8 @@ pub fn World.enter(edit self, stage: Stage) {
       @optics = Optics { ..@optics, focus: Vec2.zero(), twist: 0, slack: grid.reach * 0.7 }
 
       // Without a shield, no picture could ever have much more than half of the traps.
-      @shielded = grid.sites().map(site => @is_placed(site))
+      @shielded = grid.sites()
+        .map(site => @sample.held[site] and (@wanted[site] or interrupted.have_hold_of(site)))
     }
     :arranging => {}
   }
