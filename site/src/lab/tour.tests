@@ -19,3 +19,12 @@ fn play_until(act: Act, edit tour: Tour, edit world: World) {
     world.step()
   }
 }
+
+test "the tour makes its picture after the visitor has left blue light on for a minute" {
+  set_time_limit(3m)
+  var world = World(1), tour = Tour()
+  world.optics.tuning = 60
+  for _ in 0..60 * steps_per_second { world.step() }
+  play_until(:redraw, edit tour, edit world)
+  expect world.placed() == grid.count(Picture.heart.pattern())
+}
