@@ -1,6 +1,6 @@
 # Catching Atoms Midair
 
-Three thousand hot atoms fly about a vacuum chamber. Slow them with light, catch them in a grid of traps, and have them carried into a picture. The experiment runs by itself until you touch it.
+Three thousand hot atoms fly about a vacuum chamber. Slow them with light, catch them in a grid of traps, and have them carried into a picture. The experiment runs by itself until you touch it. Switch that on again and it starts from the top, with a fresh swarm if you've left this one too hot to cool in time.
 
 1. **Cool.** Slide the tuning of six lasers, over a chart of the atoms' speeds. Red light shrinks the swarm into a bright cloud, and blue light blows it apart. Drag in the chamber to aim the beams, twist them to make a whirlpool, slide a laser along its rail, or tap it to switch it off. One atom wears a ring, and each barb on its trail is a flash that it absorbed.
 2. **Catch.** Slow atoms fall into 441 traps. When a second one arrives, both fly out, so about half of the traps stay empty.

@@ -2,9 +2,14 @@
 import math { pi, tau }
 import shading { direction, mix, sin }
 import ../rules/grid
+import ./cooling
 import ./optics { Optics, twist_range }
 import ./pictures { Picture }
 import ./world { Stage, World, steps_per_second }
+
+// The first act is too short to cool a swarm that a visitor has left hotter than this, so it takes
+// a fresh one. The last act only heats a swarm to about 6,000.
+const hottest_microkelvin: F32 = 8000
 
 // The acts are played in this order, over and over.
 pub table Act | stage: Stage | seconds: Int | caption: Str {
@@ -46,7 +51,13 @@ pub fn Tour.step(edit self, edit world: World) {
 fn Tour.begin_act(edit self, edit world: World) {
   world.enter(@act.stage)
   match @act {
-    :cool => (world.optics, world.wanted) = (Optics(), grid.blank())
+    :cool => {
+      if cooling.microkelvin(world.sample.flying) > hottest_microkelvin {
+        world = World(world.steps, atom_count: world.sample.flying.size)
+      }
+
+      (world.optics, world.wanted) = (Optics(), grid.blank())
+    }
     :draw | :redraw => {
       world.wanted = Picture.all[@pictures_shown % Picture.all.size].pattern()
       @pictures_shown += 1

@@ -1,5 +1,3 @@
-import ./cooling
-
 test "round after round, the tour cools the swarm, finishes a new picture and heats it again" {
   set_time_limit(3m)
   var world = World(3), tour = Tour()
@@ -9,7 +7,7 @@ test "round after round, the tour cools the swarm, finishes a new picture and he
     play_until(:gather, edit tour, edit world)
     expect world.sample.held == picture.pattern()
     play_until(:cool, edit tour, edit world)
-    expect cooling.microkelvin(world.sample.flying) > 800
+    expect 800 < cooling.microkelvin(world.sample.flying) < hottest_microkelvin
   }
 }
 
