@@ -1,7 +1,10 @@
 // Whatever the pointer can do to the picture can also be done by keys.
 import shading { direction, vec2 }
 import test_tabs { css, open_tab, wait }
+import ./lab/optics { laser_count }
+import ./lab/pictures { Picture }
 import ./looking { is_dark, is_gold, is_red, is_violet, look, open_lab, trap }
+import ./rules/grid
 
 with test_tabs
 
@@ -32,4 +35,42 @@ test "keys mark the trap that's inside the cursor" {
   expect is_violet(picture.color(trap(10, 10) + vec2(0, 0.45)))
   expect picture.color(trap(12, 9) + vec2(0.8, 0)).g > 150
   expect picture.color(trap(10, 10) + vec2(0.8, 0)).g < 60
+}
+
+test "keys reach every trap, stop at the grid's edges, and can draw and rub out any picture" {
+  set_time_limit(8m)
+  picture = each(Picture.all)
+  pattern = picture.pattern()
+  tab = open_tab("/")
+  tab.click("3 · Arrange")
+  tab.focus(css("canvas"))
+  for is_drawn in [true, false] {
+    for _ in 0..grid.side { tab.press("up") }
+    for row in 0..grid.side {
+      for _ in 0..grid.side { tab.press("left") }
+      for column in 0..grid.side {
+        if pattern[row * grid.side + column] { tab.press("space") }
+        tab.press("right")
+      }
+
+      tab.press("down")
+    }
+
+    expect tab.attribute(picture.title, "aria-pressed") == "{is_drawn}"
+    expect tab.is_enabled("Clear") == is_drawn
+  }
+}
+
+test "keys reach every laser, and leave the others alone" {
+  chosen = each(1..=laser_count)
+  tab = open_tab("/")
+  tab.click(css("summary"))
+  tab.press_in("Laser {chosen}", "space")
+  tab.type("Angle of laser {chosen}", "345")
+  expect tab.has_text(css("#advice"), "With a laser off")
+  for number in 1..=laser_count {
+    angle = if number == chosen { 345 } else { (number - 1) * 60 }
+    expect tab.is_checked("Laser {number}") == (number != chosen)
+    expect tab.value("Angle of laser {number}") == "{angle}"
+  }
 }
