@@ -6,6 +6,8 @@ Three thousand hot atoms fly about a vacuum chamber. Slow them with light, catch
 2. **Catch.** Slow atoms fall into 441 traps. When a second one arrives, both fly out, so about half of the traps stay empty.
 3. **Arrange.** Draw on the grid, or pick a picture, and five tweezers of light fill it from the spare atoms. If there aren't enough, go back and catch more. What you've arranged is shielded meanwhile.
 
+Keys can do all that the pointer can. With the focus on the picture, the arrows aim the beams or move over the grid, and Space marks a trap. The panel has a switch and a slider for each laser.
+
 It needs a browser that has WebGPU.
 
     stet run      # serves it at http://127.0.0.1:8080
@@ -19,7 +21,7 @@ These are proved, for the world that the page runs.
 - **Each absorbed flash changes an atom's momentum by exactly one unit, along the beam.** In each step of the world, a flying atom absorbs one flash from a beam that it's in, or none. The flash that it gives off in the next step kicks it back by one unit too. Only a wall or a trap changes its momentum otherwise. Momentum is kept in whole numbers, and light travels only in directions for which one unit comes out exact.
 - **Atoms are pushed only by lasers that are lit.** Each beam comes from a laser that's switched on, and the drawing is given that beam's source and direction, and a power above zero. No beam shines during Arrange, though they take half a second to fade from sight.
 - **An atom bounces only at a wall, and a bounce never changes its speed.**
-- **A trap keeps at most one atom, and no atom is lost or made.** An atom that falls into a full trap empties it. The flying and trapped atoms add up to the same total after a step, a change of stage, letting the spares go, and anything that the pointer or the tour does. The drawing is given as many trapped atoms as there are.
+- **A trap keeps at most one atom, and no atom is lost or made.** An atom that falls into a full trap empties it. The flying and trapped atoms add up to the same total after a step, a change of stage, letting the spares go, and anything that the pointer, the keys or the tour do. The drawing is given as many trapped atoms as there are.
 - **A catch never knocks out an atom that you've arranged.** Every atom that's in the picture or in a tweezer when Catch begins is shielded until it ends. Any other trap changes only when a slow atom is inside it. That includes a hole in the picture, which may fill and empty again.
 - **Letting the spares go frees every spare, and no atom of the picture.** Returning to Cool empties every trap, and no other change of stage touches an atom.
 - **A planned move never passes through an occupied trap.** It starts at an atom, and goes from neighbor to neighbor through traps that are empty once the earlier moves have been made. Neighbors are just the traps that stand one spacing apart, along a row or a column.
@@ -55,4 +57,4 @@ It's in site/src. The atoms move on the CPU, where their rules can be proved, an
 - draw/ has the shaders. Start at scene.stet.
 - panel/ has the words and controls, which reach the world through session.stet.
 
-The panel uses Stet's look and its tabs. It leaves out extra/zoomable, since a drag on the picture already aims or draws; extra/panes, since the panel has nothing to gain from resizing; and toasts and tooltips, since advice should stay in view, on a phone too. There are too few commands to need shortcuts, and nothing needs a dialog.
+The panel uses Stet's look and its tabs. It leaves out extra/zoomable, since a drag on the picture already aims or draws; extra/panes, since the panel has nothing to gain from resizing; and toasts and tooltips, since advice should stay in view, on a phone too. It leaves out shortcuts, since the only keys are the arrows and Space, which work on the picture while it has the focus, and nothing needs a dialog.

@@ -7,6 +7,7 @@ body { margin: 0; background: #03050b; }
 
 main { position: fixed; inset: 0; display: grid; grid-template: "panel picture" 100% / 22rem minmax(0, 1fr); }
 canvas { grid-area: picture; width: 100%; height: 100%; touch-action: none; }
+canvas:focus-visible { outline-offset: -3px; }
 main > [role=alert] { grid-area: picture; place-self: center; }
 
 aside { grid-area: panel; --gap: 0.85rem; padding: 1.25rem 1.5rem; overflow-y: auto; background: #080c16; border-right: 1px solid #182036; }

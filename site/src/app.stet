@@ -45,7 +45,7 @@ task play {
     }
 
     graphics.resize_to_display(canvas)
-    scene.draw(canvas, session.world)
+    scene.draw(canvas, session.world, session.cursor)
   }
 }
 
@@ -53,10 +53,12 @@ view Page() {
   <main class="dark">
     <Panel/>
     <canvas
-      role="img"
+      role="application"
+      tabindex="0"
       aria-label="Atoms in a vacuum chamber, with six lasers around it"
       data-steps={session.world.steps}
       on.mount={@screen = element}
+      on.keydown={session.press_key(event)}
       on.pointerdown={session.press(event)}
       on.pointermove={session.drag(event)}
       on.pointerup={session.lift(event)}

@@ -1,7 +1,7 @@
 // The page's one world, and the ways in which a visitor changes it.
 import shading { Vec2, vec2 }
 import ./draw/lens { Lens }
-import ./lab/hand { Hand }
+import ./lab/hand { Arrow, Hand }
 import ./lab/readings { Readings }
 import ./lab/tour { Tour }
 import ./lab/world { Stage, World }
@@ -15,6 +15,7 @@ pub var world = World(1)
 pub var readings = Readings(@world)
 pub var tour: Tour? = Tour()
 var hand = Hand()
+pub live cursor = @hand.cursor
 
 // The hand follows the finger that came down last.
 var held_pointer: Int? = none
@@ -60,6 +61,31 @@ pub fn tune(tuning: Int) {
 pub fn twist(amount: Int) {
   take_over()
   @world.optics.twist = F32(amount)
+}
+
+pub fn switch_laser(index: Size, is_on: Bool) {
+  take_over()
+  @world.optics.lasers[index].is_on = is_on
+}
+
+pub fn turn_laser(index: Size, degrees: Int) {
+  take_over()
+  @world.optics.lasers[index].turn_to(degrees)
+}
+
+pub fn press_key(event: KeyEvent) {
+  // These belong to the browser, as Alt and Left does.
+  if event.alt or event.ctrl or event.meta { return }
+  if Arrow.all.first_where(arrow => arrow.key == event.key) is some(arrow) {
+    @hand.nudge(edit @world, arrow)
+  } else if event.key == " " {
+    if not event.repeat { @hand.mark(edit @world) }
+  } else {
+    return
+  }
+
+  take_over()
+  event.prevent_default()
 }
 
 pub fn press(event: PointerEvent) {

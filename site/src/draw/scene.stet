@@ -3,7 +3,9 @@ import browser
 import graphics { Frame, RenderPass, Texture }
 import shading { Rgb, Vec2, black, exp, smoothstep, transparent, vec2 }
 import ../lab/world { World }
+import ../rules/grid { Site }
 import ./bench
+import ./cursor
 import ./lasers
 import ./lens { Lens }
 import ./palette
@@ -12,15 +14,16 @@ import ./swarm
 import ./trail
 import ./traps
 
-pub fn draw(canvas: HTMLCanvasElement, world: World) {
+pub fn draw(canvas: HTMLCanvasElement, world: World, cursor_site: Site?) {
   var frame = Frame.new(canvas)
   lens = Lens(world, vec2(F32(frame.width), F32(frame.height)))
-  sharp = frame.render_to_texture(
-    frame.width,
-    frame.height,
-    transparent,
-    (edit pass) => draw_lab(edit pass, world, lens),
-  )
+  sharp = frame.render_to_texture(frame.width, frame.height, transparent, (edit pass) => {
+    draw_lab(edit pass, world, lens)
+    if world.stage == :arranging and cursor_site is some(site) {
+      cursor.draw(edit pass, site, lens)
+    }
+  })
+
   near_glow = blur(edit frame, shrink(edit frame, sharp))
   far_glow = blur(edit frame, shrink(edit frame, near_glow))
   frame.render_to_screen(black, (edit pass) => pass.fill(pixel => {

@@ -1,7 +1,7 @@
-// What a visitor's pointer does to the world. Places are in the chamber's units.
-import shading { Vec2 }
+// What a visitor's pointer and keys do to the world. Places are in the chamber's units.
+import shading { Vec2, vec2 }
 import ../rules/chamber
-import ../rules/grid
+import ../rules/grid { Site }
 import ./world { World }
 
 const laser_reach: F32 = 26
@@ -9,9 +9,20 @@ const laser_reach: F32 = 26
 // A press that moves less than this is a tap.
 const tap_slack: F32 = 4
 
+// How far an arrow key moves the beams' aim.
+const aim_step: F32 = 5
+
+pub table Arrow | key: Str     | columns: Int | rows: Int {
+  left          | "ArrowLeft"  | -1           | 0
+  right         | "ArrowRight" | 1            | 0
+  up            | "ArrowUp"    | 0            | -1
+  down          | "ArrowDown"  | 0            | 1
+}
+
 type Grip = nothing | focus | tapping(laser: Size) | sliding(laser: Size) | brush(marks: Bool)
 
-pub type Hand { grip: Grip = :nothing, at: Vec2 = Vec2.zero() }
+// `cursor` is the trap that the keys have reached, and is none while the pointer is in use.
+pub type Hand { grip: Grip = :nothing, at: Vec2 = Vec2.zero(), pub readonly cursor: Site? = none }
 
 pub fn Hand.new() -> Hand { Hand {} }
 
@@ -25,7 +36,7 @@ spec fn leaves_atoms_alone(before: World, after: World) -> Bool {
 pub fn Hand.press(edit self, edit world: World, at: Vec2) {
   claim leaves_atoms_alone(old world, world)
 
-  (@grip, @at) = (grip_at(world, at), at)
+  (@grip, @at, @cursor) = (grip_at(world, at), at, none)
   @drag(edit world, at)
 }
 
@@ -76,4 +87,28 @@ pub fn Hand.lift(edit self, edit world: World) {
   }
 
   @grip = :nothing
+}
+
+// An arrow key moves the cursor during arranging, and otherwise the beams' aim.
+pub fn Hand.nudge(edit self, edit world: World, arrow: Arrow) {
+  claim leaves_atoms_alone(old world, world)
+
+  if world.stage == :arranging {
+    from = @cursor else grid.middle
+    column = (grid.column(from) + arrow.columns).clamp(0, grid.side - 1)
+    row = (grid.row(from) + arrow.rows).clamp(0, grid.side - 1)
+    @cursor = row * grid.side + column
+  } else {
+    world.optics.aim_at(world.optics.focus + vec2(F32(arrow.columns), F32(arrow.rows)) * aim_step)
+  }
+}
+
+// Adds the cursor's trap to the picture, or rubs it out.
+pub fn Hand.mark(edit self, edit world: World) {
+  claim leaves_atoms_alone(old world, world)
+
+  if world.stage != :arranging { return }
+  site = @cursor else grid.middle
+  @cursor = site
+  world.wanted[site] = not world.wanted[site]
 }

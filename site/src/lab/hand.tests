@@ -49,7 +49,15 @@ test "a quick stroke paints an unbroken line, and one that starts on the line ru
   expect world.wanted == grid.sites().map(site => grid.row(site) == 10 and grid.column(site) < 10)
 }
 
-type Gesture = press(i8, i8) | drag(i8, i8) | lift | enter(Stage) | pick(Picture) | release_spares
+type Gesture =
+  | press(i8, i8)
+  | drag(i8, i8)
+  | lift
+  | nudge(Arrow)
+  | mark
+  | enter(Stage)
+  | pick(Picture)
+  | release_spares
 
 test "no order of gestures blocks a move, or puts an atom outside the chamber" (
   gestures: List<Gesture>,
@@ -67,6 +75,8 @@ test "no order of gestures blocks a move, or puts an atom outside the chamber" (
       :press(x, y) => hand.press(edit world, vec2(F32(x), F32(y)))
       :drag(x, y) => hand.drag(edit world, vec2(F32(x), F32(y)))
       :lift => hand.lift(edit world)
+      :nudge(arrow) => hand.nudge(edit world, arrow)
+      :mark => hand.mark(edit world)
       :enter(stage) => world.enter(stage)
       :pick(picture) => world.wanted = picture.pattern()
       :release_spares => world.release_spares()

@@ -34,6 +34,10 @@ pub fn Optics.new() -> Optics {
 
 pub fn Laser.place(self) -> Vec2 { direction(@angle) * rail_radius }
 
+pub fn Laser.degrees(self) -> Int { (@angle * 360 / tau).round().to_int_clamped().floor_mod(360) }
+
+pub fn Laser.turn_to(edit self, degrees: Int) { @angle = F32(degrees) * tau / 360 }
+
 // Moves the laser around its rail, by the angle between two places.
 pub fn Laser.slide(edit self, from: Vec2, to: Vec2) { @angle += from.cross(to).atan2(from.dot(to)) }
 

@@ -25,7 +25,38 @@ pub view CoolingControls() {
   <p>
     "Drag in the chamber to aim the beams. Drag a laser along its rail, or tap it to switch it off."
   </p>
+  <LaserControls/>
   <TaggedAtom/>
+}
+
+view LaserControls() {
+  <details>
+    <summary>"With a keyboard"</summary>
+    <p>
+      "Tab to the chamber, and aim with the arrow keys. Laser 1 starts at the right, and the rest follow clockwise."
+    </p>
+    for index, laser in session.world.optics.lasers key index {
+      <div class="laser">
+        <label>
+          <input
+            type="checkbox"
+            role="switch"
+            checked={laser.is_on}
+            on.change={session.switch_laser(index, checked)}
+          />
+          "Laser {index + 1}"
+        </label>
+        <input
+          type="range"
+          aria-label="Angle of laser {index + 1}"
+          min="0"
+          max="359"
+          value={laser.degrees()}
+          on.input={session.turn_laser(index, value)}
+        />
+      </div>
+    }
+  </details>
 }
 
 view TaggedAtom() {
@@ -61,4 +92,5 @@ pub view ArrangingControls() {
       "Let the spares go"
     </button>
   </div>
+  <p>"With a keyboard, tab to the grid, move with the arrow keys, and mark a trap with Space."</p>
 }

@@ -1,0 +1,1 @@
+.laser { display: grid; grid-template-columns: auto minmax(0, 1fr); align-items: center; gap: 1rem; margin-top: 0.4rem; }
