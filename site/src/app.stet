@@ -62,7 +62,7 @@ view Page() {
       on.pointerdown={session.press(event)}
       on.pointermove={session.drag(event)}
       on.pointerup={session.lift(event)}
-      on.pointercancel={session.lift(event)}
+      on.pointercancel={session.cancel(event)}
     ></canvas>
     if @has_gpu == false {
       <p role="alert">"This page needs a browser that has WebGPU."</p>

@@ -17,7 +17,7 @@ pub var tour: Tour? = Tour()
 var hand = Hand()
 pub live cursor = @hand.cursor
 
-// The hand follows the finger that came down last.
+// The hand follows the finger that came down last, until the page moves on from what it pressed.
 var held_pointer: Int? = none
 
 pub fn step() {
@@ -27,6 +27,7 @@ pub fn step() {
 }
 
 pub fn set_touring(is_on: Bool) {
+  @held_pointer = none
   @tour = if is_on { Tour() } else { none }
 }
 
@@ -40,6 +41,7 @@ fn take_over() { @tour = none }
 
 pub fn enter(stage: Stage) {
   take_over()
+  @held_pointer = none
   @world.enter(stage)
 }
 
@@ -106,6 +108,11 @@ pub fn lift(event: PointerEvent) {
   if @held_pointer != event.id { return }
   @held_pointer = none
   @hand.lift(edit @world)
+}
+
+// A press that the browser takes away isn't a tap.
+pub fn cancel(event: PointerEvent) {
+  if @held_pointer == event.id { @held_pointer = none }
 }
 
 fn place_of(event: PointerEvent) -> Vec2 {
