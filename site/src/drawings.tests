@@ -1,5 +1,6 @@
 // Nothing that a visitor draws is lost.
 import test_tabs { BrowserTab, css, open_tab, wait }
+import ./lab/pictures { Picture }
 import ./looking { look, open_lab, trap }
 import ./rules/grid { Site }
 
@@ -31,4 +32,51 @@ test "a drawing can be had back after a ready-made picture, the tour and a reloa
   expect sites_in(tab, 1) == [1, 2, 3, 4]
   tab.click("Your drawing 1")
   expect tab.attribute("Your drawing 1", "aria-pressed") == "true"
+}
+
+// Few traps are used, so that one drawing often passes through another on its way.
+type Dot = Int where 0 <= it <= 2
+type Dots = List<Dot> where it.size <= 4
+type Ending = clear | pick_whale | start_over | reload
+data Sitting { is_in_second_tab: Bool, dots: Dots, ending: Ending }
+type Sittings = List<Sitting> where it.size <= 5
+
+test "every drawing is kept as it was left, in either of two tabs" (sittings: Sittings) {
+  set_time_limit(8m)
+  tabs = [open_tab("/"), open_tab("/")]
+  var pictures = [grid.blank(), grid.blank()], drawn = List<List<Int>>()
+  for sitting in sittings {
+    which = if sitting.is_in_second_tab { 1 } else { 0 }
+    tab = tabs[which]
+    var picture = copy pictures[which]
+    tab.click("3 · Arrange")
+    for dot in sitting.dots {
+      for key in List.filled(dot, "right") + ["space"] + List.filled(dot, "left") {
+        tab.press_in(css("canvas"), key)
+      }
+
+      picture[grid.middle + dot] = not picture[grid.middle + dot]
+    }
+
+    if picture != pictures[which] {
+      drawn.push(grid.sites().filter(site => picture[site]).map(site => Int(site)))
+    }
+
+    match sitting.ending {
+      :clear => if tab.is_enabled("Clear") { tab.click("Clear") }
+      :pick_whale => tab.click("Whale")
+      :start_over => tab.click("Start over")
+      :reload => tab.reload()
+    }
+
+    pictures[which] = if sitting.ending == :pick_whale {
+      Picture.whale.pattern()
+    } else {
+      grid.blank()
+    }
+  }
+
+  tabs[0].click("3 · Arrange")
+  for k, sites in drawn { expect sites_in(tabs[0], k + 1) == sites }
+  expect not tabs[0].is_visible("Your drawing {drawn.size + 1}")
 }
