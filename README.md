@@ -4,7 +4,7 @@ Three thousand hot atoms fly about a vacuum chamber. Slow them with light, catch
 
 1. **Cool.** Slide the tuning of six lasers, over a chart of the atoms' speeds. Red light shrinks the swarm into a bright cloud, and blue light blows it apart. Drag in the chamber to aim the beams, twist them to make a whirlpool, slide a laser along its rail, or tap it to switch it off. One atom wears a ring, and each barb on its trail is a flash that it absorbed.
 2. **Catch.** Slow atoms fall into 441 traps. When a second one arrives, both fly out, so about half of the traps stay empty.
-3. **Arrange.** Draw on the grid, or pick a picture, and five tweezers of light fill it from the spare atoms. If there aren't enough, go back and catch more. What you've arranged is shielded meanwhile.
+3. **Arrange.** Draw on the grid, or pick a picture, and five tweezers of light fill it from the spare atoms. If there aren't enough, go back and catch more. What you've arranged is shielded meanwhile. Each drawing of yours is saved in the browser as you make it, and stays in the panel until you rub it out or press "Forget this one".
 
 Keys can do all that the pointer can. With the focus on the picture, the arrows aim the beams or move over the grid, and Space marks a trap. The panel has a switch and a slider for each laser.
 

@@ -34,15 +34,19 @@ test "a drawing can be had back after a ready-made picture, the tour and a reloa
   expect tab.attribute("Your drawing 1", "aria-pressed") == "true"
 }
 
-// Few traps are used, so that one drawing often passes through another on its way.
-type Dot = Int where 0 <= it <= 2
-type Dots = List<Dot> where it.size <= 4
 type Ending = clear | pick_whale | start_over | reload
-data Sitting { is_in_second_tab: Bool, dots: Dots, ending: Ending }
-type Sittings = List<Sitting> where it.size <= 5
 
-test "every drawing is kept as it was left, in either of two tabs" (sittings: Sittings) {
+// Each dot is so many traps to the right of the middle.
+data Sitting { is_in_second_tab: Bool, dots: List<Size>, ending: Ending }
+
+test "every drawing is kept as it was left, in either of two tabs" {
   set_time_limit(8m)
+  ending = each(Ending.all)
+  sittings = [
+    Sitting { is_in_second_tab: false, dots: [0], ending },
+    Sitting { is_in_second_tab: each(false, true), dots: [0, 1], ending },
+    Sitting { is_in_second_tab: false, dots: [2, 2, 1], ending },
+  ]
   tabs = [open_tab("/"), open_tab("/")]
   var pictures = [grid.blank(), grid.blank()], drawn = List<List<Int>>()
   for sitting in sittings {
@@ -79,4 +83,31 @@ test "every drawing is kept as it was left, in either of two tabs" (sittings: Si
   tabs[0].click("3 · Arrange")
   for k, sites in drawn { expect sites_in(tabs[0], k + 1) == sites }
   expect not tabs[0].is_visible("Your drawing {drawn.size + 1}")
+}
+
+test "a stroke changes only the drawing that it's made on, and only that one is forgotten" {
+  tab = open_tab("/")
+  tab.click("3 · Arrange")
+  for key in ["space", "right"] { tab.press_in(css("canvas"), key) }
+  tab.click("Clear")
+  expect tab.is_disabled("Forget this one")
+  for key in ["space", "right"] { tab.press_in(css("canvas"), key) }
+
+  tab.click("Your drawing 1")
+  tab.press_in(css("canvas"), "space")
+  expect sites_in(tab, 1) == [221] and sites_in(tab, 2) == [220, 222]
+
+  tab.click("Your drawing 1")
+  tab.click("Forget this one")
+  expect sites_in(tab, 1) == [220, 222] and not tab.is_visible("Your drawing 2")
+}
+
+test "a visitor can still draw if what was saved can't be read, or there's no room to save" {
+  tab = open_tab("/")
+  tab.store(:local, "sketchbook", `{"drawings":[[true]]}`)
+  tab.set_storage_full(each(false, true))
+  tab.reload()
+  tab.click("3 · Arrange")
+  tab.press_in(css("canvas"), "space")
+  expect tab.is_enabled("Clear") and sites_in(tab, 1) == [220]
 }

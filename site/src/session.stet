@@ -1,8 +1,10 @@
 // The page's one world, and the ways in which a visitor changes it.
 import shading { Vec2, vec2 }
+import storage
 import ./draw/lens { Lens }
 import ./lab/hand { Arrow, Hand }
 import ./lab/readings { Readings }
+import ./lab/sketchbook { Sketchbook }
 import ./lab/tour { Tour }
 import ./lab/world { Stage, World }
 import ./rules/grid { Pattern }
@@ -16,6 +18,9 @@ pub var readings = Readings(@world)
 pub var tour: Tour? = Tour()
 var hand = Hand()
 pub live cursor = @hand.cursor
+
+live sketchbook = storage.slot("sketchbook", Sketchbook {})
+pub live drawings = @sketchbook.value.drawings
 
 // The hand follows the finger that came down last, until the page moves on from what it pressed.
 var held_pointer: Int? = none
@@ -50,6 +55,20 @@ pub fn ask_for(picture: Pattern) {
   @world.wanted = picture
 }
 
+// The picture stays on the grid, so one more stroke would keep it again.
+pub fn forget_drawing() {
+  picture = copy @world.wanted
+  @sketchbook.change(it => it.forget(picture))
+}
+
+// Whatever the hand draws is saved at once, so nothing that replaces the picture can lose it.
+fn use_hand(gesture: fn(edit Hand, edit World)) {
+  before = copy @world.wanted
+  gesture(edit @hand, edit @world)
+  after = copy @world.wanted
+  if after != before { @sketchbook.change(it => it.revise(before, after)) }
+}
+
 pub fn release_spares() {
   take_over()
   @world.release_spares()
@@ -79,9 +98,9 @@ pub fn press_key(event: KeyEvent) {
   // These belong to the browser, as Alt and Left does.
   if event.alt or event.ctrl or event.meta { return }
   if Arrow.all.first_where(arrow => arrow.key == event.key) is some(arrow) {
-    @hand.nudge(edit @world, arrow)
+    use_hand((edit hand, edit world) => hand.nudge(edit world, arrow))
   } else if event.key == " " {
-    if not event.repeat { @hand.mark(edit @world) }
+    if not event.repeat { use_hand((edit hand, edit world) => hand.mark(edit world)) }
   } else {
     return
   }
@@ -95,19 +114,19 @@ pub fn press(event: PointerEvent) {
   take_over()
   @held_pointer = event.id
   at = place_of(event)
-  @hand.press(edit @world, at)
+  use_hand((edit hand, edit world) => hand.press(edit world, at))
 }
 
 pub fn drag(event: PointerEvent) {
   if @held_pointer != event.id { return }
   at = place_of(event)
-  @hand.drag(edit @world, at)
+  use_hand((edit hand, edit world) => hand.drag(edit world, at))
 }
 
 pub fn lift(event: PointerEvent) {
   if @held_pointer != event.id { return }
   @held_pointer = none
-  @hand.lift(edit @world)
+  use_hand((edit hand, edit world) => hand.lift(edit world))
 }
 
 // A press that the browser takes away isn't a tap.

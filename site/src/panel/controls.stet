@@ -2,7 +2,7 @@
 import ../lab/optics { twist_range }
 import ../rules/grid
 import ../session
-import ./gallery { Gallery }
+import ./gallery { Drawings, Gallery }
 import ./tuner { Tuner }
 
 pub view CoolingControls() {
@@ -92,5 +92,6 @@ pub view ArrangingControls() {
       "Let the spares go"
     </button>
   </div>
+  <Drawings/>
   <p>"With a keyboard, tab to the grid, move with the arrow keys, and mark a trap with Space."</p>
 }

@@ -1,4 +1,4 @@
-// A button for each ready-made picture, with a small copy of it.
+// A button for each ready-made picture and each of the visitor's own, with a small copy of it.
 import ../lab/pictures { Picture }
 import ../rules/grid { Pattern }
 import ../session
@@ -7,6 +7,26 @@ pub view Gallery() {
   <div class="gallery">
     for picture in Picture.all {
       <Thumbnail title={picture.title} pattern={picture.pattern()}/>
+    }
+  </div>
+}
+
+pub view Drawings() {
+  if session.drawings.is_empty() { return }
+
+  <div class="row">
+    "Your drawings"
+    <button
+      class="ghost small end"
+      disabled={not session.drawings.has(session.world.wanted)}
+      on.click={session.forget_drawing()}
+    >
+      "Forget this one"
+    </button>
+  </div>
+  <div class="gallery">
+    for index, drawing in session.drawings key index {
+      <Thumbnail title="Your drawing {index + 1}" pattern={drawing}/>
     }
   </div>
 }
