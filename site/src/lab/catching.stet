@@ -22,6 +22,11 @@ pub fn step(edit sample: Sample, shielded: Pattern, edit sparks: List<Spark>, ed
     has_collided(atom) or any before in old sample.flying { identical(atom, before) }
   }
 
+  // Only a slow atom inside a trap is ever taken out of flight.
+  claim every before in old sample.flying {
+    trap_around(before) is not none or any atom in sample.flying { identical(atom, before) }
+  }
+
   // A shielded trap stays as it is, and so does one that has no slow atom inside it.
   claim every site: Site {
     if sample.held[site] != (old sample.held)[site] {
@@ -33,6 +38,10 @@ pub fn step(edit sample: Sample, shielded: Pattern, edit sparks: List<Spark>, ed
   for index in reverse 0..sample.flying.size {
     invariant every atom in sample.flying {
       has_collided(atom) or any before in old sample.flying { identical(atom, before) }
+    }
+
+    invariant every before in old sample.flying {
+      trap_around(before) is not none or any atom in sample.flying { identical(atom, before) }
     }
 
     invariant every i in 0..index { identical(sample.flying[i], (old sample.flying)[i]) }

@@ -84,6 +84,17 @@ pub fn World.step(edit self) {
     @sample.flying_follows(old @sample, @beams())
   }
 
+  // No atom drops out of flight, unless its step has left it slow and inside a trap.
+  claim if @stage == :catching {
+    every before in old @sample.flying {
+      any atom: Atom {
+        atom.follows(before, @beams())
+          and (catching.trap_around(atom) is not none
+            or any flying in @sample.flying { identical(flying, atom) })
+      }
+    }
+  }
+
   // Those beams come from lasers that the visitor sees lit, and none shines during arranging.
   claim identical(@optics, old @optics)
   claim every beam in @beams() {

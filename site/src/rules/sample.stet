@@ -49,6 +49,11 @@ pub fn Sample.fall_in(edit self, index: Size, site: Site, apart: Momentum) {
   claim @held[site] == not old @held[site]
   claim every other: Site { other == site or @held[other] == (old @held)[other] }
 
+  // It's that atom which goes, and no other.
+  claim every i, before in old @flying {
+    i == index or any atom in @flying { identical(atom, before) }
+  }
+
   _ = @flying.swap_remove(index)
   if @held[site] {
     @flying.push(Atom(grid.place(site), apart))
