@@ -16,7 +16,14 @@ pub fn Beam.new(source: Vec2, heading: Heading) -> Beam {
   Beam { source, heading, direction: heading.direction() }
 }
 
-pub fn Beam.brightness_at(self, at: Vec2) -> F32 { brightness((at - @source).cross(@direction)) }
+pub fn Beam.brightness_at(self, at: Vec2) -> F32 {
+  // The claims about flashes take any brightness to mean that an atom is in the beam.
+  spec off_axis = (at - @source).cross(@direction).abs()
+  claim if off_axis >= beam_radius { result == 0 }
+  claim if off_axis <= 0.99 * beam_radius { result > 0 }
+
+  brightness((at - @source).cross(@direction))
+}
 
 // A beam's brightness at this distance from its axis, from 0 to 1.
 pub fn brightness(off_axis: F32) -> F32 {

@@ -35,4 +35,9 @@ pub fn Heading.nearest(direction: Vec2) -> Heading {
 pub fn Heading.random(edit rng: Rng) -> Heading { headings[rng.below(headings.size)] }
 
 // The same direction, as a vector of length 1.
-pub fn Heading.direction(self) -> Vec2 { vec2(F32(@x), F32(@y)) / F32(unit) }
+pub fn Heading.direction(self) -> Vec2 {
+  claim (result.x * F32(unit) - F32(@x)).abs() <= 0.01
+  claim (result.y * F32(unit) - F32(@y)).abs() <= 0.01
+
+  vec2(F32(@x), F32(@y)) / F32(unit)
+}

@@ -10,7 +10,13 @@ pub fn Momentum.of_units(units: Vec2) -> Momentum {
   Momentum { x: scaled.x.to_int_clamped(), y: scaled.y.to_int_clamped() }
 }
 
-pub fn Momentum.in_units(self) -> Vec2 { vec2(F32(@x), F32(@y)) / F32(unit) }
+pub fn Momentum.in_units(self) -> Vec2 {
+  // An atom flies the way that it's been pushed.
+  claim (result.x > 0) == (@x > 0) and (result.x < 0) == (@x < 0)
+  claim (result.y > 0) == (@y > 0) and (result.y < 0) == (@y < 0)
+
+  vec2(F32(@x), F32(@y)) / F32(unit)
+}
 
 pub spec fn Momentum.squared(self) -> Int { @x * @x + @y * @y }
 
