@@ -23,6 +23,15 @@ test "no atom leaves the chamber, however fast it is" (x: i32, y: i32) {
   }
 }
 
+test "no bounce takes an atom further than it could have flown" (x: i16, y: i16) {
+  var atom = Atom(vec2(90, 40), Momentum { x: 200 * Int(x), y: 200 * Int(y) })
+  for _ in 0..100 {
+    from = atom.at
+    atom.fly()
+    expect (atom.at - from).length() <= atom.momentum.in_units().length() * stride + 0.001
+  }
+}
+
 test "an atom absorbs only the beam that it's in, and recoils from that flash in the next step" {
   var atom = Atom(vec2(0, 0), Momentum {}), rng = random.new(1)
   beams = [
