@@ -55,6 +55,8 @@ pub fn Tweezers.step(edit self, edit sample: Sample, wanted: Pattern, edit spark
   claim @fit(sample.held) and @have_advanced(old self, sample.held, wanted)
   claim sample.total == old sample.total and identical(sample.flying, old sample.flying)
 
+  claim are_only_moved_by(@jobs, old sample.held, sample.held)
+
   // So no hop is ever blocked.
   claim never panics
   claim terminates
@@ -107,7 +109,7 @@ fn Tweezers.carry(edit self, edit sample: Sample) {
   proved require are_clear(@jobs, sample.held) and every job in @jobs { job.route.size > 1 }
   claim are_clear(@jobs, sample.held) and are_gliding(@jobs, sample.held)
   claim after(@jobs, sample.held) == after(old @jobs, old sample.held)
-  claim @jobs.size == old @jobs.size
+  claim @jobs.size == old @jobs.size and are_only_moved_by(@jobs, old sample.held, sample.held)
   claim sites_left(@jobs)
     == sites_left(old @jobs) - (old @jobs).count(job => job.came_from is not none)
   claim sample.total == old sample.total and identical(sample.flying, old sample.flying)
@@ -116,6 +118,9 @@ fn Tweezers.carry(edit self, edit sample: Sample) {
     // Each hop leaves every job clear, and leaves the earlier hops as they were.
     invariant are_clear(@jobs, sample.held)
       and every i in 0..k { has_hopped(@jobs[i], (old @jobs)[i], sample.held) }
+    invariant every site: Site {
+      sample.held[site] == (old sample.held)[site] or any i in 0..k { @jobs[i].touches(site) }
+    }
 
     if @jobs[k].came_from is none { continue }
     spec (jobs, held) = (@jobs, sample.held)
@@ -134,6 +139,7 @@ fn Tweezers.carry(edit self, edit sample: Sample) {
 fn Tweezers.take_hold(edit self, held: ProofOnly<Pattern>) {
   proved require are_clear(@jobs, held) and are_gliding(@jobs, held) and @are_on_course(held)
   claim @fit(held) and sites_left(@jobs) == sites_left(old @jobs)
+  claim @jobs.size == old @jobs.size and every k, job in @jobs { may_follow(job, old @jobs, k) }
 
   var idle = tweezer_count - @jobs.count(job => job.came_from is not none)
   var is_reserved = grid.blank()

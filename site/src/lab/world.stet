@@ -108,6 +108,11 @@ pub fn World.step(edit self) {
     @tweezers.have_advanced(old @tweezers, @sample.held, @wanted)
   }
 
+  // Only a tweezer fills or empties a trap then.
+  claim if @stage == :arranging {
+    tweezers.are_only_moved_by(@tweezers.jobs, old @sample.held, @sample.held)
+  }
+
   // A catch never knocks an atom out of a shielded trap.
   claim if @stage == :catching {
     every site: Site {

@@ -44,6 +44,18 @@ spec fn are_gliding(jobs: [Job], held: Pattern) -> Bool {
   }
 }
 
+// In this beat, the job's tweezer is leaving the site or is at it.
+spec fn Job.touches(self, site: Site) -> Bool {
+  @came_from is some(from) and (site == from or site == @route[0])
+}
+
+// No atom leaves a trap or reaches one without a tweezer.
+pub spec fn are_only_moved_by(jobs: [Job], before: Pattern, held: Pattern) -> Bool {
+  every site: Site {
+    held[site] == before[site] or any job in jobs { job.touches(site) }
+  }
+}
+
 spec fn Tweezers.are_on_course(self, held: Pattern) -> Bool {
   if @planned_for is some(picture) { plan.is_best(after(@jobs, held), picture) }
 }
