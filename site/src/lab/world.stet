@@ -180,7 +180,10 @@ pub fn World.enter(edit self, stage: Stage) {
   claim if stage == :catching and old @stage != :catching {
     every site: Site {
       @shielded[site]
-        == (@sample.held[site] and (@wanted[site] or (old @tweezers).have_hold_of(site)))
+        == (@sample.held[site]
+          and (@wanted[site] or any job in old @tweezers.jobs {
+            job.came_from is not none and job.route[0] == site
+          }))
     }
   } else {
     @shielded == old @shielded
