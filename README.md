@@ -14,20 +14,28 @@ It needs a browser that has WebGPU.
     stet prove    # proves the claims
     stet test     # runs the tests, some of which open the page in Chromium
 
+## Open questions
+
+- **Should only the atoms that fly toward a beam absorb it, as SPEC.md says?** Here most do, as "What's simplified" explains. With that made a strict rule for red light, the swarm still cools, but the beams can't push a slow atom anywhere. Only 49 atoms of 200 gathered into the cloud, where more than 170 do now, and it no longer followed the aim.
+- **Should going back to Cool ask first?** It lets every arranged atom go, and the right arrow key wraps around to it from Arrange. The drawing is kept, and can be filled again.
+- **Should a touch during Catch aim the beams?** It does, though the sight can't be seen from so close. A tap beside the grid leaves about a third of the traps full instead of half, until a tap in the middle.
+- **Do visitors share a browser?** Drawings are kept until they're forgotten one by one, and "Start over" leaves them. A public screen would want them cleared.
+
 ## The rules
 
 These are proved, for the world that the page runs.
 
 - **Each absorbed flash changes an atom's momentum by exactly one unit, along the beam.** In each step of the world, a flying atom absorbs one flash from a beam that it's in, or none. The flash that it gives off in the next step kicks it back by one unit too. Only a wall or a trap changes its momentum otherwise. Momentum is kept in whole numbers, and light travels only in directions for which one unit comes out exact.
-- **Atoms are pushed only by lasers that are lit.** Each beam comes from a laser that's switched on, and the drawing is given that beam's source and direction, and a power above zero. No beam shines during Arrange, though they take half a second to fade from sight.
+- **Atoms are pushed only by lasers that are lit.** Each beam comes from a laser that's switched on, and the drawing is given that beam's source and direction, and a power above zero. No beam shines during Arrange. The beams stop and start pushing at once, though they take half a second to fade out of sight and back.
 - **An atom bounces only at a wall, and a bounce never changes its speed.**
-- **A trap keeps at most one atom, and no atom is lost or made.** An atom that falls into a full trap empties it. The flying and trapped atoms add up to the same total after a step, a change of stage, letting the spares go, and anything that the pointer, the keys or the tour do. The drawing is given as many trapped atoms as there are.
+- **A trap keeps at most one atom, and no atom is lost or made.** An atom that falls into a full trap empties it, and none drops out of flight unless it's slow and inside a trap. The flying and trapped atoms add up to the same total after a step, a change of stage, letting the spares go, and anything that the pointer, the keys or the tour do. The tour may swap an overheated swarm for a fresh one of the same size. The drawing is given as many trapped atoms as there are.
 - **A catch never knocks out an atom that you've arranged.** Every atom that's in the picture or in a tweezer when Catch begins is shielded until it ends. Any other trap changes only when a slow atom is inside it. That includes a hole in the picture, which may fill and empty again.
 - **Letting the spares go frees every spare, and no atom of the picture.** Returning to Cool empties every trap, and no other change of stage touches an atom.
 - **A planned move never passes through an occupied trap.** It starts at an atom, and goes from neighbor to neighbor through traps that are empty once the earlier moves have been made. Neighbors are just the traps that stand one spacing apart, along a row or a column.
-- **That holds with up to five moves under way at once,** however the picture or the stage changes. No hop is ever blocked, no two tweezers touch the same trap, and a carried atom stays a spacing away from every other full trap, give or take 1%.
+- **That holds with up to five moves under way at once,** however the picture or the stage changes. During Arrange, only a tweezer fills or empties a trap. No hop is ever blocked, no two tweezers touch the same trap, and a carried atom stays a spacing away from every other full trap, give or take 1%.
 - **A plan fills the whole picture, or else uses every trapped atom.** Planning always ends, and no part of the picture that was filled is empty at the plan's end.
 - **The tweezers finish.** If the picture is left alone during Arrange, each step brings them nearer to rest, and they rest only when it's filled or every trapped atom is in it.
+- **A stroke, or forgetting a drawing, takes no other drawing out of the sketchbook.** That the page saves each stroke there is only tested.
 
 The proofs stop at the world's state, and at the lists of lasers and trapped atoms that go to the GPU. They don't cover the shaders, the panel, or session.stet, which passes on the visitor's input and makes a new world for "Start over". Apart from the tweezers' work, they don't rule out a panic. They'd also hold if no atom ever absorbed a flash or fell into a trap.
 
@@ -35,8 +43,11 @@ These are only tested.
 
 - How likely an atom is to absorb a flash, and so that red light cools, blue light heats, and the cloud follows the aim. The shares under "What's simplified" are tested too.
 - There are 324 directions for light, and they balance.
-- Atoms stay inside the chamber, a hot swarm is too fast to catch, and about half of the traps fill.
+- Atoms stay inside the chamber and don't jump at a wall, a hot swarm is too fast to catch, and about half of the traps fill.
 - Five tweezers do work together when they can, and a hole is filled from the nearest spare.
+- A catch shields at least as many atoms as have been in place, even if it interrupts the tweezers.
+- The tour finishes its picture from whatever the visitor has left.
+- Keys reach every trap and laser, and a touch that's interrupted does nothing more.
 - The beams are drawn dark once they've faded for Arrange.
 - The controls, the tour and the page's figures work, a stroke marks the traps under it, and the beams, atoms, traps and tweezers appear where the world has them.
 
