@@ -18,7 +18,7 @@ It needs a browser that has WebGPU.
 
 - **Should only the atoms that fly toward a beam absorb it, as SPEC.md says?** Here most do, as "What's simplified" explains. With that made a strict rule for red light, the swarm still cools, but the beams can't push a slow atom anywhere. Only 49 atoms of 200 gathered into the cloud, where more than 170 do now, and it no longer followed the aim.
 - **Should going back to Cool ask first?** It lets every arranged atom go, and the right arrow key wraps around to it from Arrange. The drawing is kept, and can be filled again.
-- **Should a touch during Catch aim the beams?** It does, though the sight can't be seen from so close. A tap beside the grid leaves about a third of the traps full instead of half, until a tap in the middle.
+- **Should a touch during Catch aim the beams?** It does, though the sight can't be seen from so close. After a tap well to the side of the grid, only about a third of the traps had filled in a minute.
 - **Do visitors share a browser?** Drawings are kept until they're forgotten one by one, and "Start over" leaves them. A public screen would want them cleared.
 
 ## The rules
