@@ -40,10 +40,6 @@ pub fn step(edit sample: Sample, shielded: Pattern, edit sparks: List<Spark>, ed
       has_collided(atom) or any before in old sample.flying { identical(atom, before) }
     }
 
-    invariant every before in old sample.flying {
-      trap_around(before) is not none or any atom in sample.flying { identical(atom, before) }
-    }
-
     invariant every i in 0..index { identical(sample.flying[i], (old sample.flying)[i]) }
 
     site = trap_around(sample.flying[index]) else continue

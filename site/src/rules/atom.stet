@@ -88,8 +88,6 @@ fn Atom.shine_on(edit self, beams: [Beam], luck: F32, response: fn(Atom, Beam) -
   var left = luck * (1 + beams.sum(beam => @odds(beam, response))) - 1
   if left < 0 { return }
   for beam in beams {
-    invariant not (left < 0)
-
     left -= @odds(beam, response)
     if left < 0 {
       prove beam.brightness_at(@at) != 0

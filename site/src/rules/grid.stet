@@ -65,8 +65,10 @@ pub proof fn a_hop_passes_no_trap(from: Site, to: Site, progress: F32, other: Si
   require distance(from, to) <= 1, 0 <= progress <= 1, other != from, other != to
   claim spacings_from(other, between(from, to, progress)) > 0.99
 
-  // The other trap is a spacing away along one axis, and so at least that far away.
+  // The other trap is a spacing away along one axis.
   is_off_the_way(from, to, progress, other)
+
+  // So it's at least that far away.
   length_is_at_least(place(other) - between(from, to, progress))
 }
 
