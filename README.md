@@ -3,8 +3,12 @@
 Three thousand hot atoms fly about a vacuum chamber. Slow them with light, catch them in a grid of traps, and have them carried into a picture. The experiment runs by itself until you touch it. Switch that on again and it starts from the top, with a fresh swarm if you've left this one too hot to cool in time.
 
 1. **Cool.** Slide the tuning of six lasers, over a chart of the atoms' speeds. Red light shrinks the swarm into a bright cloud, and blue light blows it apart. Drag in the chamber to aim the beams, twist them to make a whirlpool, slide a laser along its rail, or tap it to switch it off. One atom wears a ring, and each barb on its trail is a flash that it absorbed.
-2. **Catch.** Slow atoms fall into 441 traps. When a second one arrives, both fly out, so about half of the traps stay empty.
-3. **Arrange.** Draw on the grid, or pick a picture, and five tweezers of light fill it from the spare atoms. If there aren't enough, go back and catch more. What you've arranged is shielded meanwhile. Each drawing of yours is saved in the browser as you make it, and stays in the panel until you rub it out or press "Forget this one".
+2. **Catch.** Slow atoms fall into 441 traps. When a second one arrives, both fly out, so about half of the traps stay empty. From the moment that Catch begins, no press, drag or key on the picture aims the beams, or slides or switches a laser. A touch still ends "Run by itself", and the tuning can still be changed. If any laser is off, the advice points to a button, "Light every laser", which switches them all on where they stand.
+3. **Arrange.** Draw on the grid, or pick a picture, and five tweezers of light fill it from the spare atoms. If there aren't enough, go back and catch more. What you've arranged is shielded meanwhile. Each drawing of yours is saved in the browser as you make it, and stays in the panel until you rub it out or press "Forget this one". The browser is taken to be your own, so the page sets no limit on drawings, and "Start over" leaves them.
+
+Going back to Cool lets every trapped atom go. So if any trap of the picture holds one, the page asks first, and says how many atoms of the picture would go. The stage stays as it is until you say "Let them go", and "Stay" or Escape changes nothing. It doesn't ask while "Run by itself" is on, since that picture isn't yours. Nor does "Start over", or switching on "Run by itself".
+
+Where the panel stands beside the picture, "Run by itself" and "Start over" are always in view, and never hide a control that has the focus.
 
 Keys can do all that the pointer can. With the focus on the picture, the arrows aim the beams or move over the grid, and Space marks a trap. The panel has a switch and a slider for each laser.
 
@@ -14,13 +18,6 @@ It needs a browser that has WebGPU.
     stet prove    # proves the claims
     stet test     # runs the tests, some of which open the page in Chromium
 
-## Open questions
-
-- **Should only the atoms that fly toward a beam absorb it, as SPEC.md says?** Here most do, as "What's simplified" explains. With that made a strict rule for red light, the swarm still cools, but the beams can't push a slow atom anywhere. Only 49 atoms of 200 gathered into the cloud, where more than 170 do now, and it no longer followed the aim.
-- **Should going back to Cool ask first?** It lets every arranged atom go, and the right arrow key wraps around to it from Arrange. The drawing is kept, and can be filled again.
-- **Should a touch during Catch aim the beams?** It does, though the sight can't be seen from so close. After a tap well to the side of the grid, only about a third of the traps had filled in a minute.
-- **Do visitors share a browser?** Drawings are kept until they're forgotten one by one, and "Start over" leaves them. A public screen would want them cleared.
-
 ## The rules
 
 These are proved, for the world that the page runs.
@@ -29,7 +26,7 @@ These are proved, for the world that the page runs.
 - **Atoms are pushed only by lasers that are lit.** Each beam comes from a laser that's switched on, and the drawing is given that beam's source and direction, and a power above zero. No beam shines during Arrange. The beams stop and start pushing at once, though they take half a second to fade out of sight and back.
 - **An atom bounces only at a wall, and a bounce never changes its speed.**
 - **A trap keeps at most one atom, and no atom is lost or made.** An atom that falls into a full trap empties it, and none drops out of flight unless it's slow and inside a trap. The flying and trapped atoms add up to the same total after a step, a change of stage, letting the spares go, and anything that the pointer, the keys or the tour do. The tour may swap an overheated swarm for a fresh one of the same size. The drawing is given as many trapped atoms as there are.
-- **A catch never knocks out an atom that you've arranged.** Every atom that's in the picture or in a tweezer when Catch begins is shielded until it ends. Any other trap changes only when a slow atom is inside it. That includes a hole in the picture, which may fill and empty again.
+- **A catch never knocks out an atom that you've arranged.** Every atom that's in the picture or in a tweezer when Catch begins is shielded until it ends, even a spare that's being carried. Any other trap changes only when a slow atom is inside it. That includes a hole in the picture, which may fill and empty again.
 - **Letting the spares go frees every spare, and no atom of the picture.** Returning to Cool empties every trap, and no other change of stage touches an atom.
 - **A planned move never passes through an occupied trap.** It starts at an atom, and goes from neighbor to neighbor through traps that are empty once the earlier moves have been made. Neighbors are just the traps that stand one spacing apart, along a row or a column.
 - **That holds with up to five moves under way at once,** however the picture or the stage changes. During Arrange, only a tweezer fills or empties a trap. No hop is ever blocked, no two tweezers touch the same trap, and a carried atom stays a spacing away from every other full trap, give or take 1%.
@@ -55,7 +52,7 @@ The page has only been seen on a GPU that's drawn in software, so its frame rate
 
 ## What's simplified
 
-SPEC.md has only the atoms that fly toward a beam absorb it, but here that's true of most flashes, and not all. Absorption falls off smoothly as light goes out of tune, so some flashes go to an atom that isn't flying toward the beam, and speed it up. In a hot swarm that's 10 to 15% of the flashes at a tuning of 36 to the red, 20 to 30% at 12, and nearly half close to resonance. In a cold cloud it's about 40% at 12.
+SPEC.md has only the atoms that fly toward a beam absorb it, but here the rule is that it's true of most flashes, and not all. Absorption falls off smoothly as light goes out of tune, so some flashes go to an atom that isn't flying toward the beam, and speed it up. In a hot swarm that's 10 to 15% of the flashes at a tuning of 36 to the red, 20 to 30% at 12, and nearly half close to resonance. In a cold cloud it's about 40% at 12.
 
 A magnetic field, centered where the beams are aimed, gathers the slow atoms. Temperatures are those of sodium with the same momenta, but sizes, times and colors are chosen for the eye. A trap simply stops the atom that it catches, and gives it a random push when it lets go.
 
