@@ -1,7 +1,8 @@
 // A slip of the hand doesn't spoil a catch.
-import test_tabs { css, wait }
+import shading { Vec2, direction, vec2 }
+import test_tabs { BrowserTab, css, wait }
 import ./lab/world { World }
-import ./looking { figure, open_lab, steps_taken }
+import ./looking { Picture, figure, look, open_lab, steps_taken }
 import ./rules/grid
 
 with test_tabs
@@ -28,4 +29,40 @@ test "a catch goes just as it would have without a tap in the corner of the pict
   for _ in untapped.steps..steps_taken(tab) { untapped.step() }
   expect figure(tab, "trapped") == grid.count(untapped.sample.held)
   expect tab.has_text(css("#advice"), "Go on to step 3.")
+}
+
+// Each laser's angle, or none if it's off. They're listed in Cool.
+fn lasers_in(tab: BrowserTab) -> List<Int?> {
+  if not tab.is_visible("Laser 1") { tab.click(css("summary")) }
+  List.filled_by(6, k => {
+    angle = tab.value("Angle of laser {k + 1}").to_int() else panic("an angle isn't a number")
+    if tab.is_checked("Laser {k + 1}") { some(angle) } else { none }
+  })
+}
+
+fn is_aimed_at(picture: Picture, at: Vec2) -> Bool {
+  arcs = List.filled_by(4, k => picture.color(at + direction((F32(k) + 0.5) * 1.571) * 20))
+  arcs.all(arc => arc.b > 100 and arc.g > 80)
+}
+
+// Taps laser 1, drags laser 2 to 90 degrees, and moves the aim 50 to the left.
+fn meddle(tab: BrowserTab, picture: Picture) {
+  picture.drag(vec2(124, 0), vec2(124, 0))
+  picture.drag(direction(1.047) * 124, vec2(0, 124))
+  for _ in 0..10 { tab.press_in(css("canvas"), "left") }
+}
+
+test "taps, drags and keys do nothing from the moment that Catch begins, and work again in Cool" {
+  set_time_limit(8m)
+  tab = open_lab()
+  wide = look(tab)
+  tab.click("2 · Catch")
+  meddle(tab, wide)
+  tab.click("1 · Cool")
+  expect lasers_in(tab) == [0, 60, 120, 180, 240, 300]
+  expect is_aimed_at(look(tab), vec2(0, 0)) and not is_aimed_at(wide, vec2(-50, 0))
+
+  meddle(tab, wide)
+  expect lasers_in(tab) == [none, 90, 120, 180, 240, 300]
+  expect is_aimed_at(look(tab), vec2(-50, 0))
 }

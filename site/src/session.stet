@@ -63,6 +63,8 @@ pub fn forget_drawing() {
 
 // Whatever the hand draws is saved at once, so nothing that replaces the picture can lose it.
 fn use_hand(gesture: fn(edit Hand, edit World)) {
+  claim if old @world.stage == :catching { identical(@world, old @world) }
+
   before = copy @world.wanted
   gesture(edit @hand, edit @world)
   after = copy @world.wanted

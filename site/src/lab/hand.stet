@@ -33,8 +33,14 @@ spec fn leaves_atoms_alone(before: World, after: World) -> Bool {
     and after.stage == before.stage
 }
 
+// During a catch it changes nothing at all, whatever it had hold of.
+spec fn leaves_a_catch_alone(before: World, after: World) -> Bool {
+  if before.stage == :catching { identical(after, before) }
+}
+
 pub fn Hand.press(edit self, edit world: World, at: Vec2) {
   claim leaves_atoms_alone(old world, world)
+  claim leaves_a_catch_alone(old world, world)
 
   (@grip, @at, @cursor) = (grip_at(world, at), at, none)
   @drag(edit world, at)
@@ -54,6 +60,7 @@ fn grip_at(world: World, at: Vec2) -> Grip {
 
 pub fn Hand.drag(edit self, edit world: World, to: Vec2) {
   claim leaves_atoms_alone(old world, world)
+  claim leaves_a_catch_alone(old world, world)
 
   match @grip {
     :nothing => {}
@@ -80,6 +87,7 @@ fn paint(edit world: World, from: Vec2, to: Vec2, marks: Bool) {
 
 pub fn Hand.lift(edit self, edit world: World) {
   claim leaves_atoms_alone(old world, world)
+  claim leaves_a_catch_alone(old world, world)
 
   if @grip is :tapping(index) {
     edit laser = world.optics.lasers[index]
@@ -92,6 +100,7 @@ pub fn Hand.lift(edit self, edit world: World) {
 // An arrow key moves the cursor during arranging, and otherwise the beams' aim.
 pub fn Hand.nudge(edit self, edit world: World, arrow: Arrow) {
   claim leaves_atoms_alone(old world, world)
+  claim leaves_a_catch_alone(old world, world)
 
   if world.stage == :arranging {
     from = @cursor else grid.middle
@@ -106,6 +115,7 @@ pub fn Hand.nudge(edit self, edit world: World, arrow: Arrow) {
 // Adds the cursor's trap to the picture, or rubs it out.
 pub fn Hand.mark(edit self, edit world: World) {
   claim leaves_atoms_alone(old world, world)
+  claim leaves_a_catch_alone(old world, world)
 
   if world.stage != :arranging { return }
   site = @cursor else grid.middle
