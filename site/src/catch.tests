@@ -66,3 +66,14 @@ test "taps, drags and keys do nothing from the moment that Catch begins, and wor
   expect lasers_in(tab) == [none, 90, 120, 180, 240, 300]
   expect is_aimed_at(look(tab), vec2(-50, 0))
 }
+
+test "during Catch a touch or a key still ends the tour, and the tuning still slides" {
+  set_time_limit(8m)
+  tab = open_lab()
+  wait(19s)
+  expect tab.attribute("2 · Catch", "aria-selected") == "true" and tab.is_checked("Run by itself")
+  if each(true, false) { tab.click(css("canvas")) } else { tab.press_in(css("canvas"), "left") }
+  expect not tab.is_checked("Run by itself")
+  tab.type("Tuning", "-20")
+  expect tab.is_visible("20 to the red")
+}

@@ -33,7 +33,8 @@ spec fn leaves_atoms_alone(before: World, after: World) -> Bool {
     and after.stage == before.stage
 }
 
-// During a catch it changes nothing at all, whatever it had hold of.
+// During a catch it changes nothing at all, whatever it had hold of. The view is then too close to
+// show what a slip had done.
 spec fn leaves_a_catch_alone(before: World, after: World) -> Bool {
   if before.stage == :catching { identical(after, before) }
 }
@@ -62,6 +63,7 @@ pub fn Hand.drag(edit self, edit world: World, to: Vec2) {
   claim leaves_atoms_alone(old world, world)
   claim leaves_a_catch_alone(old world, world)
 
+  if world.stage == :catching { return }
   match @grip {
     :nothing => {}
     :focus => world.optics.aim_at(to)
@@ -89,7 +91,7 @@ pub fn Hand.lift(edit self, edit world: World) {
   claim leaves_atoms_alone(old world, world)
   claim leaves_a_catch_alone(old world, world)
 
-  if @grip is :tapping(index) {
+  if world.stage != :catching and @grip is :tapping(index) {
     edit laser = world.optics.lasers[index]
     laser.is_on = not laser.is_on
   }
@@ -97,7 +99,7 @@ pub fn Hand.lift(edit self, edit world: World) {
   @grip = :nothing
 }
 
-// An arrow key moves the cursor during arranging, and otherwise the beams' aim.
+// An arrow key moves the beams' aim during cooling, and the cursor during arranging.
 pub fn Hand.nudge(edit self, edit world: World, arrow: Arrow) {
   claim leaves_atoms_alone(old world, world)
   claim leaves_a_catch_alone(old world, world)
@@ -107,7 +109,7 @@ pub fn Hand.nudge(edit self, edit world: World, arrow: Arrow) {
     column = (grid.column(from) + arrow.columns).clamp(0, grid.side - 1)
     row = (grid.row(from) + arrow.rows).clamp(0, grid.side - 1)
     @cursor = row * grid.side + column
-  } else {
+  } else if world.stage == :cooling {
     world.optics.aim_at(world.optics.focus + vec2(F32(arrow.columns), F32(arrow.rows)) * aim_step)
   }
 }
