@@ -28,6 +28,7 @@ These are proved, for the world that the page runs.
 - **A trap keeps at most one atom, and no atom is lost or made.** An atom that falls into a full trap empties it, and none drops out of flight unless it's slow and inside a trap. The flying and trapped atoms add up to the same total after a step, a change of stage, letting the spares go, and anything that the pointer, the keys or the tour do. The tour may swap an overheated swarm for a fresh one of the same size. The drawing is given as many trapped atoms as there are.
 - **A catch never knocks out an atom that you've arranged.** Every atom that's in the picture or in a tweezer when Catch begins is shielded until it ends, even a spare that's being carried. Any other trap changes only when a slow atom is inside it. That includes a hole in the picture, which may fill and empty again.
 - **During Catch, nothing that you do on the picture changes the aim or any laser.** No press, drag or key there changes anything in the world. That they still work in Cool is only tested.
+- **"Light every laser" lights them all where they stand.** It leaves the aim, the tuning, the stage and every atom as they were. That Catch offers it whenever a laser is off is only tested.
 - **Letting the spares go frees every spare, and no atom of the picture.** Returning to Cool empties every trap, and no other change of stage touches an atom.
 - **A planned move never passes through an occupied trap.** It starts at an atom, and goes from neighbor to neighbor through traps that are empty once the earlier moves have been made. Neighbors are just the traps that stand one spacing apart, along a row or a column.
 - **That holds with up to five moves under way at once,** however the picture or the stage changes. During Arrange, only a tweezer fills or empties a trap. No hop is ever blocked, no two tweezers touch the same trap, and a carried atom stays a spacing away from every other full trap, give or take 1%.

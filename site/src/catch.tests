@@ -1,6 +1,6 @@
 // A slip of the hand doesn't spoil a catch.
 import shading { Vec2, direction, vec2 }
-import test_tabs { BrowserTab, css, wait }
+import test_tabs { BrowserTab, css, open_tab, role, wait }
 import ./lab/world { World }
 import ./looking { Picture, figure, look, open_lab, steps_taken }
 import ./rules/grid
@@ -76,4 +76,44 @@ test "during Catch a touch or a key still ends the tour, and the tuning still sl
   expect not tab.is_checked("Run by itself")
   tab.type("Tuning", "-20")
   expect tab.is_visible("20 to the red")
+}
+
+test "one button lights every laser where it stands, and changes no trap" {
+  set_time_limit(8m)
+  tab = open_lab()
+  tab.type("Tuning", "-16")
+  wait(5s)
+  tab.click(css("summary"))
+  for laser in ["Laser 2", "Laser 5"] { tab.click(laser) }
+  tab.type("Angle of laser 3", "100")
+  tab.click("2 · Catch")
+  wait(2s)
+  trapped = figure(tab, "trapped")
+  expect trapped > 0 and tab.has_text(css("#advice"), `Press "Light every laser".`)
+
+  tab.click("Light every laser")
+  expect not tab.is_visible("Light every laser") and not tab.has_text(css("#advice"), "laser")
+  expect tab.attribute("2 · Catch", "aria-selected") == "true"
+  expect figure(tab, "trapped") == trapped and tab.value("Tuning") == "-16"
+  tab.click("1 · Cool")
+  expect lasers_in(tab) == [0, 60, 100, 180, 240, 300]
+}
+
+test "Catch offers that button, and its advice names it, however many lasers are off" {
+  off = each(0..=6)
+  tab = open_tab("/")
+  tab.type("Tuning", "20")
+  tab.click(css("summary"))
+  for number in 1..=off { tab.click("Laser {number}") }
+  expect not tab.has_text(css("aside"), "Light every laser")
+  tab.click("2 · Catch")
+  expect tab.is_visible("Light every laser") == (off > 0)
+  expect tab.has_text(css("#advice"), "Light every laser") == (off > 0)
+  expect not tab.has_text(css("#advice"), "step 1")
+
+  // The button goes, and a keyboard carries on from where it was.
+  if off > 0 {
+    tab.press_in("Light every laser", "enter")
+    expect tab.is_focused(role(:tabpanel)) and tab.has_text(css("#advice"), "the swarm heats up")
+  }
 }

@@ -91,6 +91,13 @@ pub fn switch_laser(index: Size, is_on: Bool) {
   @world.optics.lasers[index].is_on = is_on
 }
 
+// There's no tour for this to end, since the tour lights every laser as it begins.
+pub fn light_every_laser() {
+  claim identical(@world.sample, old @world.sample) and @world.stage == old @world.stage
+
+  @world.optics.light_every_laser()
+}
+
 pub fn turn_laser(index: Size, degrees: Int) {
   take_over()
   @world.optics.lasers[index].turn_to(degrees)

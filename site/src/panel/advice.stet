@@ -9,10 +9,18 @@ const well_loaded_percent = 44
 pub fn advice(world: World, microkelvin: F32) -> Text {
   match world.stage {
     :cooling => on_beams(world.optics) else on_cooling(world.optics.tuning, microkelvin)
-    :catching => on_beams(world.optics) else on_catching(percent_loaded(world), microkelvin)
+    :catching => on_lighting(world.optics)
+      else on_beams(world.optics)
+      else on_catching(percent_loaded(world), microkelvin)
     :arranging =>
       on_arranging(grid.count(world.sample.held), grid.count(world.wanted), world.placed())
   }
+}
+
+// Going back to step 1 to light a laser would cost the visitor her picture.
+fn on_lighting(optics: Optics) -> Text? {
+  if not optics.has_a_laser_off() { return none }
+  `With a laser off, the cloud can slip away. Press "Light every laser".`
 }
 
 // Anything about the beams that keeps them from gathering a cloud.
@@ -21,7 +29,7 @@ fn on_beams(optics: Optics) -> Text? {
     return "Every laser is off, so nothing slows the atoms."
   }
 
-  if optics.lasers.any(laser => not laser.is_on) {
+  if optics.has_a_laser_off() {
     return "With a laser off, the cloud can slip away. Tap the laser in step 1 to light it."
   }
 

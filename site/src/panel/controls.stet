@@ -70,6 +70,9 @@ view TaggedAtom() {
 }
 
 pub view CatchingControls() {
+  if session.world.optics.has_a_laser_off() {
+    <button on.click={session.light_every_laser()}>"Light every laser"</button>
+  }
   <p>
     "Each ring is a tiny trap of light. When a second atom falls into one, the pair collide and both fly out. So about half of the traps are empty, however long you wait. Atoms that you've already arranged in a picture are shielded."
   </p>
