@@ -6,7 +6,7 @@ Three thousand hot atoms fly about a vacuum chamber. Slow them with light, catch
 2. **Catch.** Slow atoms fall into 441 traps. When a second one arrives, both fly out, so about half of the traps stay empty. From the moment that Catch begins, no press, drag or key on the picture aims the beams, or slides or switches a laser. A touch still ends "Run by itself", and the tuning can still be changed. If any laser is off, the advice points to a button, "Light every laser", which switches them all on where they stand.
 3. **Arrange.** Draw on the grid, or pick a picture, and five tweezers of light fill it from the spare atoms. If there aren't enough, go back and catch more. What you've arranged is shielded meanwhile. Each drawing of yours is saved in the browser as you make it, and stays in the panel until you rub it out or press "Forget this one". The browser is taken to be your own, so the page sets no limit on drawings, and "Start over" leaves them.
 
-Going back to Cool lets every trapped atom go. So if any trap of the picture holds one, the page asks first, and says how many atoms of the picture would go. The stage stays as it is until you say "Let them go", and "Stay" or Escape changes nothing. It doesn't ask while "Run by itself" is on, since that picture isn't yours. Nor does "Start over", or switching on "Run by itself".
+Going back to Cool lets every trapped atom go. So if any trap of the picture holds one, the page asks first, and says how many atoms of the picture would go. The stage stays as it is until you say "Let them go", and "Stay" or Escape changes nothing. The experiment goes on meanwhile, and the count keeps up with it. An atom that a tweezer is carrying outside the picture doesn't count. It doesn't ask while "Run by itself" is on, since that picture isn't yours. Nor does "Start over", or switching on "Run by itself".
 
 Where the panel stands beside the picture, "Run by itself" and "Start over" are always in view, and never hide a control that has the focus.
 
@@ -30,6 +30,7 @@ These are proved, for the world that the page runs.
 - **During Catch, nothing that you do on the picture changes the aim or any laser.** No press, drag or key there changes anything in the world. That they still work in Cool is only tested.
 - **"Light every laser" lights them all where they stand.** It leaves the aim, the tuning, the stage and every atom as they were. That Catch offers it whenever a laser is off is only tested.
 - **Letting the spares go frees every spare, and no atom of the picture.** Returning to Cool empties every trap, and no other change of stage touches an atom.
+- **Choosing Cool never frees an atom of your own picture before you've answered.** It asks just when a trap of the picture holds an atom and "Run by itself" is off, and otherwise goes at once. Asking and staying leave the world as it is. The only other ways back to Cool are "Let them go", the tour and "Start over". That the tabs and the buttons each do their own job, and the count that the question gives, are only tested.
 - **A planned move never passes through an occupied trap.** It starts at an atom, and goes from neighbor to neighbor through traps that are empty once the earlier moves have been made. Neighbors are just the traps that stand one spacing apart, along a row or a column.
 - **That holds with up to five moves under way at once,** however the picture or the stage changes. During Arrange, only a tweezer fills or empties a trap. No hop is ever blocked, no two tweezers touch the same trap, and a carried atom stays a spacing away from every other full trap, give or take 1%.
 - **A plan fills the whole picture, or else uses every trapped atom.** Planning always ends, and no part of the picture that was filled is empty at the plan's end.
@@ -67,4 +68,4 @@ It's in site/src. The atoms move on the CPU, where their rules can be proved, an
 - draw/ has the shaders. Start at scene.stet.
 - panel/ has the words and controls, which reach the world through session.stet.
 
-The panel uses Stet's look and its tabs. It leaves out extra/zoomable, since a drag on the picture already aims or draws; extra/panes, since the panel has nothing to gain from resizing; and toasts and tooltips, since advice should stay in view, on a phone too. It leaves out shortcuts, since the only keys are the arrows and Space, which work on the picture while it has the focus, and nothing needs a dialog.
+The panel uses Stet's look, its tabs and its dialog. The question is an AlertDialog and not `confirm`, whose words couldn't follow the count. It leaves out extra/zoomable, since a drag on the picture already aims or draws; extra/panes, since the panel has nothing to gain from resizing; and toasts and tooltips, since advice should stay in view, on a phone too. It leaves out shortcuts, since the only keys are the arrows and Space, which work on the picture while it has the focus.

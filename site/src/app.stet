@@ -3,12 +3,16 @@ import browser
 import gpu
 import graphics
 import ./draw/scene
-import ./lab/world { steps_per_second }
+import ./lab/tour { Tour }
+import ./lab/world { World, steps_per_second }
 import ./panel/panel { Panel }
 import ./session
 
 // README.md calls the claims proved, so none may be left to tests.
 must be proved
+
+// No control can get around the question that guards her picture. The tour's picture isn't hers.
+claim never uses World.enter except [session.choose, session.let_them_go, Tour.step]
 
 const step_ms = 1000.0 / F64(steps_per_second)
 

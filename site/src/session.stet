@@ -7,7 +7,7 @@ import ./lab/readings { Readings }
 import ./lab/sketchbook { Sketchbook }
 import ./lab/tour { Tour }
 import ./lab/world { Stage, World }
-import ./rules/grid { Pattern }
+import ./rules/grid { Pattern, Site }
 
 // Figures that changed on every frame couldn't be read.
 const steps_per_reading = 10
@@ -16,6 +16,7 @@ const steps_per_reading = 10
 pub var world = World(1)
 pub var readings = Readings(@world)
 pub var tour: Tour? = Tour()
+pub var is_asking_to_cool = false
 var hand = Hand()
 pub live cursor = @hand.cursor
 
@@ -44,7 +45,44 @@ pub fn start_over() {
 // Any change that the visitor makes ends the tour.
 fn take_over() { @tour = none }
 
-pub fn enter(stage: Stage) {
+// Cooling lets every atom go, so it waits for an answer if her own picture holds any.
+pub fn choose(stage: Stage) {
+  // Choosing a stage never frees an atom of her own picture.
+  claim every site: Site {
+    if old @tour is none and (old @world).wanted[site] and (old @world).sample.held[site] {
+      @world.sample.held[site]
+    }
+  }
+
+  // It asks only if one would have gone, and otherwise goes at once.
+  claim if stage == :cooling
+      and old @tour is none
+      and any site: Site { (old @world).wanted[site] and (old @world).sample.held[site] } {
+    @is_asking_to_cool and identical(@world, old @world)
+  } else {
+    @world.stage == stage and @tour is none and @is_asking_to_cool == old @is_asking_to_cool
+  }
+
+  if stage == :cooling and @tour is none and @world.placed() > 0 {
+    @held_pointer = none
+    @is_asking_to_cool = true
+  } else {
+    enter(stage)
+  }
+}
+
+pub fn stay() {
+  claim identical(@world, old @world)
+
+  @is_asking_to_cool = false
+}
+
+pub fn let_them_go() {
+  @is_asking_to_cool = false
+  enter(:cooling)
+}
+
+fn enter(stage: Stage) {
   take_over()
   @held_pointer = none
   @world.enter(stage)

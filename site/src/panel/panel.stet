@@ -1,4 +1,5 @@
 // The words, figures and controls beside the picture.
+import widgets/dialog
 import widgets/tabs
 import ../lab/world { Stage }
 import ../rules/grid
@@ -19,7 +20,7 @@ pub view Panel() {
       aria-label="Stages"
       items={Stage.all}
       selected={session.world.stage}
-      on.select={session.enter(value)}
+      on.select={session.choose(value)}
     >
       view label(stage) { {stage.label} }
     </tabs.Tabs>
@@ -43,6 +44,33 @@ pub view Panel() {
       <button class="ghost small end" on.click={session.start_over()}>"Start over"</button>
     </footer>
   </aside>
+  if session.is_asking_to_cool { <CoolingQuestion/> }
+}
+
+// The experiment goes on behind the question, so its count follows the traps.
+view CoolingQuestion() {
+  live placed = session.world.placed()
+
+  fn answer(lets_them_go: Bool) {
+    if lets_them_go { session.let_them_go() } else { session.stay() }
+
+    // The dialog would give the focus back to the tab that had it, which may not be selected.
+    Window.focus_match("[role=tab][aria-selected=true]", 0)
+  }
+
+  <dialog.AlertDialog
+    class="confirm"
+    aria-labelledby="question"
+    aria-describedby="loss"
+    on.close={answer(false)}
+  >
+    <h2 id="question">"Go back to Cool?"</h2>
+    <p id="loss">"{@placed.with_noun("atom", "atoms")} of your picture would be let go."</p>
+    <div class="confirm-buttons">
+      <button autofocus on.click={answer(false)}>"Stay"</button>
+      <button class="danger" on.click={answer(true)}>"Let them go"</button>
+    </div>
+  </dialog.AlertDialog>
 }
 
 view Figures() {

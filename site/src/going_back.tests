@@ -1,0 +1,142 @@
+// Going back to Cool asks first, if it would cost the visitor her picture.
+import test_tabs { BrowserTab, becomes_true, css, wait }
+import ./looking { figure, look, open_lab, trap }
+import ./rules/grid
+
+with test_tabs
+
+fn stage_of(tab: BrowserTab) -> Text { tab.texts(css("[role=tab][aria-selected=true]"))[0] }
+fn is_asking(tab: BrowserTab) -> Bool { tab.is_visible("Go back to Cool?") }
+
+// Arrange has begun, with no picture and more than enough atoms for the cat.
+fn open_loaded_lab() -> BrowserTab {
+  tab = open_lab()
+  tab.type("Tuning", "-16")
+  tab.click("2 · Catch")
+  wait(8s)
+  tab.click("3 · Arrange")
+  expect figure(tab, "trapped") > 103
+  tab
+}
+
+fn finish_cat(tab: BrowserTab) {
+  tab.click("Cat")
+  expect becomes_true(30s, () => tab.is_visible("Your picture is made of 103 atoms."))
+
+  // The last tweezers let go, and their sparks fade.
+  wait(2s)
+}
+
+// A trapped atom twinkles, but its green is always far above an empty trap's.
+fn full_traps(tab: BrowserTab) -> List<Bool> {
+  picture = look(tab, reach: 20)
+  grid.sites().map(site => picture.color(trap(grid.column(site), grid.row(site))).g > 110)
+}
+
+test "Cool asks before it lets a finished cat go, and does so only when it's told to" {
+  set_time_limit(8m)
+  tab = open_loaded_lab()
+  finish_cat(tab)
+  before = full_traps(tab)
+  expect grid.count(before) == figure(tab, "trapped")
+
+  tab.click("1 · Cool")
+  wait(1s)
+  expect tab.is_visible("103 atoms of your picture would be let go.")
+  expect stage_of(tab) == "3 · Arrange"
+  tab.click("Stay")
+  expect not is_asking(tab) and stage_of(tab) == "3 · Arrange" and full_traps(tab) == before
+  expect tab.is_focused("3 · Arrange")
+
+  tab.click("1 · Cool")
+  tab.click("Let them go")
+  expect not is_asking(tab) and stage_of(tab) == "1 · Cool"
+  expect figure(tab, "trapped") == 0 and figure(tab, "flying") == 3000
+  tab.click("3 · Arrange")
+  expect tab.attribute("Cat", "aria-pressed") == "true"
+}
+
+test "each key that chooses Cool asks too, and keys can give either answer" {
+  set_time_limit(8m)
+  tab = open_loaded_lab()
+  finish_cat(tab)
+  trapped = figure(tab, "trapped")
+  for (stage, key) in [("3 · Arrange", "right"), ("3 · Arrange", "home"), ("2 · Catch", "left")] {
+    tab.click(stage)
+
+    // The focus starts on "Stay", so a hasty Enter is safe.
+    for answer in ["escape", "enter"] {
+      tab.press(key)
+      expect tab.is_visible("103 atoms of your picture would be let go.") and stage_of(tab) == stage
+      tab.press(answer)
+      expect not is_asking(tab) and stage_of(tab) == stage and tab.is_focused(stage)
+      expect figure(tab, "trapped") == trapped
+    }
+  }
+
+  for key in ["left", "tab", "enter"] { tab.press(key) }
+  expect stage_of(tab) == "1 · Cool" and figure(tab, "trapped") == 0
+  expect tab.is_focused("1 · Cool")
+}
+
+test "the question keeps count as the tweezers work behind it, and fits a phone" {
+  set_time_limit(8m)
+  tab = open_loaded_lab()
+  tab.resize(320, 568)
+  tab.click("Cat")
+  tab.click("1 · Cool")
+  expect is_asking(tab) and not tab.has_text(css("dialog"), "103")
+  expect becomes_true(30s, () => tab.is_visible("103 atoms of your picture would be let go."))
+  for target in [css("dialog"), "Stay", "Let them go"] {
+    box = tab.bounding_box(target)
+    expect box.x >= 0.0 and box.x + box.width <= 320.0
+    expect box.y >= 0.0 and box.y + box.height <= 568.0
+  }
+
+  expect not tab.overflows_horizontally(css("dialog"))
+}
+
+test "a press that's still down when Cool asks draws nothing more" {
+  set_time_limit(8m)
+  tab = open_loaded_lab()
+  finish_cat(tab)
+
+  // This is just off the grid.
+  tab.point_at(css("canvas"), 5.0, 264.0)
+  tab.pointer_down()
+  tab.press_in("3 · Arrange", "right")
+  tab.press("escape")
+  tab.point_at(css("canvas"), 274.0, 264.0)
+  tab.pointer_up()
+  expect tab.attribute("Cat", "aria-pressed") == "true"
+}
+
+test "Cool goes at once if the picture holds no atom" {
+  set_time_limit(8m)
+  tab = open_loaded_lab()
+  tab.click("1 · Cool")
+  expect not is_asking(tab) and stage_of(tab) == "1 · Cool" and figure(tab, "trapped") == 0
+
+  for target in ["3 · Arrange", "Cat", "1 · Cool"] { tab.click(target) }
+  expect not is_asking(tab) and stage_of(tab) == "1 · Cool"
+}
+
+test "Cool goes at once from the tour's picture, and ends the tour" {
+  set_time_limit(8m)
+  tab = open_lab()
+  expect becomes_true(60s, () => tab.has_text(css("#advice"), "Each dot that's left is one atom."))
+  wait(200ms)
+  expect figure(tab, "trapped") == 105
+  tab.click("1 · Cool")
+  expect not is_asking(tab) and stage_of(tab) == "1 · Cool" and figure(tab, "trapped") == 0
+  expect not tab.is_checked("Run by itself")
+}
+
+test "starting over and switching on the tour don't ask" {
+  set_time_limit(8m)
+  tab = open_loaded_lab()
+  tab.click("Cat")
+  tab.click(each("Start over", "Run by itself"))
+  wait(200ms)
+  expect not is_asking(tab) and stage_of(tab) == "1 · Cool" and figure(tab, "trapped") == 0
+}
