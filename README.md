@@ -48,6 +48,7 @@ These are only tested.
 - A catch shields at least as many atoms as have been in place, even if it interrupts the tweezers.
 - The tour finishes its picture from whatever the visitor has left.
 - Keys reach every trap and laser, and a touch that's interrupted does nothing more.
+- The footer stays in view beside the picture, in every stage and with 40 drawings, and hides no control that has the focus. The question fits a phone.
 - The beams are drawn dark once they've faded for Arrange.
 - The controls, the tour and the page's figures work, a stroke marks the traps under it, and the beams, atoms, traps and tweezers appear where the world has them.
 

@@ -10,10 +10,12 @@ canvas { grid-area: picture; width: 100%; height: 100%; touch-action: none; }
 canvas:focus-visible { outline-offset: -3px; }
 main > [role=alert] { grid-area: picture; place-self: center; }
 
-aside { grid-area: panel; --gap: 0.85rem; padding: 1.25rem 1.5rem; overflow-y: auto; background: #080c16; border-right: 1px solid #182036; }
-aside > * { flex: none; }
+/* The contents scroll above the footer and not under it, so it can't cover a control. */
+aside { grid-area: panel; display: flex; flex-direction: column; background: #080c16; border-right: 1px solid #182036; }
+.contents { flex: auto; --gap: 0.85rem; padding: 1.25rem 1.5rem var(--gap); overflow-y: auto; scroll-padding-block: var(--gap); }
+.contents > * { flex: none; }
 aside p { color: var(--muted-foreground); }
-aside footer { margin-top: auto; }
+aside footer { padding: 0.6rem 1.5rem; border-top: 1px solid #182036; }
 h1 { font-size: 1.55rem; font-weight: 400; }
 
 /* Its height is fixed, so that new advice doesn't move a slider from under the pointer. */
@@ -25,6 +27,8 @@ h1 { font-size: 1.55rem; font-weight: 400; }
 
 @media (orientation: portrait) {
   main { grid-template: "picture" min(100vw, 58%) "panel" minmax(0, 1fr) / 100%; }
-  aside { --gap: 0.7rem; padding: 1rem max(1rem, 50vw - 15rem); border-right: 0; }
+  aside { padding: 1rem max(1rem, 50vw - 15rem); overflow-y: auto; border-right: 0; }
+  .contents { --gap: 0.7rem; padding: 0 0 var(--gap); overflow: visible; }
+  aside footer { padding: 0; border-top: 0; }
   h1 { font-size: 1.2rem; }
 }

@@ -11,26 +11,28 @@ pub view Panel() {
   live caption: Text =
     session.tour?.act.caption else advice(session.world, session.readings.microkelvin)
 
-  <aside class="stack">
-    <h1>"Catching Atoms Midair"</h1>
-    <Figures/>
-    <p id="advice">{@caption}</p>
-    <tabs.Tabs
-      id="stages"
-      aria-label="Stages"
-      items={Stage.all}
-      selected={session.world.stage}
-      on.select={session.choose(value)}
-    >
-      view label(stage) { {stage.label} }
-    </tabs.Tabs>
-    <tabs.Panel id="stages" class="stack">
-      match session.world.stage {
-        :cooling => <CoolingControls/>
-        :catching => <CatchingControls/>
-        :arranging => <ArrangingControls/>
-      }
-    </tabs.Panel>
+  <aside>
+    <div class="contents stack">
+      <h1>"Catching Atoms Midair"</h1>
+      <Figures/>
+      <p id="advice">{@caption}</p>
+      <tabs.Tabs
+        id="stages"
+        aria-label="Stages"
+        items={Stage.all}
+        selected={session.world.stage}
+        on.select={session.choose(value)}
+      >
+        view label(stage) { {stage.label} }
+      </tabs.Tabs>
+      <tabs.Panel id="stages" class="stack">
+        match session.world.stage {
+          :cooling => <CoolingControls/>
+          :catching => <CatchingControls/>
+          :arranging => <ArrangingControls/>
+        }
+      </tabs.Panel>
+    </div>
     <footer class="row">
       <label>
         <input
