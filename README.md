@@ -10,7 +10,7 @@ Going back to Cool lets every trapped atom go. So if any trap of the picture hol
 
 Where the panel stands beside the picture, "Run by itself" and "Start over" are always in view, and never hide a control that has the focus.
 
-Keys can do all that the pointer can. With the focus on the picture, the arrows aim the beams or move over the grid, and Space marks a trap. The panel has a switch and a slider for each laser.
+Keys can do all that the pointer can. With the focus on the picture, the arrows aim the beams in Cool and move over the grid in Arrange, and Space marks a trap. The panel has a switch and a slider for each laser.
 
 It needs a browser that has WebGPU.
 
@@ -27,7 +27,7 @@ These are proved, for the world that the page runs.
 - **An atom bounces only at a wall, and a bounce never changes its speed.**
 - **A trap keeps at most one atom, and no atom is lost or made.** An atom that falls into a full trap empties it, and none drops out of flight unless it's slow and inside a trap. The flying and trapped atoms add up to the same total after a step, a change of stage, letting the spares go, and anything that the pointer, the keys or the tour do. The tour may swap an overheated swarm for a fresh one of the same size. The drawing is given as many trapped atoms as there are.
 - **A catch never knocks out an atom that you've arranged.** Every atom that's in the picture or in a tweezer when Catch begins is shielded until it ends, even a spare that's being carried. Any other trap changes only when a slow atom is inside it. That includes a hole in the picture, which may fill and empty again.
-- **During Catch, nothing that you do on the picture changes the aim or any laser.** No press, drag or key there changes anything in the world. That they still work in Cool is only tested.
+- **During Catch, nothing that you do on the picture changes the aim or any laser.** Every press, drag and key there is passed to one function, which then changes nothing in the world. The passing on is only tested, and so is that they still work in Cool.
 - **"Light every laser" lights them all where they stand.** It leaves the aim, the tuning, the stage and every atom as they were. That Catch offers it whenever a laser is off is only tested.
 - **Letting the spares go frees every spare, and no atom of the picture.** Returning to Cool empties every trap, and no other change of stage touches an atom.
 - **Choosing Cool never frees an atom of your own picture before you've answered.** It asks just when a trap of the picture holds an atom and "Run by itself" is off, and otherwise goes at once. Asking and staying leave the world as it is. The only other ways back to Cool are "Let them go", the tour and "Start over". That the tabs and the buttons each do their own job, and the count that the question gives, are only tested.

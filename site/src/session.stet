@@ -3,6 +3,7 @@ import shading { Vec2, vec2 }
 import storage
 import ./draw/lens { Lens }
 import ./lab/hand { Arrow, Hand }
+import ./lab/optics { Optics }
 import ./lab/readings { Readings }
 import ./lab/sketchbook { Sketchbook }
 import ./lab/tour { Tour }
@@ -131,9 +132,15 @@ pub fn switch_laser(index: Size, is_on: Bool) {
 
 // There's no tour for this to end, since the tour lights every laser as it begins.
 pub fn light_every_laser() {
+  claim @world.optics.lasers.size == old @world.optics.lasers.size
+  claim every k, laser in @world.optics.lasers {
+    laser.is_on and identical(laser.angle, (old @world).optics.lasers[k].angle)
+  }
+
+  claim identical(@world.optics, Optics { ..old @world.optics, lasers: @world.optics.lasers })
   claim identical(@world.sample, old @world.sample) and @world.stage == old @world.stage
 
-  @world.optics.light_every_laser()
+  for edit laser in @world.optics.lasers { laser.is_on = true }
 }
 
 pub fn turn_laser(index: Size, degrees: Int) {

@@ -47,16 +47,6 @@ pub fn Optics.aim_at(edit self, at: Vec2) {
 
 pub fn Optics.has_a_laser_off(self) -> Bool { @lasers.any(laser => not laser.is_on) }
 
-pub fn Optics.light_every_laser(edit self) {
-  claim identical(self, Optics { ..old self, lasers: @lasers })
-  claim @lasers.size == old @lasers.size
-  claim every k, laser in @lasers {
-    laser.is_on and identical(laser.angle, (old @lasers)[k].angle)
-  }
-
-  for edit laser in @lasers { laser.is_on = true }
-}
-
 pub fn Optics.beam_of(self, laser: Laser) -> Beam {
   source = laser.place()
   to_focus = @focus - source
