@@ -8,7 +8,7 @@ Three thousand hot atoms fly about a vacuum chamber. Slow them with light, catch
 
 Going back to Cool lets every trapped atom go. So if any trap of the picture holds one, the page asks first, and says how many atoms of the picture would go. The stage stays as it is until you say "Let them go", and "Stay" or Escape changes nothing. The experiment goes on meanwhile, and the count keeps up with it. An atom that a tweezer is carrying outside the picture doesn't count. It doesn't ask while "Run by itself" is on, since that picture isn't yours. Nor does "Start over", or switching on "Run by itself".
 
-Where the panel stands beside the picture, "Run by itself" and "Start over" are always in view, and never hide a control that has the focus.
+Where the panel stands beside the picture, "Run by itself" and "Start over" are always in view, and never hide a control that has the focus. At 1200 by 720, the film's strip, "Play" and the speed can be seen without scrolling, and so can the ringed atom's two lines in Cool.
 
 Keys can do all that the pointer can. With the focus on the picture, the arrows aim the beams in Cool and move over the grid in Arrange, and Space marks a trap. The panel has a switch and a slider for each laser.
 
@@ -17,6 +17,24 @@ It needs a browser that has WebGPU.
     stet run      # serves it at http://127.0.0.1:8080
     stet prove    # proves the claims
     stet test     # runs the tests, some of which open the page in Chromium
+
+## Films
+
+Arrange has a strip of up to 24 frames, which the tweezers perform with the same atoms. Using any of its controls ends "Run by itself", and a button that can't act is disabled.
+
+- "Add frame" puts a copy of the picture after the selected frame, or last if none is selected, and selects it. A frame can't be blank, but may repeat another.
+- Pressing a frame selects it and makes it the picture. It stays selected while you draw or pick another picture.
+- "Replace" copies the picture into the selected frame, and "Earlier" and "Later" move that frame one place. "Remove" takes it out and selects the next, or else the one before. These four leave the picture alone, and so does "Try a sample", which an empty strip offers.
+- The film is saved in the browser, and outlasts a reload, "Start over" and the tour. Only its own buttons change its frames. If you change it in another tab, this one stops playing and selects no frame.
+
+**"Play"** needs two frames. It makes each the picture in turn, from the first, round and round. Once a frame is filled and the tweezers are at rest, it's held for half a second. The strip selects the current frame, and the advice says "Frame 2 of 5". Playing saves no drawing.
+
+- If fewer atoms are trapped than the largest frame needs, it doesn't start. That frame, or the earliest of several, is selected and becomes the picture, so that the next catch shields its atoms. The advice says how many more the film needs, until the picture, the film or the stage changes.
+- "Stop" leaves the current frame as the picture, and the tweezers finish it. Anything else of yours that changes the picture, the film or the stage stops the play first. So do "Start over", "Run by itself", and picking the picture or the frame that's already showing. Moving the cursor, changing the speed and forgetting a drawing don't.
+- During play, "Let the spares go" can be pressed whenever more atoms are trapped than the largest frame needs. It says that it's waiting, until a frame of that size is filled and the tweezers are at rest. Then it frees every spare, and the film plays on. Stopping first cancels it.
+- During play, choosing Cool always asks, and the question counts every trapped atom. The film plays on behind it, and after "Stay".
+
+**The tweezers' speed** is 1×, 3× or 9×, for films and still pictures alike. A visit begins at 1×, "Start over" leaves it, and you may change it in the middle of a hop. The flying atoms, the half second and the tour keep their pace. From the same traps, a picture that's left alone ends with the same traps full at every speed.
 
 ## The rules
 
