@@ -1,23 +1,12 @@
 // Going back to Cool asks first, if it would cost the visitor her picture.
 import test_tabs { BrowserTab, becomes_true, css, wait }
-import ./looking { figure, look, open_lab, trap }
+import ./looking { figure, look, open_lab, open_loaded_lab, trap }
 import ./rules/grid
 
 with test_tabs
 
 fn stage_of(tab: BrowserTab) -> Text { tab.texts(css("[role=tab][aria-selected=true]"))[0] }
 fn is_asking(tab: BrowserTab) -> Bool { tab.is_visible("Go back to Cool?") }
-
-// Arrange has begun, with no picture and more than enough atoms for the cat.
-fn open_loaded_lab() -> BrowserTab {
-  tab = open_lab()
-  tab.type("Tuning", "-16")
-  tab.click("2 · Catch")
-  wait(8s)
-  tab.click("3 · Arrange")
-  expect figure(tab, "trapped") > 103
-  tab
-}
 
 fn finish_cat(tab: BrowserTab) {
   tab.click("Cat")

@@ -14,6 +14,17 @@ pub fn open_lab() -> BrowserTab {
   tab
 }
 
+// Arrange has begun, with no picture and more than enough atoms for the cat.
+pub fn open_loaded_lab() -> BrowserTab {
+  tab = open_lab()
+  tab.type("Tuning", "-16")
+  tab.click("2 · Catch")
+  wait(8s)
+  tab.click("3 · Arrange")
+  expect figure(tab, "trapped") > 103
+  tab
+}
+
 // A fresh picture, whose height is expected to reach this far from the middle of the chamber.
 pub fn look(tab: BrowserTab, reach: F32 = 132) -> Picture {
   tab.set_gpu_drawing(true)

@@ -7,6 +7,7 @@ import ./lab/optics { Optics }
 import ./lab/readings { Readings }
 import ./lab/sketchbook { Sketchbook }
 import ./lab/tour { Tour }
+import ./lab/tweezers { Speed }
 import ./lab/world { Stage, World }
 import ./rules/grid { Pattern, Site }
 
@@ -17,6 +18,7 @@ const steps_per_reading = 10
 pub var world = World(1)
 pub var readings = Readings(@world)
 pub var tour: Tour? = Tour()
+pub var speed = Speed.slow
 pub var is_asking_to_cool = false
 var hand = Hand()
 pub live cursor = @hand.cursor
@@ -29,7 +31,7 @@ var held_pointer: Int? = none
 
 pub fn step() {
   if edit @tour is some(tour) { tour.step(edit @world) }
-  @world.step()
+  @world.step(speed: if @tour is none { @speed } else { :slow })
   if @world.steps % steps_per_reading == 0 { @readings = Readings(@world) }
 }
 
@@ -113,6 +115,11 @@ fn use_hand(gesture: fn(edit Hand, edit World)) {
 pub fn release_spares() {
   take_over()
   @world.release_spares()
+}
+
+pub fn set_speed(chosen: Speed) {
+  take_over()
+  @speed = chosen
 }
 
 pub fn tune(tuning: Int) {

@@ -11,7 +11,14 @@ part spec/tweezers
 part proofs/tweezers
 
 const tweezer_count = 5
-const steps_per_beat = 9
+const ticks_per_beat = 9
+
+// Speed only changes how soon the next beat comes, and a step never has more than one.
+pub table Speed | ticks_per_step: Int {
+  slow          | 1
+  brisk         | 3
+  fast          | 9
+}
 
 // What's left of a move. The atom belongs to the first site of `route`, and during this beat it
 // glides there from `came_from`. That's none until a tweezer has taken hold of it.
@@ -21,9 +28,9 @@ pub data Job { route: List<Site>, came_from: Site? = none } where route.size >= 
 pub type Tweezers {
   pub readonly jobs: List<Job> = [],
   planned_for: Pattern? = none,
-  steps_into_beat: Int = 0,
+  ticks_into_beat: Int = 0,
 }
-  claim 0 <= @steps_into_beat < steps_per_beat
+  claim 0 <= @ticks_into_beat < ticks_per_beat
   claim @jobs.count(job => job.came_from is not none) <= tweezer_count
 
 // The plan rests on the traps staying as they are, so make new tweezers if anything else has
@@ -47,10 +54,16 @@ pub fn Tweezers.have_hold_of(self, site: Site) -> Bool {
 fn Tweezers.progress(self) -> F32 {
   claim 0 <= result <= 1
 
-  F32(@steps_into_beat) / F32(steps_per_beat)
+  F32(@ticks_into_beat) / F32(ticks_per_beat)
 }
 
-pub fn Tweezers.step(edit self, edit sample: Sample, wanted: Pattern, edit sparks: List<Spark>) {
+pub fn Tweezers.step(
+  edit self,
+  edit sample: Sample,
+  wanted: Pattern,
+  speed: Speed,
+  edit sparks: List<Spark>,
+) {
   proved require @fit(sample.held)
   claim @fit(sample.held) and @have_advanced(old self, sample.held, wanted)
   claim sample.total == old sample.total and identical(sample.flying, old sample.flying)
@@ -61,8 +74,8 @@ pub fn Tweezers.step(edit self, edit sample: Sample, wanted: Pattern, edit spark
   claim never panics
   claim terminates
 
-  @steps_into_beat = (@steps_into_beat + 1) % steps_per_beat
-  if @steps_into_beat != 0 { return }
+  @ticks_into_beat = min(@ticks_into_beat + speed.ticks_per_step, ticks_per_beat) % ticks_per_beat
+  if @ticks_into_beat != 0 { return }
   @let_go(proof_only(sample.held), edit sparks)
   if wanted != @planned_for { @replan(sample.held, wanted) }
   @carry(edit sample)

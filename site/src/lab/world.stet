@@ -10,7 +10,7 @@ import ./cooling
 import ./optics { Laser, Optics }
 import ./sparks { Spark }
 import ./tag { Tag }
-import ./tweezers { Tweezers }
+import ./tweezers { Speed, Tweezers }
 
 pub const steps_per_second = 60
 
@@ -70,7 +70,8 @@ pub fn World.new(seed: Int, atom_count: Size = 3000) -> World {
   }
 }
 
-pub fn World.step(edit self) {
+// `speed` is the tweezers' alone.
+pub fn World.step(edit self, speed: Speed = :slow) {
   claim @atom_count() == (old self).atom_count()
   claim @stage == old @stage and @wanted == old @wanted and @shielded == old @shielded
 
@@ -140,7 +141,7 @@ pub fn World.step(edit self) {
   match @stage {
     :cooling => @follow_tag()
     :catching => catching.step(edit @sample, @shielded, edit @sparks, edit @rng)
-    :arranging => @tweezers.step(edit @sample, @wanted, edit @sparks)
+    :arranging => @tweezers.step(edit @sample, @wanted, speed, edit @sparks)
   }
 }
 

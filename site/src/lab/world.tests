@@ -120,3 +120,15 @@ test "whenever a catch begins, it shields as many atoms as have ever been in pla
     expect grid.count(interrupted.shielded) >= most_placed
   }
 }
+
+test "faster tweezers don't hurry the flying atoms" {
+  var slow = World(1, atom_count: 50)
+  slow.enter(:arranging)
+  var fast = copy slow
+  for _ in 0..20 {
+    slow.step()
+    fast.step(speed: :fast)
+  }
+
+  expect fast.sample.flying.map(atom => atom.at) == slow.sample.flying.map(atom => atom.at)
+}

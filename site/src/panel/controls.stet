@@ -1,5 +1,6 @@
 // The words and controls for each stage.
 import ../lab/optics { twist_range }
+import ../lab/tweezers { Speed }
 import ../rules/grid
 import ../session
 import ./gallery { Drawings, Gallery }
@@ -95,6 +96,20 @@ pub view ArrangingControls() {
       "Let the spares go"
     </button>
   </div>
+  <Speeds/>
   <Drawings/>
   <p>"With a keyboard, tab to the grid, move with the arrow keys, and mark a trap with Space."</p>
+}
+
+view Speeds() {
+  <div class="row">
+    <span id="speed">"Tweezer speed"</span>
+    <div class="segmented end" role="group" aria-labelledby="speed">
+      for speed in Speed.all {
+        <button class="small" aria-pressed={session.speed == speed} on.click={session.set_speed(speed)}>
+          "{speed.ticks_per_step}×"
+        </button>
+      }
+    </div>
+  </div>
 }

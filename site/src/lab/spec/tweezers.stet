@@ -101,7 +101,7 @@ spec fn sites_left(jobs: [Job]) -> Int { jobs.sum(job => job.route.size) }
 spec fn Tweezers.steps_left(self) -> Int {
   claim result > 0
 
-  (sites_left(@jobs) + 1) * steps_per_beat - @steps_into_beat
+  (sites_left(@jobs) + 1) * ticks_per_beat - @ticks_into_beat
 }
 
 // While a picture stays the same, the tweezers plan for it just once. Every other step brings the
