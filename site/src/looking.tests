@@ -2,6 +2,7 @@
 import shading { Rgb, Vec2, rgb, vec2 }
 import test_tabs { BrowserTab, css, open_blank_tab, wait }
 import vectors
+import ./lab/pictures
 
 // Drawing in software is slow, so frames are few, and are only drawn by `look`.
 pub fn open_lab() -> BrowserTab {
@@ -23,6 +24,20 @@ pub fn open_loaded_lab() -> BrowserTab {
   tab.click("3 · Arrange")
   expect figure(tab, "trapped") > 103
   tab
+}
+
+pub fn add_frames(tab: BrowserTab, frames: [pictures.Picture]) {
+  for picture in frames {
+    tab.click(picture.title)
+    tab.click("Add frame")
+  }
+}
+
+// The number of the frame that the strip has selected, counting from 1.
+pub fn selected_frame(tab: BrowserTab) -> Int? {
+  selected = css("#strip [aria-pressed=true]")
+  if tab.count(selected) == 0 { return none }
+  (try tab.attribute(selected, "aria-label")).strip_prefix("Frame ")?.to_int()
 }
 
 // A fresh picture, whose height is expected to reach this far from the middle of the chamber.

@@ -2,6 +2,7 @@
 import shading { Vec2, vec2 }
 import storage
 import ./draw/lens { Lens }
+import ./lab/film { Edit, Film }
 import ./lab/hand { Arrow, Hand }
 import ./lab/optics { Optics }
 import ./lab/readings { Readings }
@@ -25,6 +26,11 @@ pub live cursor = @hand.cursor
 
 live sketchbook = storage.slot("sketchbook", Sketchbook {})
 pub live drawings = @sketchbook.value.drawings
+
+// After another tab's change, the selected place might hold a frame that she never chose.
+live film = storage.slot("film", Film {}, on.outside_change: @selected_frame = none)
+pub live frames = @film.value.frames
+pub var selected_frame: Size? = none
 
 // The hand follows the finger that came down last, until the page moves on from what it pressed.
 var held_pointer: Int? = none
@@ -110,6 +116,21 @@ fn use_hand(gesture: fn(edit Hand, edit World)) {
   gesture(edit @hand, edit @world)
   after = copy @world.wanted
   if after != before { @sketchbook.change(it => it.revise(before, after)) }
+}
+
+pub fn select_frame(index: Size) {
+  ask_for(@frames[index])
+  @selected_frame = index
+}
+
+pub fn can_edit_film(change: Edit) -> Bool {
+  @film.value.allows(change, @selected_frame, @world.wanted)
+}
+
+pub fn edit_film(change: Edit) {
+  take_over()
+  (selected, picture) = (@selected_frame, copy @world.wanted)
+  @selected_frame = @film.change(it => it.apply(change, selected, picture))
 }
 
 pub fn release_spares() {

@@ -4,6 +4,7 @@ import ../lab/tweezers { Speed }
 import ../rules/grid
 import ../session
 import ./gallery { Drawings, Gallery }
+import ./strip { Strip }
 import ./tuner { Tuner }
 
 pub view CoolingControls() {
@@ -97,6 +98,7 @@ pub view ArrangingControls() {
     </button>
   </div>
   <Speeds/>
+  <Strip/>
   <Drawings/>
   <p>"With a keyboard, tab to the grid, move with the arrow keys, and mark a trap with Space."</p>
 }
@@ -106,7 +108,11 @@ view Speeds() {
     <span id="speed">"Tweezer speed"</span>
     <div class="segmented end" role="group" aria-labelledby="speed">
       for speed in Speed.all {
-        <button class="small" aria-pressed={session.speed == speed} on.click={session.set_speed(speed)}>
+        <button
+          class="small"
+          aria-pressed={session.speed == speed}
+          on.click={session.set_speed(speed)}
+        >
           "{speed.ticks_per_step}×"
         </button>
       }

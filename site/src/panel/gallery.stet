@@ -6,7 +6,7 @@ import ../session
 pub view Gallery() {
   <div class="gallery">
     for picture in Picture.all {
-      <Thumbnail title={picture.title} pattern={picture.pattern()}/>
+      <Choice title={picture.title} pattern={picture.pattern()}/>
     }
   </div>
 }
@@ -26,15 +26,24 @@ pub view Drawings() {
   </div>
   <div class="gallery">
     for index, drawing in session.drawings key index {
-      <Thumbnail title="Your drawing {index + 1}" pattern={drawing}/>
+      <Choice title="Your drawing {index + 1}" pattern={drawing}/>
     }
   </div>
 }
 
-view Thumbnail(title: Str, pattern: Pattern) {
+view Choice(title: Str, pattern: Pattern) {
   live is_chosen = session.world.wanted == pattern
 
-  <button aria-label={title} aria-pressed={@is_chosen} on.click={session.ask_for(pattern)}>
+  <Thumbnail
+    title={title}
+    pattern={pattern}
+    is_chosen={@is_chosen}
+    on.choose={session.ask_for(pattern)}
+  />
+}
+
+pub view Thumbnail(title: Str, pattern: Pattern, is_chosen: Bool, on.choose) {
+  <button class="thumbnail" aria-label={title} aria-pressed={is_chosen} on.click={on.choose()}>
     <svg viewBox="-0.5 -0.5 {grid.side} {grid.side}" aria-hidden="true">
       for site in grid.sites().filter(site => pattern[site]) {
         <circle cx={grid.column(site)} cy={grid.row(site)} r="0.48"/>

@@ -1,0 +1,28 @@
+// The film's frames, and the buttons that edit them.
+import ../lab/film { Edit }
+import ../session
+import ./gallery { Thumbnail }
+
+pub view Strip() {
+  <div class="edits">
+    for change in Edit.all {
+      <button
+        class="small"
+        disabled={not session.can_edit_film(change)}
+        on.click={session.edit_film(change)}
+      >
+        {change.label}
+      </button>
+    }
+  </div>
+  <div id="strip" role="group" aria-label="Your film" class.long={session.frames.size > 12}>
+    for index, frame in session.frames key index {
+      <Thumbnail
+        title="Frame {index + 1}"
+        pattern={frame}
+        is_chosen={session.selected_frame == index}
+        on.choose={session.select_frame(index)}
+      />
+    }
+  </div>
+}

@@ -1,0 +1,115 @@
+// Only the film's own buttons change its frames.
+import json
+import test_tabs { BrowserTab, css, open_tab }
+import ./lab/film { Edit, Film }
+import ./lab/pictures { Picture }
+import ./looking { add_frames, selected_frame }
+import ./rules/grid
+
+with test_tabs
+
+fn open_strip() -> BrowserTab {
+  tab = open_tab("/")
+  tab.click("3 · Arrange")
+  tab
+}
+
+// The number of dots that the strip draws for each frame.
+fn dots_in(tab: BrowserTab) -> List<Int> {
+  List.filled_by(
+    tab.count(css("#strip .thumbnail")),
+    k => tab.count(css("[aria-label='Frame {k + 1}'] circle")),
+  )
+}
+
+fn shows(tab: BrowserTab, pictures: [Picture]) -> Bool {
+  dots_in(tab) == pictures.map(picture => grid.count(picture.pattern()))
+}
+
+fn enabled_edits(tab: BrowserTab) -> List<Edit> {
+  Edit.all.filter(change => tab.is_enabled(change.label))
+}
+
+test "frames are added, moved, replaced and removed, and are still there after a reload" {
+  tab = open_strip()
+  add_frames(tab, [:heart, :cat, :whale])
+  expect dots_in(tab) == [105, 103, 87] and selected_frame(tab) == 3
+
+  tab.click("Frame 1")
+  expect tab.attribute("Heart", "aria-pressed") == "true" and tab.is_disabled("Earlier")
+  add_frames(tab, [:rocket])
+  expect shows(tab, [:heart, :rocket, :cat, :whale]) and selected_frame(tab) == 2
+  tab.click("Later")
+  expect shows(tab, [:heart, :cat, :rocket, :whale]) and selected_frame(tab) == 3
+  for target in ["Butterfly", "Replace"] { tab.click(target) }
+  expect shows(tab, [:heart, :cat, :butterfly, :whale])
+  tab.click("Remove")
+  expect shows(tab, [:heart, :cat, :whale]) and selected_frame(tab) == 3
+  expect tab.is_disabled("Later") and tab.attribute("Butterfly", "aria-pressed") == "true"
+
+  tab.reload()
+  tab.click("3 · Arrange")
+  expect shows(tab, [:heart, :cat, :whale]) and selected_frame(tab) is none
+
+  // With none selected, a new frame goes last.
+  add_frames(tab, [:rocket])
+  tab.click("Earlier")
+  expect shows(tab, [:heart, :cat, :rocket, :whale]) and selected_frame(tab) == 3
+  for number in [some(3), 2, 1, none] {
+    tab.click("Remove")
+    expect selected_frame(tab) == number
+  }
+}
+
+test "a frame is a copy, which can't be blank and outlasts the drawing that it came from" {
+  tab = open_strip()
+  expect enabled_edits(tab) == []
+  for key in ["space", "right", "space", "right", "space"] { tab.press_in(css("canvas"), key) }
+  expect enabled_edits(tab) == [:add]
+  tab.click("Add frame")
+  expect enabled_edits(tab) == [:add, :replace, :remove]
+
+  tab.press_in(css("canvas"), "space")
+  expect selected_frame(tab) == 1
+  for target in ["Forget this one", "Start over", "3 · Arrange"] { tab.click(target) }
+  expect dots_in(tab) == [3] and enabled_edits(tab) == [:remove]
+}
+
+test "a film of 24 frames takes no more, but one can still be replaced" {
+  tab = open_strip()
+  tab.click("Cat")
+  for _ in 0..24 { tab.click("Add frame") }
+  expect tab.is_disabled("Add frame")
+  for target in ["Whale", "Replace"] { tab.click(target) }
+  expect dots_in(tab) == List.filled(23, 103) + [87]
+}
+
+test "each of the strip's controls ends the tour" {
+  tab = open_strip()
+  add_frames(tab, [:heart, :cat, :whale])
+  for target in ["Frame 2", "Run by itself"] { tab.click(target) }
+  expect tab.is_checked("Run by itself")
+  tab.click(each(Edit.all.map(change => change.label) + ["Frame 1"]))
+  expect not tab.is_checked("Run by itself")
+}
+
+test "two tabs edit one film, and neither removes a frame that it didn't select" {
+  (first, second) = (open_strip(), open_strip())
+  add_frames(first, [:heart, :cat])
+  second.click("Frame 1")
+  add_frames(second, [:whale])
+  expect shows(first, [:heart, :whale, :cat]) and selected_frame(first) is none
+  expect first.is_disabled("Remove") and selected_frame(second) == 2
+}
+
+test "a film can still be made if the saved one can't be read, or there's no room to save" {
+  (blank, cat) = (json.encode(grid.blank()), json.encode(Picture.cat.pattern()))
+  frames = each("[true]", blank, List.filled(25, cat).join(","))
+  tab = open_tab("/")
+  tab.store(:local, "film", "\{\"frames\":[{frames}]}")
+  tab.set_storage_full(each(false, true))
+  tab.reload()
+  tab.click("3 · Arrange")
+  add_frames(tab, [:whale])
+  expect dots_in(tab) == [87]
+}
