@@ -27,9 +27,9 @@ pub live cursor = @hand.cursor
 live sketchbook = storage.slot("sketchbook", Sketchbook {})
 pub live drawings = @sketchbook.value.drawings
 
-// After another tab's change, the selected place might hold a frame that she never chose.
-live film = storage.slot("film", Film {}, on.outside_change: @selected_frame = none)
+live film = storage.slot("film", Film {}, on.outside_change: follow_other_tab())
 pub live frames = @film.value.frames
+pub live can_play = @film.value.can_play()
 pub var selected_frame: Size? = none
 
 // The hand follows the finger that came down last, until the page moves on from what it pressed.
@@ -37,12 +37,15 @@ var held_pointer: Int? = none
 
 pub fn step() {
   if edit @tour is some(tour) { tour.step(edit @world) }
+  @world.run_film()
+  if @world.playback is some(playback) { @selected_frame = playback.current }
   @world.step(speed: if @tour is none { @speed } else { :slow })
   if @world.steps % steps_per_reading == 0 { @readings = Readings(@world) }
 }
 
 pub fn set_touring(is_on: Bool) {
   @held_pointer = none
+  @world.stop_film()
   @tour = if is_on { Tour() } else { none }
 }
 
@@ -99,7 +102,7 @@ fn enter(stage: Stage) {
 
 pub fn ask_for(picture: Pattern) {
   take_over()
-  @world.wanted = picture
+  @world.ask_for(picture)
 }
 
 // The picture stays on the grid, so one more stroke would keep it again.
@@ -129,9 +132,23 @@ pub fn can_edit_film(change: Edit) -> Bool {
 
 pub fn edit_film(change: Edit) {
   take_over()
+  @world.stop_film()
   (selected, picture) = (@selected_frame, copy @world.wanted)
   @selected_frame = @film.change(it => it.apply(change, selected, picture))
 }
+
+// The selected place might now hold a frame that she never chose.
+fn follow_other_tab() {
+  @world.stop_film()
+  @selected_frame = none
+}
+
+pub fn play() {
+  take_over()
+  @selected_frame = @world.play(@film.value)
+}
+
+pub fn stop() { @world.stop_film() }
 
 pub fn release_spares() {
   take_over()

@@ -9,6 +9,18 @@ pub type Frame = Pattern where it.has(true)
 pub data Film { frames: List<Frame> = [] } where frames.size <= most_frames
 Film is Json
 
+pub fn Film.can_play(self) -> Bool { @frames.size >= 2 }
+
+// The place of the frame that needs the most atoms, or of the earliest if several do.
+pub fn Film.largest(self) -> Size {
+  proved require @can_play()
+  claim result < @frames.size
+  claim every frame in @frames { grid.count(frame) <= grid.count(@frames[result]) }
+  claim every k in 0..result { grid.count(@frames[k]) < grid.count(@frames[result]) }
+
+  @frames.find_max_by(frame => grid.count(frame)) else panic("the film has no frames")
+}
+
 pub table Edit | label: Str {
   add          | "Add frame"
   replace      | "Replace"

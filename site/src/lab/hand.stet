@@ -83,7 +83,7 @@ fn paint(edit world: World, from: Vec2, to: Vec2, marks: Bool) {
   dabs = ((to - from).max_abs_component() / grid.spacing).ceil().to_int_clamped(1, 1000)
   for dab in 1..=dabs {
     site = grid.site_at(from.mix(to, F32(dab) / F32(dabs))) else continue
-    world.wanted[site] = marks
+    world.mark(site, marks)
   }
 }
 
@@ -122,5 +122,5 @@ pub fn Hand.mark(edit self, edit world: World) {
   if world.stage != :arranging { return }
   site = @cursor else grid.middle
   @cursor = site
-  world.wanted[site] = not world.wanted[site]
+  world.mark(site, not world.wanted[site])
 }

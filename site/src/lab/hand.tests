@@ -78,7 +78,7 @@ test "no order of gestures blocks a move, or puts an atom outside the chamber" (
       :nudge(arrow) => hand.nudge(edit world, arrow)
       :mark => hand.mark(edit world)
       :enter(stage) => world.enter(stage)
-      :pick(picture) => world.wanted = picture.pattern()
+      :pick(picture) => world.ask_for(picture.pattern())
       :release_spares => world.release_spares()
     }
 

@@ -56,10 +56,11 @@ fn Tour.begin_act(edit self, edit world: World) {
         world = World(world.steps, atom_count: world.sample.flying.size)
       }
 
-      (world.optics, world.wanted) = (Optics(), grid.blank())
+      world.optics = Optics()
+      world.ask_for(grid.blank())
     }
     :draw | :redraw => {
-      world.wanted = Picture.all[@pictures_shown % Picture.all.size].pattern()
+      world.ask_for(Picture.all[@pictures_shown % Picture.all.size].pattern())
       @pictures_shown += 1
     }
     :reveal | :admire => world.release_spares()

@@ -32,7 +32,7 @@ test "the tour makes its picture from whatever the visitor has left" {
   var world = World(2), tour = Tour()
   (world.optics.tuning, world.optics.twist) = each((F32(-12), F32(0)), (30, 20), (60, -20))
   world.optics.lasers[0].is_on = false
-  world.wanted = Picture.cat.pattern()
+  world.ask_for(Picture.cat.pattern())
   world.enter(each(Stage.cooling, :catching))
   for _ in 0..each(9, 90) * steps_per_second { world.step() }
   play_until(:redraw, edit tour, edit world)

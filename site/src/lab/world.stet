@@ -7,7 +7,9 @@ import ../rules/grid { Pattern, Site }
 import ../rules/sample { Sample }
 import ./catching
 import ./cooling
+import ./film { Film }
 import ./optics { Laser, Optics }
+import ./playback { Playback }
 import ./sparks { Spark }
 import ./tag { Tag }
 import ./tweezers { Speed, Tweezers }
@@ -26,14 +28,17 @@ pub table Stage | label: Str {
 
 // `zoom` goes from 0, for a view of the whole chamber, to 1 for a view of the traps. `dimming` goes
 // to 1 as the beams fade from sight. `wanted` is the picture, and `shielded` has the atoms that
-// were in it, or being carried to it, when catching last began.
+// were in it, or being carried to it, when catching last began. `is_film_short` says that the
+// picture is the largest frame of a film that had too few atoms to start.
 pub type World {
   pub optics: Optics,
-  pub wanted: Pattern,
+  pub readonly wanted: Pattern,
   pub readonly shielded: Pattern,
   pub readonly stage: Stage = :cooling,
   pub readonly sample: Sample,
   pub readonly tweezers: Tweezers,
+  pub readonly playback: Playback? = none,
+  pub readonly is_film_short: Bool = false,
   pub readonly tag: Tag? = none,
   pub readonly sparks: List<Spark> = [],
   pub readonly zoom: F32 = 0,
@@ -50,6 +55,13 @@ pub type World {
   // The traps are off for cooling.
   claim if @stage == :cooling {
     every site: Site { not @sample.held[site] }
+  }
+
+  // A playing film's frame is the picture, and there are enough atoms for every one of its frames.
+  claim if @playback is some(playback) {
+    @stage == :arranging
+      and @wanted == playback.frame()
+      and every frame in playback.frames { grid.count(frame) <= grid.count(@sample.held) }
   }
 
 // The atoms that a visitor could count, which are the panel's two figures.
@@ -191,6 +203,7 @@ pub fn World.enter(edit self, stage: Stage) {
   }
 
   if stage == @stage { return }
+  @stop_film()
   @tag = none
   interrupted = replace(edit @tweezers, Tweezers())
   match stage {
@@ -212,6 +225,45 @@ pub fn World.enter(edit self, stage: Stage) {
   @stage = stage
 }
 
+pub fn World.ask_for(edit self, picture: Pattern) {
+  @stop_film()
+  @wanted = picture
+}
+
+// Adds a site to the picture, or rubs it out.
+pub fn World.mark(edit self, site: Site, is_wanted: Bool) {
+  if @wanted[site] == is_wanted { return }
+  @stop_film()
+  @wanted[site] = is_wanted
+}
+
+// Returns the place of the frame that has become the picture.
+pub fn World.play(edit self, film: Film) -> Size {
+  require @stage == :arranging, film.can_play()
+
+  playback = Playback(film)
+  is_short = grid.count(@sample.held) < playback.atoms_needed
+  shown = if is_short { film.largest() } else { 0 }
+  @ask_for(film.frames[shown])
+  if is_short { @is_film_short = true } else { @playback = playback }
+  shown
+}
+
+// This comes before each step, as the tour does.
+pub fn World.run_film(edit self) {
+  var playback = @playback.take() else return
+  playback.step(@is_whole())
+  @wanted = playback.frame()
+  @playback = playback
+}
+
+pub fn World.stop_film(edit self) { (@playback, @is_film_short) = (none, false) }
+
+// The picture is filled, and the tweezers are at rest.
+fn World.is_whole(self) -> Bool {
+  @tweezers.jobs.is_empty() and grid.sites().all(site => @sample.held[site] or not @wanted[site])
+}
+
 pub fn World.release_spares(edit self) {
   claim @atom_count() == (old self).atom_count()
   claim @stage == old @stage and @wanted == old @wanted and @shielded == old @shielded
@@ -222,6 +274,7 @@ pub fn World.release_spares(edit self) {
     @sample.held[site] == (@wanted[site] and (old @sample.held)[site])
   }
 
+  @stop_film()
   @tweezers = Tweezers()
   for site in grid.sites() {
     if not @wanted[site] { @release(site) }

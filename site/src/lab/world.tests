@@ -132,3 +132,8 @@ test "faster tweezers don't hurry the flying atoms" {
 
   expect fast.sample.flying.map(atom => atom.at) == slow.sample.flying.map(atom => atom.at)
 }
+
+// Arrange has begun, with just these traps full and no atom flying.
+pub fn arranging(held: Pattern) -> World {
+  World { ..World(1, atom_count: 0), stage: :arranging, sample: holding(held) }
+}

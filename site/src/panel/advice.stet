@@ -12,8 +12,8 @@ pub fn advice(world: World, microkelvin: F32) -> Text {
     :catching => on_lighting(world.optics)
       else on_beams(world.optics)
       else on_catching(percent_loaded(world), microkelvin)
-    :arranging =>
-      on_arranging(grid.count(world.sample.held), grid.count(world.wanted), world.placed())
+    :arranging => on_film(world)
+      else on_arranging(grid.count(world.sample.held), grid.count(world.wanted), world.placed())
   }
 }
 
@@ -74,6 +74,16 @@ fn on_catching(percent: Int, microkelvin: F32) -> Text {
 
   if microkelvin > 2 * cold_microkelvin { return "Most atoms are still too fast to catch." }
   "Slow atoms are falling into the traps."
+}
+
+fn on_film(world: World) -> Text? {
+  if world.playback is some(playback) {
+    return "Frame {playback.current + 1} of {playback.frames.size}"
+  }
+
+  if not world.is_film_short { return none }
+  missing = grid.count(world.wanted) - grid.count(world.sample.held)
+  "The film needs {missing.with_noun("more atom", "more atoms")}. Catch again in step 2."
 }
 
 fn on_arranging(trapped: Int, wanted: Int, placed: Int) -> Text {

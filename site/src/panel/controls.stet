@@ -84,7 +84,7 @@ pub view CatchingControls() {
 pub view ArrangingControls() {
   live wanted = grid.count(session.world.wanted)
   live placed = session.world.placed()
-  live has_leftovers =
+  live has_leftovers = session.world.playback is none and
     0 < @wanted and @placed == @wanted and @placed < grid.count(session.world.sample.held)
 
   <p>
@@ -97,16 +97,26 @@ pub view ArrangingControls() {
       "Let the spares go"
     </button>
   </div>
-  <Speeds/>
+  <PlayAndSpeed/>
   <Strip/>
   <Drawings/>
   <p>"With a keyboard, tab to the grid, move with the arrow keys, and mark a trap with Space."</p>
 }
 
-view Speeds() {
+view PlayAndSpeed() {
+  live is_playing = session.world.playback is not none
+
   <div class="row">
-    <span id="speed">"Tweezer speed"</span>
-    <div class="segmented end" role="group" aria-labelledby="speed">
+    <button
+      id="play"
+      class="primary"
+      disabled={not session.can_play}
+      on.click={if @is_playing { session.stop() } else { session.play() }}
+    >
+      if @is_playing { "Stop" } else { "Play" }
+    </button>
+    <span id="speed" class="end">"Tweezer speed"</span>
+    <div class="segmented" role="group" aria-labelledby="speed">
       for speed in Speed.all {
         <button
           class="small"

@@ -1,0 +1,100 @@
+// The tweezers perform the film.
+import test_tabs { BrowserTab, becomes_true, css, open_tab, wait }
+import ./looking { add_frames, figure, open_loaded_lab, selected_frame }
+
+with test_tabs
+
+fn advice_in(tab: BrowserTab) -> Text { tab.texts(css("#advice"))[0] }
+
+fn is_picture(tab: BrowserTab, title: Str) -> Bool {
+  tab.attribute(title, "aria-pressed") == "true"
+}
+
+fn wait_for_advice(tab: BrowserTab, words: Str) {
+  expect becomes_true(30s, () => advice_in(tab) == words)
+}
+
+// The heart, the cat and the whale have just begun to play.
+fn open_playing_lab() -> BrowserTab {
+  tab = open_loaded_lab()
+  add_frames(tab, [:heart, :cat, :whale])
+  for target in ["9×", "Play"] { tab.click(target) }
+  tab
+}
+
+test "a film goes round with the same atoms, and stopping leaves its frame to be finished" {
+  set_time_limit(8m)
+  tab = open_playing_lab()
+  trapped = figure(tab, "trapped")
+  for (number, title) in [(1, "Heart"), (2, "Cat"), (3, "Whale"), (1, "Heart")] {
+    expect advice_in(tab) == "Frame {number} of 3" and selected_frame(tab) == number
+    expect is_picture(tab, title) and figure(tab, "trapped") == trapped
+    expect becomes_true(30s, () => advice_in(tab) != "Frame {number} of 3")
+  }
+
+  tab.click("Stop")
+  expect advice_in(tab).ends_with("of 103 are in place.")
+  wait(4s)
+  expect advice_in(tab) == "Your picture is made of 103 atoms." and selected_frame(tab) == 2
+  expect tab.stored(:local, "sketchbook") is none
+}
+
+test "a film that's short of atoms says so, and starts after another catch" {
+  set_time_limit(8m)
+  tab = open_loaded_lab()
+  add_frames(tab, [:whale, :butterfly, :snowflake])
+  for target in ["9×", "Cat"] { tab.click(target) }
+  wait_for_advice(tab, "Your picture is made of 103 atoms.")
+  for target in ["Let the spares go", "Play"] { tab.click(target) }
+  expect advice_in(tab) == "The film needs 10 more atoms. Catch again in step 2."
+  expect selected_frame(tab) == 2 and is_picture(tab, "Butterfly") and tab.is_enabled("Play")
+
+  wait(4s)
+  tab.click("2 · Catch")
+  expect becomes_true(60s, () => figure(tab, "trapped") > 120)
+  tab.click("3 · Arrange")
+  expect advice_in(tab).ends_with("of 113 are in place.")
+  tab.click("Play")
+  expect advice_in(tab) == "Frame 1 of 3" and is_picture(tab, "Whale")
+}
+
+test "Play needs two frames, ends the tour, and counts a whole frame if the traps are empty" {
+  tab = open_tab("/")
+  tab.click("3 · Arrange")
+  for _ in 0..2 {
+    expect tab.is_disabled("Play")
+    add_frames(tab, [:whale])
+  }
+
+  for target in ["Run by itself", "Play"] { tab.click(target) }
+  expect advice_in(tab).starts_with("The film needs 87 more") and selected_frame(tab) == 1
+  expect not tab.is_checked("Run by itself")
+  tab.click("Cat")
+  expect advice_in(tab).starts_with("The traps are empty.")
+}
+
+test "whatever changes the picture, the film or the stage stops the play, and nothing else does" {
+  set_time_limit(8m)
+  tab = open_playing_lab()
+  for target in ["3×", "9×", "3 · Arrange"] { tab.click(target) }
+  tab.press_in(css("canvas"), "left")
+  expect tab.is_visible("Stop")
+
+  for target in ["Rocket", "Clear", "Frame 1", "Add frame", "Replace", "Later", "Remove"] {
+    tab.click(target)
+    expect not tab.is_visible("Stop") and not advice_in(tab).starts_with("Frame")
+    tab.click("Play")
+    expect advice_in(tab).starts_with("Frame 1")
+  }
+
+  for target in ["2 · Catch", "3 · Arrange", "Play"] { tab.click(target) }
+  other = open_tab("/")
+  other.click("3 · Arrange")
+  add_frames(other, [:whale])
+  expect becomes_true(1s, () => tab.is_visible("Play"))
+
+  for target in ["Play", each("Start over", "Run by itself")] { tab.click(target) }
+  expect not tab.is_visible("Stop")
+  tab.click("3 · Arrange")
+  expect tab.is_visible("Play") and tab.count(css("#strip .thumbnail")) == 4
+}
