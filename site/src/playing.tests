@@ -98,3 +98,36 @@ test "whatever changes the picture, the film or the stage stops the play, and no
   tab.click("3 · Arrange")
   expect tab.is_visible("Play") and tab.count(css("#strip .thumbnail")) == 4
 }
+
+test "the spares wait for the heart, and the film plays on without them" {
+  set_time_limit(8m)
+  tab = open_playing_lab()
+  trapped = figure(tab, "trapped")
+  wait_for_advice(tab, "Frame 2 of 3")
+  tab.click("Let the spares go")
+  expect tab.is_disabled("Waiting for the largest frame…")
+  for words in ["Frame 3 of 3", "Frame 1 of 3"] {
+    wait_for_advice(tab, words)
+    expect figure(tab, "trapped") == trapped
+  }
+
+  expect becomes_true(30s, () => figure(tab, "trapped") != trapped)
+  expect advice_in(tab) == "Frame 1 of 3" and tab.is_disabled("Let the spares go")
+  expect figure(tab, "trapped") == 105 and figure(tab, "flying") == 2895
+  for words in ["Frame 2 of 3", "Frame 3 of 3"] { wait_for_advice(tab, words) }
+}
+
+test "stopping cancels the spares' going, even if the heart is made or the film is played again" {
+  set_time_limit(8m)
+  tab = open_playing_lab()
+  trapped = figure(tab, "trapped")
+  wait_for_advice(tab, "Frame 2 of 3")
+  tab.click("Let the spares go")
+  wait_for_advice(tab, "Frame 3 of 3")
+  for target in ["Stop", "Heart"] { tab.click(target) }
+  wait_for_advice(tab, "Your picture is made of 105 atoms.")
+  wait(1s)
+  tab.click("Play")
+  wait_for_advice(tab, "Frame 2 of 3")
+  expect figure(tab, "trapped") == trapped and tab.is_enabled("Let the spares go")
+}

@@ -150,9 +150,9 @@ pub fn play() {
 
 pub fn stop() { @world.stop_film() }
 
-pub fn release_spares() {
+pub fn let_spares_go() {
   take_over()
-  @world.release_spares()
+  @world.let_spares_go()
 }
 
 pub fn set_speed(chosen: Speed) {

@@ -6,12 +6,13 @@ import ./world { steps_per_second }
 const hold_steps = steps_per_second / 2
 
 // `atoms_needed` is the size of the largest frame. `steps_held` counts the steps for which the
-// current frame has been whole.
+// current frame has been whole. `is_releasing` says that the spares are waiting to go.
 pub type Playback {
   pub readonly frames: List<Frame>,
   pub readonly atoms_needed: Int,
   pub readonly current: Size = 0,
   pub readonly steps_held: Int = 0,
+  pub is_releasing: Bool = false,
 }
   claim @current < @frames.size and 0 <= @steps_held < hold_steps
   claim every frame in @frames { grid.count(frame) <= @atoms_needed }

@@ -76,3 +76,23 @@ test "a mark stops the play only if it changes the picture" {
   world.mark(5, true)
   expect world.playback is none and grid.count(world.wanted) == 2
 }
+
+test "the spares wait until a largest frame is finished, wherever the film has got to" {
+  var world = arranging(first_traps(200))
+  _ = world.play(film_of([:whale, :butterfly, :cat, :snowflake]))
+  (frames_played, smaller_frames) = each((0, 1), (1, 0), (2, 1), (3, 0))
+  for _ in 0..frames_played { _ = play_frame(edit world, :fast) }
+  expect world.can_let_spares_go()
+  world.let_spares_go()
+  for _ in 0..smaller_frames { _ = play_frame(edit world, :fast) }
+  while not is_finished(world) {
+    world.run_film()
+    world.step(speed: :fast)
+    expect grid.count(world.sample.held) == 200 and not world.can_let_spares_go()
+  }
+
+  for _ in 0..5 {
+    expect play_frame(edit world, :fast) == 30
+    expect grid.count(world.sample.held) == 113 and not world.can_let_spares_go()
+  }
+}

@@ -252,7 +252,13 @@ pub fn World.play(edit self, film: Film) -> Size {
 // This comes before each step, as the tour does.
 pub fn World.run_film(edit self) {
   var playback = @playback.take() else return
-  playback.step(@is_whole())
+  is_whole = @is_whole()
+  if playback.is_releasing and is_whole and grid.count(@wanted) == playback.atoms_needed {
+    @release_spares()
+    playback.is_releasing = false
+  }
+
+  playback.step(is_whole)
   @wanted = playback.frame()
   @playback = playback
 }
@@ -262,6 +268,21 @@ pub fn World.stop_film(edit self) { (@playback, @is_film_short) = (none, false) 
 // The picture is filled, and the tweezers are at rest.
 fn World.is_whole(self) -> Bool {
   @tweezers.jobs.is_empty() and grid.sites().all(site => @sample.held[site] or not @wanted[site])
+}
+
+pub fn World.can_let_spares_go(self) -> Bool {
+  trapped = grid.count(@sample.held)
+  if @playback is some(playback) {
+    return not playback.is_releasing and trapped > playback.atoms_needed
+  }
+
+  wanted = grid.count(@wanted)
+  0 < wanted < trapped and @placed() == wanted
+}
+
+// A film's spares wait for its largest frame, since a smaller one would leave it short.
+pub fn World.let_spares_go(edit self) {
+  if edit @playback is some(playback) { playback.is_releasing = true } else { @release_spares() }
 }
 
 pub fn World.release_spares(edit self) {

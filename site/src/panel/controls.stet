@@ -83,9 +83,8 @@ pub view CatchingControls() {
 
 pub view ArrangingControls() {
   live wanted = grid.count(session.world.wanted)
-  live placed = session.world.placed()
-  live has_leftovers = session.world.playback is none and
-    0 < @wanted and @placed == @wanted and @placed < grid.count(session.world.sample.held)
+  live can_let_spares_go = session.world.can_let_spares_go()
+  live is_releasing = session.world.playback?.is_releasing == true
 
   <p>
     "Draw on the grid, and tweezers of light carry spare atoms into your picture. They never pass through a full trap. Start a stroke on the picture to rub it out."
@@ -93,8 +92,8 @@ pub view ArrangingControls() {
   <Gallery/>
   <div class="row">
     <button disabled={@wanted == 0} on.click={session.ask_for(grid.blank())}>"Clear"</button>
-    <button disabled={not @has_leftovers} on.click={session.release_spares()}>
-      "Let the spares go"
+    <button disabled={not @can_let_spares_go} on.click={session.let_spares_go()}>
+      if @is_releasing { "Waiting for the largest frame…" } else { "Let the spares go" }
     </button>
   </div>
   <PlayAndSpeed/>
