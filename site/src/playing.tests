@@ -131,3 +131,49 @@ test "stopping cancels the spares' going, even if the heart is made or the film 
   wait_for_advice(tab, "Frame 2 of 3")
   expect figure(tab, "trapped") == trapped and tab.is_enabled("Let the spares go")
 }
+
+test "Cool counts every trapped atom during play, and letting them go ends the film" {
+  set_time_limit(8m)
+  tab = open_playing_lab()
+  trapped = figure(tab, "trapped")
+  tab.click("1 · Cool")
+  wait_for_advice(tab, "Frame 2 of 3")
+  expect trapped > 105
+  expect tab.is_visible("Your film would stop, and {trapped} atoms would be let go.")
+  for target in ["Let them go", "3 · Arrange"] { tab.click(target) }
+  expect figure(tab, "trapped") == 0 and tab.is_visible("Play")
+}
+
+// Moves the cursor this far along the diagonal, and marks the trap there.
+fn mark_diagonal(tab: BrowserTab, traps: Int) {
+  tab.focus(css("canvas"))
+  for _ in 0..traps.abs() {
+    for key in if traps < 0 { ["up", "left"] } else { ["down", "right"] } { tab.press(key) }
+  }
+
+  tab.press("space")
+}
+
+test "Cool asks while a film's only atom is halfway, and a mark stops the film" {
+  set_time_limit(8m)
+  tab = open_loaded_lab()
+  mark_diagonal(tab, -10)
+  tab.click("Add frame")
+  wait_for_advice(tab, "Your picture is made of 1 atom.")
+  for target in ["Let the spares go", "Clear"] { tab.click(target) }
+  mark_diagonal(tab, 20)
+  for target in ["Add frame", "Play"] { tab.click(target) }
+  film = tab.stored(:local, "film")
+  wait_for_advice(tab, "Frame 2 of 2")
+  wait(3s)
+
+  tab.click("1 · Cool")
+  expect tab.is_visible("Your film would stop, and 1 atom would be let go.")
+  tab.click("Stay")
+  for words in ["Frame 1 of 2", "Frame 2 of 2"] { wait_for_advice(tab, words) }
+
+  mark_diagonal(tab, -10)
+  expect becomes_true(30s, () => advice_in(tab).starts_with("The picture needs 1 more."))
+  expect tab.is_visible("Play") and selected_frame(tab) == 2
+  expect film is not none and tab.stored(:local, "film") == film
+}

@@ -57,7 +57,8 @@ pub fn start_over() {
 // Any change that the visitor makes ends the tour.
 fn take_over() { @tour = none }
 
-// Cooling lets every atom go, so it waits for an answer if her own picture holds any.
+// Cooling lets every atom go, so it waits for an answer if her own picture holds any, or her film
+// is playing.
 pub fn choose(stage: Stage) {
   // Choosing a stage never frees an atom of her own picture.
   claim every site: Site {
@@ -66,16 +67,20 @@ pub fn choose(stage: Stage) {
     }
   }
 
+  // Nor any atom of a playing film.
+  claim if (old @world).playback is not none { identical(@world.sample, old @world.sample) }
+
   // It asks only if one would have gone, and otherwise goes at once.
-  claim if stage == :cooling
-      and old @tour is none
-      and any site: Site { (old @world).wanted[site] and (old @world).sample.held[site] } {
+  spec has_picture = old @tour is none
+    and any site: Site { (old @world).wanted[site] and (old @world).sample.held[site] }
+  claim if stage == :cooling and (has_picture or (old @world).playback is not none) {
     @is_asking_to_cool and identical(@world, old @world)
   } else {
     @world.stage == stage and @tour is none and @is_asking_to_cool == old @is_asking_to_cool
   }
 
-  if stage == :cooling and @tour is none and @world.placed() > 0 {
+  is_playing = @world.playback is not none
+  if stage == :cooling and (is_playing or (@tour is none and @world.placed() > 0)) {
     @held_pointer = none
     @is_asking_to_cool = true
   } else {

@@ -52,6 +52,7 @@ pub view Panel() {
 // The experiment goes on behind the question, so its count follows the traps.
 view CoolingQuestion() {
   live placed = session.world.placed()
+  live trapped = grid.count(session.world.sample.held)
 
   fn answer(lets_them_go: Bool) {
     if lets_them_go { session.let_them_go() } else { session.stay() }
@@ -67,7 +68,13 @@ view CoolingQuestion() {
     on.close={answer(false)}
   >
     <h2 id="question">"Go back to Cool?"</h2>
-    <p id="loss">"{@placed.with_noun("atom", "atoms")} of your picture would be let go."</p>
+    <p id="loss">
+      if session.world.playback is none {
+        "{@placed.with_noun("atom", "atoms")} of your picture would be let go."
+      } else {
+        "Your film would stop, and {@trapped.with_noun("atom", "atoms")} would be let go."
+      }
+    </p>
     <div class="confirm-buttons">
       <button autofocus on.click={answer(false)}>"Stay"</button>
       <button class="danger" on.click={answer(true)}>"Let them go"</button>
