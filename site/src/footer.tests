@@ -60,7 +60,7 @@ test "in every stage the footer stays in view, and never hides the control that 
       controls += 1
     }
 
-    expect controls == [15, 2, 23][Int(stage)]
+    expect controls == [15, 2, 24][Int(stage)]
   }
 }
 

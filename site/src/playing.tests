@@ -1,6 +1,6 @@
 // The tweezers perform the film.
 import test_tabs { BrowserTab, becomes_true, css, open_tab, wait }
-import ./looking { add_frames, figure, open_loaded_lab, selected_frame }
+import ./looking { add_frames, figure, open_lab, open_loaded_lab, selected_frame }
 
 with test_tabs
 
@@ -176,4 +176,29 @@ test "Cool asks while a film's only atom is halfway, and a mark stops the film" 
   expect becomes_true(30s, () => advice_in(tab).starts_with("The picture needs 1 more."))
   expect tab.is_visible("Play") and selected_frame(tab) == 2
   expect film is not none and tab.stored(:local, "film") == film
+}
+
+fn tab_to(tab: BrowserTab, target: Str) {
+  for _ in 0..40 {
+    if not tab.is_focused(target) { tab.press("tab") }
+  }
+
+  expect tab.is_focused(target)
+}
+
+test "on a first visit, keys alone catch atoms and play the sample" {
+  set_time_limit(8m)
+  tab = open_lab()
+  wait(10s)
+  tab_to(tab, "1 · Cool")
+  tab.press("right")
+  wait(8s)
+  tab.press("right")
+  tab_to(tab, "Try a sample")
+  tab.press("enter")
+  expect tab.is_focused("Play")
+  tab.press("enter")
+  for number in [1, 2, 3, 4, 1] { wait_for_advice(tab, "Frame {number} of 4") }
+  tab.press("space")
+  expect tab.is_focused("Play")
 }

@@ -6,6 +6,7 @@ import ./lab/film { Edit, Film }
 import ./lab/hand { Arrow, Hand }
 import ./lab/optics { Optics }
 import ./lab/readings { Readings }
+import ./lab/sample_film { sample_film }
 import ./lab/sketchbook { Sketchbook }
 import ./lab/tour { Tour }
 import ./lab/tweezers { Speed }
@@ -140,6 +141,13 @@ pub fn edit_film(change: Edit) {
   @world.stop_film()
   (selected, picture) = (@selected_frame, copy @world.wanted)
   @selected_frame = @film.change(it => it.apply(change, selected, picture))
+}
+
+pub fn try_sample() {
+  take_over()
+
+  // Another tab may just have begun a film.
+  @film.change(it => if it.frames.is_empty() { it = sample_film })
 }
 
 // The selected place might now hold a frame that she never chose.

@@ -113,3 +113,12 @@ test "a film can still be made if the saved one can't be read, or there's no roo
   add_frames(tab, [:whale])
   expect dots_in(tab) == [87]
 }
+
+test "only an empty strip offers the sample, which ends the tour and leaves the picture alone" {
+  tab = open_strip()
+  add_frames(tab, [:cat])
+  expect not tab.is_visible("Try a sample")
+  for target in ["Remove", "Run by itself", "Try a sample"] { tab.click(target) }
+  expect dots_in(tab) == [44, 44, 44, 44] and not tab.is_visible("Try a sample")
+  expect not tab.is_checked("Run by itself") and tab.attribute("Cat", "aria-pressed") == "true"
+}

@@ -11,9 +11,11 @@ pub table Picture | title: Str  | drawing: Str {
   rocket          | "Rocket"    | rocket_drawing
 }
 
+pub fn Picture.pattern(self) -> Pattern { pattern_of(@drawing) }
+
 // A drawing is as wide as the grid, and is centered from top to bottom.
-pub fn Picture.pattern(self) -> Pattern {
-  rows = @drawing.lines()
+pub fn pattern_of(drawing: Str) -> Pattern {
+  rows = drawing.lines()
   top = (grid.side - rows.size) / 2
   var pattern = grid.blank()
   for y, row in rows {

@@ -4,6 +4,13 @@ import ../session
 import ./gallery { Thumbnail }
 
 pub view Strip() {
+  fn try_sample() {
+    session.try_sample()
+
+    // The button that had the focus has gone.
+    Window.focus("play")
+  }
+
   <div class="edits">
     for change in Edit.all {
       <button
@@ -16,6 +23,12 @@ pub view Strip() {
     }
   </div>
   <div id="strip" role="group" aria-label="Your film" class.long={session.frames.size > 12}>
+    if session.frames.is_empty() {
+      <div class="offer row">
+        <span class="muted">"Your film has no frames."</span>
+        <button class="small end" on.click={try_sample()}>"Try a sample"</button>
+      </div>
+    }
     for index, frame in session.frames key index {
       <Thumbnail
         title="Frame {index + 1}"
