@@ -12,8 +12,9 @@ main > [role=alert] { grid-area: picture; place-self: center; }
 
 /* The contents scroll above the footer and not under it, so it can't cover a control. */
 aside { grid-area: panel; display: flex; flex-direction: column; background: #080c16; border-right: 1px solid #182036; }
-.contents { flex: auto; --gap: 0.85rem; padding: 1.25rem 1.5rem var(--gap); overflow-y: auto; scroll-padding-block: var(--gap); }
+.contents { flex: auto; --gap: 0.6rem; padding: 1rem 1.5rem var(--gap); overflow-y: auto; scroll-padding-block: var(--gap); }
 .contents > * { flex: none; }
+.contents > [role=tabpanel] { --gap: 0.65rem; }
 aside p { color: var(--muted-foreground); }
 aside footer { padding: 0.6rem 1.5rem; border-top: 1px solid #182036; }
 h1 { font-size: 1.55rem; font-weight: 400; }

@@ -1,9 +1,9 @@
 // Only the film's own buttons change its frames.
 import json
-import test_tabs { BrowserTab, css, open_tab }
+import test_tabs { BrowserTab, becomes_true, css, open_tab }
 import ./lab/film { Edit, Film }
 import ./lab/pictures { Picture }
-import ./looking { add_frames, selected_frame }
+import ./looking { add_frames, open_lab, selected_frame }
 import ./rules/grid
 
 with test_tabs
@@ -61,8 +61,10 @@ test "frames are added, moved, replaced and removed, and are still there after a
   }
 }
 
-test "a frame is a copy, which can't be blank and outlasts the drawing that it came from" {
-  tab = open_strip()
+test "a frame is a copy, which can't be blank and outlasts its drawing and the tour" {
+  set_time_limit(8m)
+  tab = open_lab()
+  tab.click("3 · Arrange")
   expect enabled_edits(tab) == []
   for key in ["space", "right", "space", "right", "space"] { tab.press_in(css("canvas"), key) }
   expect enabled_edits(tab) == [:add]
@@ -73,6 +75,9 @@ test "a frame is a copy, which can't be blank and outlasts the drawing that it c
   expect selected_frame(tab) == 1
   for target in ["Forget this one", "Start over", "3 · Arrange"] { tab.click(target) }
   expect dots_in(tab) == [3] and enabled_edits(tab) == [:remove]
+  tab.click("Run by itself")
+  expect becomes_true(60s, () => tab.has_text(css("#advice"), "The spares are let go."))
+  expect dots_in(tab) == [3] and tab.is_disabled("Play")
 }
 
 test "a film of 24 frames takes no more, but one can still be replaced" {
