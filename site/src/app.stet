@@ -6,6 +6,7 @@ import ./draw/scene
 import ./lab/tour { Tour }
 import ./lab/world { World, steps_per_second }
 import ./panel/panel { Panel }
+import ./panel/strip { Strip }
 import ./session
 
 // README.md calls the claims proved, so none may be left to tests.
@@ -13,6 +14,17 @@ must be proved
 
 // No control can get around the question that guards her picture. The tour's picture isn't hers.
 claim never uses World.enter except [session.choose, session.let_them_go, Tour.step]
+
+// Only the film's own buttons change its frames.
+claim never uses session.edit_film except [Strip]
+claim never uses session.try_sample except [Strip]
+
+claim never uses Storage.set except [
+  session.edit_film,
+  session.try_sample,
+  session.use_hand,
+  session.forget_drawing,
+]
 
 const step_ms = 1000.0 / F64(steps_per_second)
 

@@ -45,6 +45,8 @@ pub fn step() {
 }
 
 pub fn set_touring(is_on: Bool) {
+  claim @world.playback is none
+
   @held_pointer = none
   @world.stop_film()
   @tour = if is_on { Tour() } else { none }
@@ -137,10 +139,12 @@ pub fn can_edit_film(change: Edit) -> Bool {
 }
 
 pub fn edit_film(change: Edit) {
+  claim @world.playback is none
+
   take_over()
-  @world.stop_film()
   (selected, picture) = (@selected_frame, copy @world.wanted)
   @selected_frame = @film.change(it => it.apply(change, selected, picture))
+  @world.stop_film()
 }
 
 pub fn try_sample() {
@@ -161,7 +165,13 @@ pub fn play() {
   @selected_frame = @world.play(@film.value)
 }
 
-pub fn stop() { @world.stop_film() }
+pub fn stop() {
+  claim @world.playback is none and @world.wanted == old @world.wanted
+  claim identical(@world.sample, old @world.sample)
+    and identical(@world.tweezers, old @world.tweezers)
+
+  @world.stop_film()
+}
 
 pub fn let_spares_go() {
   take_over()

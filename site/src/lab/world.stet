@@ -4,6 +4,7 @@ import shading { Vec2, saturate }
 import ../rules/atom { Atom }
 import ../rules/beam { Beam }
 import ../rules/grid { Pattern, Site }
+import ../rules/plan
 import ../rules/sample { Sample }
 import ./catching
 import ./cooling
@@ -86,6 +87,7 @@ pub fn World.new(seed: Int, atom_count: Size = 3000) -> World {
 pub fn World.step(edit self, speed: Speed = :slow) {
   claim @atom_count() == (old self).atom_count()
   claim @stage == old @stage and @wanted == old @wanted and @shielded == old @shielded
+  claim identical(@playback, old @playback)
 
   // Each flying atom has taken one step in the beams, unless it has just flown out of a collision.
   claim if @stage == :catching {
@@ -185,6 +187,9 @@ pub fn World.enter(edit self, stage: Stage) {
   claim @stage == stage and @wanted == old @wanted
   claim @sample.keeps_flying(old @sample)
 
+  // A film plays on only if the stage stays the same.
+  claim if stage == old @stage { identical(self, old self) } else { @playback is none }
+
   // Only going back to cooling lets any atom go.
   claim if stage != :cooling { identical(@sample, old @sample) }
 
@@ -226,12 +231,16 @@ pub fn World.enter(edit self, stage: Stage) {
 }
 
 pub fn World.ask_for(edit self, picture: Pattern) {
+  claim identical(self, World { ..old self, wanted: picture, playback: none, is_film_short: false })
+
   @stop_film()
   @wanted = picture
 }
 
 // Adds a site to the picture, or rubs it out.
 pub fn World.mark(edit self, site: Site, is_wanted: Bool) {
+  claim if @wanted == old @wanted { identical(self, old self) } else { @playback is none }
+
   if @wanted[site] == is_wanted { return }
   @stop_film()
   @wanted[site] = is_wanted
@@ -240,6 +249,21 @@ pub fn World.mark(edit self, site: Site, is_wanted: Bool) {
 // Returns the place of the frame that has become the picture.
 pub fn World.play(edit self, film: Film) -> Size {
   require @stage == :arranging, film.can_play()
+  claim result < film.frames.size and @wanted == film.frames[result]
+  claim identical(@sample, old @sample)
+
+  // It starts at the first frame if it has the atoms, and otherwise shows its earliest largest one.
+  claim if every frame in film.frames { grid.count(frame) <= grid.count(@sample.held) } {
+    result == 0
+      and not @is_film_short
+      and @playback is some(started)
+      and started.frames == film.frames
+      and started.current == 0
+      and started.steps_held == 0
+      and not started.is_releasing
+  } else {
+    result == film.largest() and @is_film_short and @playback is none
+  }
 
   playback = Playback(film)
   is_short = grid.count(@sample.held) < playback.atoms_needed
@@ -251,6 +275,39 @@ pub fn World.play(edit self, film: Film) -> Size {
 
 // This comes before each step, as the tour does.
 pub fn World.run_film(edit self) {
+  claim @atom_count() == (old self).atom_count() and @sample.keeps_flying(old @sample)
+  claim if old @playback is none { identical(self, old self) }
+
+  spec was_whole = old @tweezers.jobs.is_empty() and every site: Site {
+    if (old @wanted)[site] { (old @sample.held)[site] }
+  }
+
+  // The film plays on. It goes to the next frame just when this one has been whole for half a
+  // second.
+  claim if old @playback is some(before) {
+    @playback is some(now)
+      and now.frames == before.frames
+      and if was_whole and before.steps_held + 1 == steps_per_second / 2 {
+        now.current == (before.current + 1) % before.frames.size and now.steps_held == 0
+      } else {
+        now.current == before.current
+          and now.steps_held == if was_whole { before.steps_held + 1 } else { 0 }
+      }
+  }
+
+  // The spares go just when they're waiting and a largest frame is whole. No other atom is touched.
+  claim if old @playback is some(before) and @playback is some(now) {
+    if before.is_releasing
+        and was_whole
+        and every frame in before.frames { grid.count(frame) <= grid.count(old @wanted) } {
+      @sample.held == old @wanted and not now.is_releasing
+    } else {
+      identical(@sample, old @sample)
+        and identical(@tweezers, old @tweezers)
+        and now.is_releasing == before.is_releasing
+    }
+  }
+
   var playback = @playback.take() else return
   is_whole = @is_whole()
   if playback.is_releasing and is_whole and grid.count(@wanted) == playback.atoms_needed {
@@ -264,6 +321,14 @@ pub fn World.run_film(edit self) {
 }
 
 pub fn World.stop_film(edit self) { (@playback, @is_film_short) = (none, false) }
+
+// A film never waits for an atom: once the tweezers have done their best, its frame is filled.
+pub proof fn a_film_never_stalls(world: World) {
+  require world.playback is not none, plan.is_best(world.sample.held, world.wanted)
+  claim every site: Site {
+    if world.wanted[site] { world.sample.held[site] }
+  }
+}
 
 // The picture is filled, and the tweezers are at rest.
 fn World.is_whole(self) -> Bool {
@@ -282,6 +347,15 @@ pub fn World.can_let_spares_go(self) -> Bool {
 
 // A film's spares wait for its largest frame, since a smaller one would leave it short.
 pub fn World.let_spares_go(edit self) {
+  claim @atom_count() == (old self).atom_count()
+  claim if old @playback is not none {
+    identical(@sample, old @sample) and @playback?.is_releasing == true
+  } else {
+    every site: Site {
+      @sample.held[site] == (@wanted[site] and (old @sample.held)[site])
+    }
+  }
+
   if edit @playback is some(playback) { playback.is_releasing = true } else { @release_spares() }
 }
 
@@ -308,7 +382,7 @@ pub fn World.placed(self) -> Int { grid.sites().count(site => @is_placed(site)) 
 fn World.is_placed(self, site: Site) -> Bool { @wanted[site] and @sample.held[site] }
 
 fn World.release(edit self, site: Site) {
-  proved require @tweezers.is_unused()
+  proved require @tweezers.is_unused() and @playback is none
 
   @sample.release(site, cooling.thermal(released_momentum, edit @rng))
 }

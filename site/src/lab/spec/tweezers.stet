@@ -118,3 +118,37 @@ pub spec fn Tweezers.have_advanced(self, before: Tweezers, held: Pattern, wanted
       @steps_left() < before.steps_left()
     }
 }
+
+// The tweezers, and the traps that are full, after one step.
+fn stepped(
+  tweezers: Tweezers,
+  sample: Sample,
+  wanted: Pattern,
+  speed: Speed,
+) -> (Tweezers, Pattern) {
+  proved require tweezers.fit(sample.held)
+
+  var now = tweezers, moved = sample, sparks = List<Spark>()
+  now.step(edit moved, wanted, speed, edit sparks)
+  (now, moved.held)
+}
+
+// A step only counts ticks, or else it makes the beat that's due, just as it would at 1×.
+pub proof fn speed_only_hurries_the_beat(
+  tweezers: Tweezers,
+  sample: Sample,
+  wanted: Pattern,
+  speed: Speed,
+) {
+  require tweezers.fit(sample.held)
+
+  spec ticks = tweezers.ticks_into_beat + speed.ticks_per_step
+  claim identical(
+    stepped(tweezers, sample, wanted, speed),
+    if ticks < ticks_per_beat {
+      (Tweezers { ..tweezers, ticks_into_beat: ticks }, sample.held)
+    } else {
+      stepped(Tweezers { ..tweezers, ticks_into_beat: ticks_per_beat - 1 }, sample, wanted, :slow)
+    },
+  )
+}
