@@ -115,8 +115,8 @@ test "a film can still be made if the saved one can't be read, or there's no roo
   tab.set_storage_full(each(false, true))
   tab.reload()
   tab.click("3 · Arrange")
-  add_frames(tab, [:whale])
-  expect dots_in(tab) == [87]
+  add_frames(tab, [:whale, :cat])
+  expect dots_in(tab) == [87, 103]
 }
 
 test "only an empty strip offers the sample, which ends the tour and leaves the picture alone" {
