@@ -20,7 +20,7 @@ It needs a browser that has WebGPU.
 
 ## Films
 
-Arrange has a strip of up to 24 frames, which the tweezers perform with the same atoms. Using any of its controls ends "Run by itself", and a button that can't act is disabled.
+Arrange has a strip of up to 24 frames, which the tweezers perform with the same atoms. It wraps into rows, so the current frame is never scrolled out of it. Using any of its controls ends "Run by itself", and a button that can't act is disabled.
 
 - "Add frame" puts a copy of the picture after the selected frame, or last if none is selected, and selects it. A frame can't be blank, but may repeat another.
 - Pressing a frame selects it and makes it the picture. It stays selected while you draw or pick another picture.
@@ -43,19 +43,24 @@ These are proved, for the world that the page runs.
 - **Each absorbed flash changes an atom's momentum by exactly one unit, along the beam.** In each step of the world, a flying atom absorbs one flash from a beam that it's in, or none. The flash that it gives off in the next step kicks it back by one unit too. Only a wall or a trap changes its momentum otherwise. Momentum is kept in whole numbers, and light travels only in directions for which one unit comes out exact.
 - **Atoms are pushed only by lasers that are lit.** Each beam comes from a laser that's switched on, and the drawing is given that beam's source and direction, and a power above zero. No beam shines during Arrange. The beams stop and start pushing at once, though they take half a second to fade out of sight and back.
 - **An atom bounces only at a wall, and a bounce never changes its speed.**
-- **A trap keeps at most one atom, and no atom is lost or made.** An atom that falls into a full trap empties it, and none drops out of flight unless it's slow and inside a trap. The flying and trapped atoms add up to the same total after a step, a change of stage, letting the spares go, and anything that the pointer, the keys or the tour do. The tour may swap an overheated swarm for a fresh one of the same size. The drawing is given as many trapped atoms as there are.
+- **A trap keeps at most one atom, and no atom is lost or made.** An atom that falls into a full trap empties it, and none drops out of flight unless it's slow and inside a trap. The flying and trapped atoms add up to the same total after a step at any speed, a change of frame or of stage, letting the spares go, and anything that the pointer, the keys or the tour do. The tour may swap an overheated swarm for a fresh one of the same size. The drawing is given as many trapped atoms as there are.
 - **A catch never knocks out an atom that you've arranged.** Every atom that's in the picture or in a tweezer when Catch begins is shielded until it ends, even a spare that's being carried. Any other trap changes only when a slow atom is inside it. That includes a hole in the picture, which may fill and empty again.
 - **During Catch, nothing that you do on the picture changes the aim or any laser.** Every press, drag and key there is passed to one function, which then changes nothing in the world. The passing on is only tested, and so is that they still work in Cool.
 - **"Light every laser" lights them all where they stand.** It leaves the aim, the tuning, the stage and every atom as they were. That Catch offers it whenever a laser is off is only tested.
 - **Letting the spares go frees every spare, and no atom of the picture.** Returning to Cool empties every trap, and no other change of stage touches an atom.
-- **Choosing Cool never frees an atom of your own picture before you've answered.** It asks just when a trap of the picture holds an atom and "Run by itself" is off, and otherwise goes at once. Asking and staying leave the world as it is. The only other ways back to Cool are "Let them go", the tour and "Start over". That the tabs and the buttons each do their own job, and the count that the question gives, are only tested.
+- **Choosing Cool never frees an atom of your own picture before you've answered.** It asks just when a film is playing, or when a trap of the picture holds an atom and "Run by itself" is off, and otherwise goes at once. Asking and staying leave the world as it is. The only other ways back to Cool are "Let them go", the tour and "Start over". That the tabs and the buttons each do their own job, and the count that the question gives, are only tested.
 - **A planned move never passes through an occupied trap.** It starts at an atom, and goes from neighbor to neighbor through traps that are empty once the earlier moves have been made. Neighbors are just the traps that stand one spacing apart, along a row or a column.
-- **That holds with up to five moves under way at once,** however the picture or the stage changes. During Arrange, only a tweezer fills or empties a trap. No hop is ever blocked, no two tweezers touch the same trap, and a carried atom stays a spacing away from every other full trap, give or take 1%.
+- **That holds with up to five moves under way at once,** however the picture, the frame, the speed or the stage changes. During Arrange, only a tweezer fills or empties a trap. No hop is ever blocked, no two tweezers touch the same trap, and a carried atom stays a spacing away from every other full trap, give or take 1%.
 - **A plan fills the whole picture, or else uses every trapped atom.** Planning always ends, and no part of the picture that was filled is empty at the plan's end.
 - **The tweezers finish.** If the picture is left alone during Arrange, each step brings them nearer to rest, and they rest only when it's filled or every trapped atom is in it.
+- **Speed only hurries the tweezers.** At any speed, a step either moves them along within a hop, or leaves them and the traps just as the end of that hop would at 1×. That a whole picture then takes a third or a ninth of the time, and ends with the same traps full, is only tested.
+- **A playing film shows its frames in order, and skips none.** It starts at the first, and its current frame is always the picture. It goes on to the next just when every trap of this one has held an atom, with the tweezers at rest, for half a second. Picking a picture, a mark that changes it, a change of stage, an edit to the film, "Stop" and "Run by itself" each end the play.
+- **A playing film never runs short of atoms.** It starts just when enough are trapped for every frame, and that stays so while it plays. Otherwise the earliest of its largest frames becomes the picture. The spares go only once they've been asked to and a largest frame is whole, and then all of them do. The number that the advice gives, and when "Let the spares go" can be pressed, are only tested.
+- **The five buttons that edit the film do what "Films" says,** to the frames and the selection. No frame is blank, and there are at most 24. When a button is allowed to act, and that it's given the picture and the selected frame, are only tested.
+- **Only the film's own buttons change its frames.** The compiler refuses an edit that doesn't come from the strip, and any other save but by a stroke or "Forget this one". That those two save only drawings is only tested.
 - **A stroke, or forgetting a drawing, takes no other drawing out of the sketchbook.** That the page saves each stroke there is only tested.
 
-The proofs stop at the world's state, and at the lists of lasers and trapped atoms that go to the GPU. They don't cover the shaders, the panel, or most of session.stet, which passes on the visitor's input and makes a new world for "Start over". Apart from the tweezers' work, they don't rule out a panic. They'd also hold if no atom ever absorbed a flash or fell into a trap.
+The proofs stop at the world's state, and at the lists of lasers and trapped atoms that go to the GPU. They don't cover the shaders, the panel, or most of session.stet, which passes on the visitor's input, moves the film on before each step, and makes a new world for "Start over". Apart from the tweezers' work, they don't rule out a panic. They'd also hold if no atom ever absorbed a flash or fell into a trap.
 
 These are only tested.
 
@@ -67,6 +72,9 @@ These are only tested.
 - The tour finishes its picture from whatever the visitor has left.
 - Keys reach every trap and laser, and a touch that's interrupted does nothing more.
 - The footer stays in view beside the picture, in every stage and with 40 drawings, and hides no control that has the focus. The question fits a phone.
+- The strip and the advice follow the film, playing saves no drawing, and the film outlasts a reload, "Start over" and the tour. The sample plays after one catch, by keys alone.
+- The tour and the flying atoms keep their pace at 9×.
+- With 24 frames and 40 drawings, the strip, "Play" and the speed are in view at 1200 by 720, and can all be reached on a phone. At 1200 by 720, Cool shows the ringed atom's lines.
 - The beams are drawn dark once they've faded for Arrange.
 - The controls, the tour and the page's figures work, a stroke marks the traps under it, and the beams, atoms, traps and tweezers appear where the world has them.
 
@@ -83,8 +91,8 @@ A magnetic field, centered where the beams are aimed, gathers the slow atoms. Te
 It's in site/src. The atoms move on the CPU, where their rules can be proved, and the GPU draws them.
 
 - rules/ has atoms, beams, traps and plans, with their claims.
-- lab/ runs the experiment. Start at world.stet, whose claims tie the rules together. The tweezers' promises are in lab/spec/, and each proofs/ folder has lemmas.
+- lab/ runs the experiment. Start at world.stet, whose claims tie the rules together. film.stet edits a film, and playback.stet keeps its place. The tweezers' promises are in lab/spec/, and each proofs/ folder has lemmas.
 - draw/ has the shaders. Start at scene.stet.
 - panel/ has the words and controls, which reach the world through session.stet.
 
-The panel uses Stet's look, its tabs and its dialog. The question is an AlertDialog and not `confirm`, whose words couldn't follow the count. It leaves out extra/zoomable, since a drag on the picture already aims or draws; extra/panes, since the panel has nothing to gain from resizing; and toasts and tooltips, since advice should stay in view, on a phone too. It leaves out shortcuts, since the only keys are the arrows and Space, which work on the picture while it has the focus.
+The panel uses Stet's look, its tabs and its dialog. The question is an AlertDialog and not `confirm`, whose words couldn't follow the count. It leaves out extra/sortable for the strip, since only the film's buttons may change its frames; extra/zoomable, since a drag on the picture already aims or draws; extra/panes, since the panel has nothing to gain from resizing; and toasts and tooltips, since advice should stay in view, on a phone too. It leaves out shortcuts, since the only keys are the arrows and Space, which work on the picture while it has the focus.
