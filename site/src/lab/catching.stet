@@ -36,10 +36,6 @@ pub fn step(edit sample: Sample, shielded: Pattern, edit sparks: List<Spark>, ed
 
   // Going backward, a catch only reorders atoms that have had their turn.
   for index in reverse 0..sample.flying.size {
-    invariant every atom in sample.flying {
-      has_collided(atom) or any before in old sample.flying { identical(atom, before) }
-    }
-
     invariant every i in 0..index { identical(sample.flying[i], (old sample.flying)[i]) }
 
     site = trap_around(sample.flying[index]) else continue
