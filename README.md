@@ -6,9 +6,9 @@ Three thousand hot atoms fly about a vacuum chamber. Slow them with light, catch
 2. **Catch.** Slow atoms fall into 441 traps. When a second one arrives, both fly out, so about half of the traps stay empty. From the moment that Catch begins, no press, drag or key on the picture aims the beams, or slides or switches a laser. A touch still ends "Run by itself", and the tuning can still be changed. If any laser is off, the advice points to a button, "Light every laser", which switches them all on where they stand.
 3. **Arrange.** Draw on the grid, or pick a picture, and five tweezers of light fill it from the spare atoms. If there aren't enough, go back and catch more. What you've arranged is shielded meanwhile. Each drawing of yours is saved in the browser as you make it, and stays in the panel until you rub it out or press "Forget this one". The browser is taken to be your own, so the page sets no limit on drawings, and "Start over" leaves them.
 
-Going back to Cool lets every trapped atom go. So if any trap of the picture holds one, the page asks first, and says how many atoms of the picture would go. The stage stays as it is until you say "Let them go", and "Stay" or Escape changes nothing. The experiment goes on meanwhile, and the count keeps up with it. An atom that a tweezer is carrying outside the picture doesn't count. It doesn't ask while "Run by itself" is on, since that picture isn't yours. Nor does "Start over", or switching on "Run by itself".
+Going back to Cool lets every trapped atom go. So if any trap of the picture holds one, the page asks first, and says how many atoms of the picture would go. The stage stays as it is until you say "Let them go", and "Stay" or Escape changes nothing. The experiment goes on meanwhile, and the count keeps up with it. An atom that a tweezer is carrying outside the picture doesn't count, but the atoms of a picture that's gliding do, wherever they've got to. It doesn't ask while "Run by itself" is on, since that picture isn't yours. Nor does "Start over", or switching on "Run by itself".
 
-Where the panel stands beside the picture, "Run by itself" and "Start over" are always in view, and never hide a control that has the focus. At 1200 by 720, the film's strip, "Play" and the speed can be seen without scrolling, and so can the ringed atom's two lines in Cool.
+Where the panel stands beside the picture, "Run by itself" and "Start over" are always in view, and never hide a control that has the focus. At 1200 by 720, the four slide buttons, the film's strip, "Play" and the speed can be seen without scrolling, and so can the ringed atom's two lines in Cool.
 
 Keys can do all that the pointer can. With the focus on the picture, the arrows aim the beams in Cool and move over the grid in Arrange, and Space marks a trap. The panel has a switch and a slider for each laser.
 
@@ -35,6 +35,21 @@ Arrange has a strip of up to 24 frames, which the tweezers perform with the same
 - During play, choosing Cool always asks, and the question counts every trapped atom. The film plays on behind it, and after "Stay".
 
 **The tweezers' speed** is 1×, 3× or 9×, for films and still pictures alike. A visit begins at 1×, "Start over" leaves it, and you may change it in the middle of a hop. The flying atoms, the half second and the tour keep their pace. From the same traps, a picture that's left alone ends with the same traps full at every speed.
+
+## Slides
+
+"Slide left", "Slide right", "Slide up" and "Slide down" each move the whole picture by one trap. A button is disabled if the picture is blank, or if any of it would leave the grid.
+
+- A slide never changes the picture's shape, and the opposite slide gives the picture back.
+- It stops a playing film and ends "Run by itself". The selected frame stays selected.
+- It changes no frame and no saved drawing, and saves nothing. A stroke on the slid picture saves it as usual.
+
+**A finished picture glides.** If every trap of the picture holds an atom, they all set off together as the tweezers' next hop is due, and take one hop's time at the chosen speed. Otherwise the tweezers fill the picture where it now stands.
+
+- Every press moves the picture at once. If presses come faster than glides, the atoms follow with one glide for each. They make those glides even if you draw or pick another picture meanwhile, and the tweezers go on from there.
+- Spares in the way are pushed along, and no other spare moves. A line of atoms that's packed right up to the grid's edge has nowhere to go, and stays. It already fills its part of the slid picture, so that's whole after one glide all the same.
+- A playing film glides when a frame is the one before it slid by one trap. That includes going from the last frame to the first, and from the picture to the first frame as you press "Play". Picking a frame, a drawing or a picture is always left to the tweezers.
+- Catch ends the glides, and shields the picture's atoms wherever they've got to.
 
 ## The rules
 
