@@ -1,22 +1,10 @@
 // Nothing that a visitor draws is lost.
-import test_tabs { BrowserTab, css, open_tab, wait }
+import test_tabs { css, open_tab, wait }
 import ./lab/pictures { Picture }
-import ./looking { look, open_lab, trap }
+import ./looking { look, open_lab, sites_in, trap }
 import ./rules/grid { Site }
 
 with test_tabs
-
-// The sites that are marked on one of the visitor's drawings in the panel.
-fn sites_in(tab: BrowserTab, number: Int) -> List<Int> {
-  dots = "[aria-label='Your drawing {number}'] circle"
-  List.filled_by(tab.count(css(dots)), k => {
-    [column, row] = ["cx", "cy"].map(
-      name => tab.attribute(css("{dots}:nth-child({k + 1})"), name)?.to_int()
-        else panic("a dot has no place")
-    ) else panic("there are two axes")
-    row * grid.side + column
-  })
-}
 
 test "a drawing can be had back after a ready-made picture, the tour and a reload" {
   set_time_limit(8m)

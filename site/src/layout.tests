@@ -33,7 +33,9 @@ fn is_inside(tab: BrowserTab, target: Str, container: Str) -> Bool {
     and inner.y + inner.height <= outer.y + outer.height
 }
 
-test "at 1200 by 720 the strip, Play, the speed and each frame that plays are in view" {
+const slides: List<Text> = ["Slide right", "Slide down", "Slide left", "Slide up"]
+
+test "at 1200 by 720 the slides, the strip, Play, the speed and each frame that plays are in view" {
   set_time_limit(8m)
   frame_count = each(12, 24)
   tab = open_studio(frame_count, 1200, 720)
@@ -41,6 +43,7 @@ test "at 1200 by 720 the strip, Play, the speed and each frame that plays are in
     expect is_inside(tab, target, css(".contents"))
   }
 
+  for target in slides { expect is_inside(tab, target, css(".contents")) }
   expect is_inside(tab, css("footer"), css("main"))
   for target in ["9×", "Play"] { tab.click(target) }
   for number in 1..=frame_count {
@@ -63,7 +66,7 @@ test "on a phone every frame and button can be reached, and nothing scrolls side
   tab = open_studio(24, 390, 800)
   frames = List.filled_by(24, k => "Frame {k + 1}")
   edits: List<Text> = ["Earlier", "Later", "Replace", "Remove", "Add frame"]
-  for target in frames + edits + ["1×", "3×", "9×", "Play", "Let the spares go"] {
+  for target in frames + slides + edits + ["1×", "3×", "9×", "Play", "Let the spares go"] {
     tab.click(target)
     expect not tab.overflows_horizontally(css("html"))
     expect not tab.overflows_horizontally(css("aside"))

@@ -3,6 +3,7 @@ import shading { Rgb, Vec2, rgb, vec2 }
 import test_tabs { BrowserTab, css, open_blank_tab, wait }
 import vectors
 import ./lab/pictures
+import ./rules/grid
 
 // Drawing in software is slow, so frames are few, and are only drawn by `look`.
 pub fn open_lab() -> BrowserTab {
@@ -38,6 +39,18 @@ pub fn selected_frame(tab: BrowserTab) -> Int? {
   selected = css("#strip [aria-pressed=true]")
   if tab.count(selected) == 0 { return none }
   (try tab.attribute(selected, "aria-label")).strip_prefix("Frame ")?.to_int()
+}
+
+// The sites that are marked on one of the visitor's drawings in the panel.
+pub fn sites_in(tab: BrowserTab, number: Int) -> List<Int> {
+  dots = "[aria-label='Your drawing {number}'] circle"
+  List.filled_by(tab.count(css(dots)), k => {
+    [column, row] = ["cx", "cy"].map(
+      name => tab.attribute(css("{dots}:nth-child({k + 1})"), name)?.to_int()
+        else panic("a dot has no place")
+    ) else panic("there are two axes")
+    row * grid.side + column
+  })
 }
 
 // A fresh picture, whose height is expected to reach this far from the middle of the chamber.

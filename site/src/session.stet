@@ -3,7 +3,7 @@ import shading { Vec2, vec2 }
 import storage
 import ./draw/lens { Lens }
 import ./lab/film { Edit, Film }
-import ./lab/hand { Arrow, Hand }
+import ./lab/hand { Hand }
 import ./lab/optics { Optics }
 import ./lab/readings { Readings }
 import ./lab/sample_film { sample_film }
@@ -11,6 +11,7 @@ import ./lab/sketchbook { Sketchbook }
 import ./lab/tour { Tour }
 import ./lab/tweezers { Speed }
 import ./lab/world { Stage, World }
+import ./rules/arrow { Arrow }
 import ./rules/grid { Pattern, Site }
 
 // Figures that changed on every frame couldn't be read.
@@ -111,6 +112,11 @@ fn enter(stage: Stage) {
 pub fn ask_for(picture: Pattern) {
   take_over()
   @world.ask_for(picture)
+}
+
+pub fn slide(arrow: Arrow) {
+  take_over()
+  @world.slide(arrow)
 }
 
 // The picture stays on the grid, so one more stroke would keep it again.

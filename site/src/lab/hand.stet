@@ -1,5 +1,6 @@
 // What a visitor's pointer and keys do to the world. Places are in the chamber's units.
 import shading { Vec2, vec2 }
+import ../rules/arrow { Arrow }
 import ../rules/chamber
 import ../rules/grid { Site }
 import ./world { World }
@@ -11,13 +12,6 @@ const tap_slack: F32 = 4
 
 // How far an arrow key moves the beams' aim.
 const aim_step: F32 = 5
-
-pub table Arrow | key: Str     | columns: Int | rows: Int {
-  left          | "ArrowLeft"  | -1           | 0
-  right         | "ArrowRight" | 1            | 0
-  up            | "ArrowUp"    | 0            | -1
-  down          | "ArrowDown"  | 0            | 1
-}
 
 type Grip = nothing | focus | tapping(laser: Size) | sliding(laser: Size) | brush(marks: Bool)
 

@@ -1,11 +1,13 @@
 // The whole experiment, which moves on 60 steps a second.
 import random { Rng }
 import shading { Vec2, saturate }
+import ../rules/arrow { Arrow }
 import ../rules/atom { Atom }
 import ../rules/beam { Beam }
 import ../rules/grid { Pattern, Site }
 import ../rules/plan
 import ../rules/sample { Sample }
+import ../rules/slide
 import ./catching
 import ./cooling
 import ./film { Film }
@@ -244,6 +246,12 @@ pub fn World.mark(edit self, site: Site, is_wanted: Bool) {
   if @wanted[site] == is_wanted { return }
   @stop_film()
   @wanted[site] = is_wanted
+}
+
+pub fn World.slide(edit self, arrow: Arrow) {
+  require @stage == :arranging, slide.is_allowed(@wanted, arrow)
+
+  @ask_for(slide.slid(@wanted, arrow))
 }
 
 // Returns the place of the frame that has become the picture.

@@ -1,7 +1,10 @@
 // The words and controls for each stage.
+import icons { Icon }
 import ../lab/optics { twist_range }
 import ../lab/tweezers { Speed }
+import ../rules/arrow { Arrow }
 import ../rules/grid
+import ../rules/slide
 import ../session
 import ./gallery { Drawings, Gallery }
 import ./strip { Strip }
@@ -90,6 +93,7 @@ pub view ArrangingControls() {
     "Draw on the grid, and tweezers of light carry spare atoms into your picture. They never pass through a full trap. Start a stroke on the picture to rub it out."
   </p>
   <Gallery/>
+  <SlideButtons/>
   <div class="row">
     <button disabled={@wanted == 0} on.click={session.ask_for(grid.blank())}>"Clear"</button>
     <button disabled={not @can_let_spares_go} on.click={session.let_spares_go()}>
@@ -100,6 +104,29 @@ pub view ArrangingControls() {
   <Strip/>
   <Drawings/>
   <p>"With a keyboard, tab to the grid, move with the arrow keys, and mark a trap with Space."</p>
+}
+
+view SlideButtons() {
+  <div class="slides row" role="group" aria-labelledby="slides">
+    <span id="slides">"Slide the picture"</span>
+    for arrow in Arrow.all {
+      <button
+        class="icon small"
+        aria-label="Slide {arrow.name}"
+        disabled={not slide.is_allowed(session.world.wanted, arrow)}
+        on.click={session.slide(arrow)}
+      >
+        <Icon name={icon_of(arrow)}/>
+      </button>
+    }
+  </div>
+}
+
+table icon_of(arrow: Arrow) -> icons.Drawing {
+  :left  => icons.arrow_left
+  :right => icons.arrow_right
+  :up    => icons.arrow_up
+  :down  => icons.arrow_down
 }
 
 view PlayAndSpeed() {
