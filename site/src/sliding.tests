@@ -1,7 +1,13 @@
 // Four buttons slide the picture.
+import shading { vec2 }
 import test_tabs { BrowserTab, becomes_true, css, open_blank_tab, open_tab, wait }
-import ./looking { add_frames, open_lab, selected_frame, sites_in }
+import ./lab/pictures { Picture }
+import ./looking {
+  add_frames, figure, is_placed, look, open_lab, open_loaded_lab, selected_frame, sites_in,
+  steps_taken, trap,
+}
 import ./rules/arrow { Arrow }
+import ./rules/grid
 
 with test_tabs
 
@@ -92,4 +98,61 @@ test "a slide by keyboard ends the tour, and lowers its heart" {
   wait(6s)
   tab.press_in("Slide up", "enter")
   expect is_picture(tab, "Heart")
+}
+
+// The picture is finished, the spares have gone, and the speed is 1×.
+fn open_finished(picture: Picture) -> BrowserTab {
+  tab = open_loaded_lab()
+  for target in ["9×", picture.title] { tab.click(target) }
+  expect becomes_true(30s, () => tab.is_enabled("Let the spares go"))
+  for target in ["1×", "Let the spares go"] { tab.click(target) }
+  tab
+}
+
+fn has_just_the_rockets_atoms(tab: BrowserTab) -> Bool {
+  figure(tab, "trapped") == 84 and figure(tab, "flying") == 2916
+}
+
+test "the rocket is drawn between two columns as it glides, and is whole within half a second" {
+  set_time_limit(8m)
+  tab = open_finished(:rocket)
+  rocket = Picture.rocket.pattern()
+  atoms = grid.sites().filter(site => rocket[site]).map(site => grid.place(site))
+
+  // The tweezers' beat began as the spares went, and a look takes one beat of nine steps.
+  first_step = steps_taken(tab)
+  wait(2s)
+  tab.set_frame_rate(60)
+  while (steps_taken(tab) - first_step) % 9 != 4 { wait(5ms) }
+  always(
+    () => has_just_the_rockets_atoms(tab),
+    () => {
+      tab.click("Slide right")
+      halfway = look(tab, reach: 20)
+      expect atoms.all(at => is_placed(halfway.color(at + vec2(0.8, 0))))
+      expect not atoms.any(at => is_placed(halfway.color(at)))
+
+      wait(200ms)
+      after = look(tab, reach: 20)
+      for site in grid.sites() {
+        expect is_placed(after.color(grid.place(site))) == (site > 0 and rocket[site - 1])
+      }
+    },
+  )
+
+  expect tab.is_visible("Your picture is made of 84 atoms.")
+}
+
+test "four presses within a tenth of a second take the rocket to the corner" {
+  set_time_limit(8m)
+  tab = open_finished(:rocket)
+  tab.click(each("1×", "9×"))
+  for way in ["left", "left", "left", "up"] {
+    wait(25ms)
+    tab.click("Slide {way}")
+  }
+
+  expect enabled_slides(tab) == [:right, :down]
+  wait(1s)
+  expect tab.is_visible("Your picture is made of 84 atoms.") and has_just_the_rockets_atoms(tab)
 }

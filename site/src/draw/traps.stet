@@ -61,8 +61,9 @@ fn beads(world: World) -> List<Bead> {
   // The spares are dimmed along with the beams, so that the picture stands out.
   spare = palette.spare * (1 - 0.86 * world.dimming)
   var found: List<Bead?> = grid.sites().map(site => {
-    color = if world.wanted[site] { palette.picture } else { spare }
-    if world.sample.held[site] { some(Bead { at: grid.place(site), color }) } else { none }
+    at = world.tweezers.place_in_glide(site) else grid.place(site)
+    color = if world.is_arranged(site) { palette.picture } else { spare }
+    if world.sample.held[site] { some(Bead { at, color }) } else { none }
   })
 
   for k, job in world.tweezers.jobs {

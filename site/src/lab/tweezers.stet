@@ -1,10 +1,14 @@
 // Movable spots of light, which carry out a plan. They hop in time with each other, and a move may
-// start early if its route shares no trap with an unfinished one that was planned before it.
+// start early if its route shares no trap with an unfinished one that was planned before it. A
+// finished picture that's slid needs no plan, and glides whole in one beat.
 import shading { Vec2 }
+import ../rules/arrow { Arrow }
+import ../rules/glide { Glide }
 import ../rules/grid { Pattern, Site }
 import ../rules/move { Move, is_clear_route }
 import ../rules/plan { Plan }
 import ../rules/sample { Sample }
+import ../rules/slide
 import ./sparks { Spark }
 
 part spec/tweezers
@@ -24,9 +28,15 @@ pub table Speed | ticks_per_step: Int {
 // glides there from `came_from`. That's none until a tweezer has taken hold of it.
 pub data Job { route: List<Site>, came_from: Site? = none } where route.size >= 1
 
-// `planned_for` is the picture that the jobs will make, if they're a whole plan.
+// A slide whose glide hasn't begun. `picture` is where it starts from.
+pub data Slide { picture: Pattern, arrow: Arrow }
+
+// `planned_for` is the picture that the jobs will make, if they're a whole plan. `glide` is under
+// way in this beat, and `slides` each wait for a beat of their own.
 pub type Tweezers {
   pub readonly jobs: List<Job> = [],
+  pub readonly glide: Glide? = none,
+  pub readonly slides: List<Slide> = [],
   planned_for: Pattern? = none,
   ticks_into_beat: Int = 0,
 }
@@ -49,6 +59,30 @@ pub fn Tweezers.place_of(self, job: Job) -> Vec2? {
 // Whether a tweezer has hold of the atom that belongs to this site.
 pub fn Tweezers.have_hold_of(self, site: Site) -> Bool {
   @jobs.any(job => job.came_from is not none and job.route[0] == site)
+}
+
+// Where the atom that belongs to this site is now, if it's gliding.
+pub fn Tweezers.place_in_glide(self, site: Site) -> Vec2? {
+  moving = try @glide
+  if not moving.atoms[site] { return none }
+  grid.between(try moving.arrow.behind(site), site, @progress())
+}
+
+// A slid picture's atoms are gliding, or are about to.
+pub fn Tweezers.are_sliding(self) -> Bool { @glide is not none or not @slides.is_empty() }
+
+// Whether this site's atom is one of those.
+pub fn Tweezers.are_sliding_at(self, site: Site) -> Bool {
+  (@glide is some(moving) and moving.picture[site])
+    or (@slides.first() is some(next) and next.picture[site])
+}
+
+// The picture will glide if it's finished, or will be once the earlier slides have been made.
+pub fn Tweezers.add_slide(edit self, picture: Pattern, arrow: Arrow, held: Pattern) {
+  full = if @slides.last() is some(last) { slide.slid(last.picture, last.arrow) } else { held }
+  if grid.sites().any(site => picture[site] and not full[site]) { return }
+  @slides.push(Slide { picture, arrow })
+  @planned_for = none
 }
 
 fn Tweezers.progress(self) -> F32 {
@@ -77,6 +111,8 @@ pub fn Tweezers.step(
   @ticks_into_beat = min(@ticks_into_beat + speed.ticks_per_step, ticks_per_beat) % ticks_per_beat
   if @ticks_into_beat != 0 { return }
   @let_go(proof_only(sample.held), edit sparks)
+  @glide = none
+  if not @slides.is_empty() { return @start_glide(edit sample) }
   if wanted != @planned_for { @replan(sample.held, wanted) }
   @carry(edit sample)
   @take_hold(proof_only(sample.held))
@@ -95,6 +131,14 @@ fn Tweezers.let_go(edit self, held: ProofOnly<Pattern>, edit sparks: List<Spark>
   proof finished_jobs_can_go(@jobs, held)
   proof fewer_jobs_leave_less(@jobs, job => job.route.size > 1)
   @jobs.retain(job => job.route.size > 1)
+}
+
+// The picture needs none of the moves that are left, so their atoms stay in the traps that they've
+// reached.
+fn Tweezers.start_glide(edit self, edit sample: Sample) {
+  next = @slides.remove(0)
+  @jobs = []
+  @glide = glide.start(edit sample, next.picture, next.arrow)
 }
 
 // The moves that are under way are finished first, so that no atom is dropped halfway.

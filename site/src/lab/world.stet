@@ -251,6 +251,7 @@ pub fn World.mark(edit self, site: Site, is_wanted: Bool) {
 pub fn World.slide(edit self, arrow: Arrow) {
   require @stage == :arranging, slide.is_allowed(@wanted, arrow)
 
+  @tweezers.add_slide(@wanted, arrow, @sample.held)
   @ask_for(slide.slid(@wanted, arrow))
 }
 
@@ -340,7 +341,7 @@ pub proof fn a_film_never_stalls(world: World) {
 
 // The picture is filled, and the tweezers are at rest.
 fn World.is_whole(self) -> Bool {
-  @tweezers.jobs.is_empty() and grid.sites().all(site => @sample.held[site] or not @wanted[site])
+  @tweezers.jobs.is_empty() and not @tweezers.are_sliding() and grid.sites().all(site => @sample.held[site] or not @wanted[site])
 }
 
 pub fn World.can_let_spares_go(self) -> Bool {
@@ -386,6 +387,11 @@ pub fn World.release_spares(edit self) {
 
 // How many of the picture's sites hold an atom.
 pub fn World.placed(self) -> Int { grid.sites().count(site => @is_placed(site)) }
+
+// Whether a trap holds one of the picture's atoms, which may not have caught up with its slides.
+pub fn World.is_arranged(self, site: Site) -> Bool {
+  if @tweezers.are_sliding() { @tweezers.are_sliding_at(site) } else { @is_placed(site) }
+}
 
 fn World.is_placed(self, site: Site) -> Bool { @wanted[site] and @sample.held[site] }
 

@@ -1,0 +1,143 @@
+// A finished picture's atoms follow its slides.
+import random
+import shading { vec2 }
+import ../rules/arrow { Arrow }
+import ../rules/grid { Pattern }
+import ../rules/slide
+import ./loading { random_pattern }
+import ./pictures { Picture }
+import ./tweezers { Speed }
+import ./world { Stage, World, arranging }
+
+fn finished(picture: Pattern) -> World {
+  var world = arranging(picture)
+  world.ask_for(picture)
+  world
+}
+
+fn is_at_rest(world: World) -> Bool {
+  world.tweezers.jobs.is_empty() and not world.tweezers.are_sliding()
+}
+
+// Runs until the tweezers rest, and returns the arrow of each step that's in a glide.
+fn glide_on(edit world: World, speed: Speed) -> List<Arrow> {
+  var arrows = List<Arrow>()
+  while world.tweezers.are_sliding() {
+    world.step(speed: speed)
+    expect world.tweezers.jobs.is_empty()
+    if world.tweezers.glide is some(glide) { arrows.push(glide.arrow) }
+  }
+
+  arrows
+}
+
+test "a glide takes one hop's time, however many atoms there are, and whenever it's asked for" {
+  (speed, steps) = each((Speed.slow, 9), (Speed.brisk, 3), (Speed.fast, 1))
+  picture: Pattern =
+    each(Picture.rocket.pattern(), grid.sites().map(site => grid.column(site) < 20))
+  var world = finished(picture)
+  for _ in 0..each(0, 4, 8, 9) { world.step() }
+  world.slide(:right)
+  expect glide_on(edit world, speed) == List.filled(steps, Arrow.right)
+  expect world.sample.held == slide.slid(picture, :right)
+}
+
+test "every atom of the rocket has come the same way at each step of its glide" {
+  var world = finished(Picture.rocket.pattern())
+  world.slide(:up)
+  while world.tweezers.glide is none { world.step() }
+  for tick in 0..9 {
+    for site in grid.sites().filter(site => world.wanted[site]) {
+      at = world.tweezers.place_in_glide(site) else panic("an atom was left behind")
+      expect (at - grid.place(site) - vec2(0, 1.6 * F32(9 - tick) / 9)).length() < 0.001
+    }
+
+    world.step()
+  }
+
+  expect is_at_rest(world)
+}
+
+test "quick presses move the picture at once, and its atoms glide once for each" {
+  (speed, steps) = each((Speed.slow, 9), (Speed.fast, 1))
+  presses: List<Arrow> = each([Arrow.left, :left, :left, :up], [Arrow.left, :right, :up, :down])
+  var world = finished(Picture.rocket.pattern()), picture = Picture.rocket.pattern()
+  for arrow in presses {
+    world.slide(arrow)
+    picture = slide.slid(picture, arrow)
+    expect world.wanted == picture
+  }
+
+  expect glide_on(edit world, speed) == presses.flat_map(arrow => List.filled(steps, arrow))
+  expect world.sample.held == picture
+}
+
+test "a picture that lacks an atom is left to the tweezers, just as if it had been picked" {
+  rocket = Picture.rocket.pattern()
+  var held = copy rocket
+  (held[0], held[grid.side + 10]) = (true, false)
+  var world = arranging(held)
+  world.ask_for(rocket)
+  var twin = copy world
+  world.slide(:down)
+  twin.ask_for(world.wanted)
+  for _ in 0..600 {
+    world.step(speed: :fast)
+    twin.step(speed: :fast)
+    expect world.sample.held == twin.sample.held and not world.tweezers.are_sliding()
+  }
+
+  expect world.placed() == 84
+}
+
+test "a filled picture glides even though a tweezer is still carrying a spare" {
+  var world = arranging(grid.sites().map(site => site == 0 or site == grid.middle))
+  world.mark(grid.middle, true)
+  world.mark(20, true)
+  world.mark(10, true)
+  while not world.sample.held[2] { world.step() }
+  for site in [10, 20] { world.mark(site, false) }
+  world.slide(:left)
+  for _ in 0..18 { world.step() }
+  expect is_at_rest(world)
+  expect grid.sites().filter(site => world.sample.held[site]) == [2, grid.middle - 1]
+}
+
+test "a mark made before the atoms have caught up is filled after their glides" {
+  var world = finished(Picture.rocket.pattern())
+  for _ in 0..3 { world.slide(:right) }
+  world.mark(grid.side + 13, false)
+  world.mark(0, true)
+  while world.tweezers.are_sliding() { world.step() }
+  expect world.placed() == 83
+  while not is_at_rest(world) { world.step() }
+  expect world.placed() == 84
+}
+
+type Steps = Int where 0 <= it <= 12
+type Deed = press(Arrow) | toggle(Steps) | run(Steps, Speed) | finish | release | catch_again
+type Deeds = List<Deed> where it.size <= 30
+
+test "the picture is filled where it ends up, whatever comes between the slides" (
+  seed: Int,
+  deeds: Deeds,
+) {
+  set_time_limit(4m)
+  var rng = random.new(seed)
+  var world = arranging(random_pattern(edit rng))
+  world.ask_for(grid.sites().map(site => grid.distance(site, grid.middle) < 5 and rng.chance(0.6)))
+  for deed in [Deed.finish] + deeds + [Deed.finish] {
+    match deed {
+      :press(arrow) => if slide.is_allowed(world.wanted, arrow) { world.slide(arrow) }
+      :toggle(k) => world.mark(grid.middle + k, not world.wanted[grid.middle + k])
+      :run(steps, speed) => for _ in 0..steps { world.step(speed: speed) }
+      :release => if world.can_let_spares_go() { world.let_spares_go() }
+      :catch_again => for stage in [Stage.catching, :arranging] { world.enter(stage) }
+      :finish => {
+        world.step(speed: :fast)
+        while not is_at_rest(world) { world.step(speed: :fast) }
+        expect world.placed() == min(grid.count(world.wanted), grid.count(world.sample.held))
+      }
+    }
+  }
+}
