@@ -156,3 +156,23 @@ test "four presses within a tenth of a second take the rocket to the corner" {
   wait(1s)
   expect tab.is_visible("Your picture is made of 84 atoms.") and has_just_the_rockets_atoms(tab)
 }
+
+test "a film of the cat and the lowered cat changes every second, until a slide stops it" {
+  set_time_limit(8m)
+  tab = open_finished(:cat)
+  for target in ["Add frame", "Slide down", "Add frame"] { tab.click(target) }
+  film = tab.stored(:local, "film")
+  tab.click("Play")
+  for number in [1, 2, 1, 2] {
+    expect becomes_true(1s, () => selected_frame(tab) == number)
+    wait(500ms)
+    expect selected_frame(tab) == number and is_picture(tab, "Cat") == (number == 1)
+  }
+
+  tab.click("Slide up")
+  expect tab.is_visible("Play") and is_picture(tab, "Cat")
+  wait(1s)
+  expect tab.is_visible("Your picture is made of 103 atoms.") and selected_frame(tab) == 2
+  expect film is not none and tab.stored(:local, "film") == film
+  expect tab.stored(:local, "sketchbook") is none
+}

@@ -4,6 +4,7 @@ import shading { vec2 }
 import ../rules/arrow { Arrow }
 import ../rules/grid { Pattern }
 import ../rules/slide
+import ./film { Film, Frame }
 import ./loading { random_pattern }
 import ./pictures { Picture }
 import ./tweezers { Speed }
@@ -112,6 +113,50 @@ test "a mark made before the atoms have caught up is filled after their glides" 
   expect world.placed() == 83
   while not is_at_rest(world) { world.step() }
   expect world.placed() == 84
+}
+
+// Runs until the film moves on. Returns how many steps were in a glide, were at rest with the frame
+// filled, and had the tweezers at work.
+fn play_frame(edit world: World, speed: Speed) -> (Int, Int, Int) {
+  current = world.playback?.current
+  var gliding = 0, held = 0, carrying = 0
+  while world.playback?.current == current {
+    world.step(speed: speed)
+    if world.tweezers.glide is not none { gliding += 1 }
+    if is_at_rest(world) and world.placed() == grid.count(world.wanted) { held += 1 }
+    if not world.tweezers.jobs.is_empty() { carrying += 1 }
+    world.run_film()
+  }
+
+  (gliding, held, carrying)
+}
+
+test "a film of the cat and the lowered cat glides from the start, with or without spares" {
+  (speed, steps) = each((Speed.slow, 9), (Speed.brisk, 3), (Speed.fast, 1))
+  cat = Picture.cat.pattern()
+  spare_share = each(0.0, 0.5, 1.0)
+  var rng = random.new(1)
+  var world = arranging(cat.map(is_wanted => is_wanted or rng.chance(spare_share)))
+  world.ask_for(cat)
+  world.slide(:down)
+  _ = glide_on(edit world, speed)
+  _ = world.play(Film { frames: [cat, world.wanted] })
+  for _ in 0..5 {
+    first_step = world.steps
+    expect play_frame(edit world, speed) == (steps, 30, 0) and world.steps - first_step < 60
+  }
+}
+
+test "a frame that's two traps on, or only partly the one before, is left to the tweezers" {
+  frames: List<Pattern> =
+    [[30, 31], [31, 32], [33, 34], [34, 36]].map(sites => grid.sites().map(site => sites.has(site)))
+  var world = finished(frames[0])
+  _ = world.play(Film { frames: frames.map(frame => Frame(frame)) })
+  expect play_frame(edit world, :slow) == (0, 30, 0)
+  for is_glide in [true, false, false, false, true] {
+    (gliding, held, carrying) = play_frame(edit world, :slow)
+    expect (gliding > 0) == is_glide and (carrying > 0) != is_glide and held == 30
+  }
 }
 
 type Steps = Int where 0 <= it <= 12

@@ -277,6 +277,7 @@ pub fn World.play(edit self, film: Film) -> Size {
   playback = Playback(film)
   is_short = grid.count(@sample.held) < playback.atoms_needed
   shown = if is_short { film.largest() } else { 0 }
+  if not is_short { @glide_toward(film.frames[0]) }
   @ask_for(film.frames[shown])
   if is_short { @is_film_short = true } else { @playback = playback }
   shown
@@ -325,8 +326,18 @@ pub fn World.run_film(edit self) {
   }
 
   playback.step(is_whole)
+  @glide_toward(playback.frame())
   @wanted = playback.frame()
   @playback = playback
+}
+
+// A film's next frame glides in if it's the picture slid by one trap.
+fn World.glide_toward(edit self, frame: Pattern) {
+  proved require @stage == :arranging
+
+  if frame != @wanted and slide.between(@wanted, frame) is some(arrow) {
+    @tweezers.add_slide(@wanted, arrow, @sample.held)
+  }
 }
 
 pub fn World.stop_film(edit self) { (@playback, @is_film_short) = (none, false) }

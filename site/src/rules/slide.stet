@@ -10,3 +10,8 @@ pub fn is_allowed(picture: Pattern, arrow: Arrow) -> Bool {
 pub fn slid(picture: Pattern, arrow: Arrow) -> Pattern {
   grid.sites().map(site => arrow.behind(site) is some(from) and picture[from])
 }
+
+// The slide that turns one picture into the other, if there is one.
+pub fn between(before: Pattern, after: Pattern) -> Arrow? {
+  Arrow.all.first_where(arrow => is_allowed(before, arrow) and slid(before, arrow) == after)
+}

@@ -32,3 +32,13 @@ test "a picture slides as far as the edge, and comes back as it was" {
     expect moved == picture
   }
 }
+
+test "only a whole picture that has moved by one trap is taken for a slide" {
+  for arrow in Arrow.all {
+    expect between(dots([22, 23]), slid(dots([22, 23]), arrow)) == arrow
+  }
+
+  for after in [dots([19, 20]), dots([20]), dots([20, 21]), dots([17, 18]), dots([39, 40])] {
+    expect between(dots([19, 20]), after) is none
+  }
+}
