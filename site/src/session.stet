@@ -71,20 +71,22 @@ pub fn choose(stage: Stage) {
     }
   }
 
-  // Nor any atom of a playing film.
-  claim if (old @world).playback is not none { identical(@world.sample, old @world.sample) }
+  // Nor any atom of a playing film, or of her picture while it follows a slide.
+  spec is_sliding = old @tour is none and (old @world).tweezers.are_sliding()
+  claim if (old @world).playback is not none or is_sliding { identical(@world.sample, old @world.sample) }
 
   // It asks only if one would have gone, and otherwise goes at once.
   spec has_picture = old @tour is none
     and any site: Site { (old @world).wanted[site] and (old @world).sample.held[site] }
-  claim if stage == :cooling and (has_picture or (old @world).playback is not none) {
+  claim if stage == :cooling and (has_picture or is_sliding or (old @world).playback is not none) {
     @is_asking_to_cool and identical(@world, old @world)
   } else {
     @world.stage == stage and @tour is none and @is_asking_to_cool == old @is_asking_to_cool
   }
 
   is_playing = @world.playback is not none
-  if stage == :cooling and (is_playing or (@tour is none and @world.placed() > 0)) {
+  has_atoms = @world.placed() > 0 or @world.tweezers.are_sliding()
+  if stage == :cooling and (is_playing or (@tour is none and has_atoms)) {
     @held_pointer = none
     @is_asking_to_cool = true
   } else {

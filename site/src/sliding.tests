@@ -176,3 +176,20 @@ test "a film of the cat and the lowered cat changes every second, until a slide 
   expect film is not none and tab.stored(:local, "film") == film
   expect tab.stored(:local, "sketchbook") is none
 }
+
+test "Cool asks about a slid picture before any of its atoms has reached it" {
+  set_time_limit(8m)
+  tab = open_loaded_lab()
+  for key in ["space", "down", "space"] { tab.press_in(css("canvas"), key) }
+  expect becomes_true(30s, () => tab.is_enabled("Let the spares go"))
+  tab.click("Let the spares go")
+  for _ in 0..10 { tab.click("Slide right") }
+  tab.click("1 · Cool")
+  for _ in 0..10 {
+    expect tab.is_visible("2 atoms of your picture would be let go.")
+    wait(200ms)
+  }
+
+  tab.click("Stay")
+  expect tab.is_visible("Your picture is made of 2 atoms.")
+}

@@ -186,3 +186,20 @@ test "the picture is filled where it ends up, whatever comes between the slides"
     }
   }
 }
+
+test "a catch shields all of a picture whose atoms haven't caught up with its slides" {
+  var world = finished(Picture.rocket.pattern())
+  for arrow in [Arrow.left, :left, :left, :up] { world.slide(arrow) }
+  for _ in 0..each(0, 8, 9, 20, 36, 45) { world.step() }
+  world.enter(:catching)
+  expect world.shielded == world.sample.held and grid.count(world.shielded) == 84
+}
+
+test "a catch shields a spare that's being pushed along, and not one that's left behind" {
+  var world = arranging(grid.sites().map(site => [0, 1, 2].has(site)))
+  world.mark(1, true)
+  world.slide(:right)
+  while world.tweezers.glide is none { world.step() }
+  world.enter(:catching)
+  expect grid.sites().filter(site => world.shielded[site]) == [2, 3]
+}

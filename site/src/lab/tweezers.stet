@@ -56,9 +56,11 @@ pub fn Tweezers.place_of(self, job: Job) -> Vec2? {
   grid.between(try job.came_from, job.route[0], @progress())
 }
 
-// Whether a tweezer has hold of the atom that belongs to this site.
+// Whether a tweezer or a slide has hold of the atom that belongs to this site.
 pub fn Tweezers.have_hold_of(self, site: Site) -> Bool {
   @jobs.any(job => job.came_from is not none and job.route[0] == site)
+    or @are_sliding_at(site)
+    or (@glide is some(moving) and moving.atoms[site])
 }
 
 // Where the atom that belongs to this site is now, if it's gliding.

@@ -195,15 +195,18 @@ pub fn World.enter(edit self, stage: Stage) {
   // Only going back to cooling lets any atom go.
   claim if stage != :cooling { identical(@sample, old @sample) }
 
-  // A catch begins by shielding every atom that's in the picture or in a tweezer, and no other
-  // trap.
+  // A catch begins by shielding every atom that's in the picture, in a tweezer, gliding or about to
+  // glide, and no other trap.
   claim if stage == :catching and old @stage != :catching {
     every site: Site {
       @shielded[site]
         == (@sample.held[site]
-          and (@wanted[site] or any job in old @tweezers.jobs {
-            job.came_from is not none and job.route[0] == site
-          }))
+          and (@wanted[site]
+            or ((old @tweezers).glide is some(glide) and (glide.picture[site] or glide.atoms[site]))
+            or ((old @tweezers).slides.first() is some(next) and next.picture[site])
+            or any job in old @tweezers.jobs {
+              job.came_from is not none and job.route[0] == site
+            }))
     }
   } else {
     @shielded == old @shielded
@@ -352,7 +355,9 @@ pub proof fn a_film_never_stalls(world: World) {
 
 // The picture is filled, and the tweezers are at rest.
 fn World.is_whole(self) -> Bool {
-  @tweezers.jobs.is_empty() and not @tweezers.are_sliding() and grid.sites().all(site => @sample.held[site] or not @wanted[site])
+  @tweezers.jobs.is_empty()
+    and not @tweezers.are_sliding()
+    and grid.sites().all(site => @sample.held[site] or not @wanted[site])
 }
 
 pub fn World.can_let_spares_go(self) -> Bool {

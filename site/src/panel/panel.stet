@@ -51,7 +51,7 @@ pub view Panel() {
 
 // The experiment goes on behind the question, so its count follows the traps.
 view CoolingQuestion() {
-  live placed = session.world.placed()
+  live arranged = grid.sites().count(site => session.world.is_arranged(site))
   live trapped = grid.count(session.world.sample.held)
 
   fn answer(lets_them_go: Bool) {
@@ -70,7 +70,7 @@ view CoolingQuestion() {
     <h2 id="question">"Go back to Cool?"</h2>
     <p id="loss">
       if session.world.playback is none {
-        "{@placed.with_noun("atom", "atoms")} of your picture would be let go."
+        "{@arranged.with_noun("atom", "atoms")} of your picture would be let go."
       } else {
         "Your film would stop, and {@trapped.with_noun("atom", "atoms")} would be let go."
       }
