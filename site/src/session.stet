@@ -73,7 +73,9 @@ pub fn choose(stage: Stage) {
 
   // Nor any atom of a playing film, or of her picture while it follows a slide.
   spec is_sliding = old @tour is none and (old @world).tweezers.are_sliding()
-  claim if (old @world).playback is not none or is_sliding { identical(@world.sample, old @world.sample) }
+  claim if (old @world).playback is not none or is_sliding {
+    identical(@world.sample, old @world.sample)
+  }
 
   // It asks only if one would have gone, and otherwise goes at once.
   spec has_picture = old @tour is none
@@ -117,6 +119,11 @@ pub fn ask_for(picture: Pattern) {
 }
 
 pub fn slide(arrow: Arrow) {
+  claim @tour is none and @world.playback is none and @selected_frame == old @selected_frame
+
+  // So no frame or drawing changes.
+  claim never uses Storage.set
+
   take_over()
   @world.slide(arrow)
 }

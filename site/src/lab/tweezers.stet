@@ -81,6 +81,9 @@ pub fn Tweezers.are_sliding_at(self, site: Site) -> Bool {
 
 // The picture will glide if it's finished, or will be once the earlier slides have been made.
 pub fn Tweezers.add_slide(edit self, picture: Pattern, arrow: Arrow, held: Pattern) {
+  proved require @fit(held) and slide.is_allowed(picture, arrow)
+  claim @fit(held) and @have_queued(old self, picture, arrow, held)
+
   full = if @slides.last() is some(last) { slide.slid(last.picture, last.arrow) } else { held }
   if grid.sites().any(site => picture[site] and not full[site]) { return }
   @slides.push(Slide { picture, arrow })
@@ -104,7 +107,7 @@ pub fn Tweezers.step(
   claim @fit(sample.held) and @have_advanced(old self, sample.held, wanted)
   claim sample.total == old sample.total and identical(sample.flying, old sample.flying)
 
-  claim are_only_moved_by(@jobs, old sample.held, sample.held)
+  claim @account_for(old sample.held, sample.held) and @have_followed_slides(old self, speed)
 
   // So no hop is ever blocked.
   claim never panics
@@ -138,6 +141,9 @@ fn Tweezers.let_go(edit self, held: ProofOnly<Pattern>, edit sparks: List<Spark>
 // The picture needs none of the moves that are left, so their atoms stay in the traps that they've
 // reached.
 fn Tweezers.start_glide(edit self, edit sample: Sample) {
+  proved require not @slides.is_empty() and @are_ready_to_slide(sample.held)
+  claim @fit(sample.held)
+
   next = @slides.remove(0)
   @jobs = []
   @glide = glide.start(edit sample, next.picture, next.arrow)
@@ -197,6 +203,7 @@ fn Tweezers.carry(edit self, edit sample: Sample) {
 
 fn Tweezers.take_hold(edit self, held: ProofOnly<Pattern>) {
   proved require are_clear(@jobs, held) and are_gliding(@jobs, held) and @are_on_course(held)
+  proved require not @are_sliding()
   claim @fit(held) and sites_left(@jobs) == sites_left(old @jobs)
   claim @jobs.size == old @jobs.size and every k, job in @jobs { may_follow(job, old @jobs, k) }
 

@@ -125,9 +125,10 @@ pub fn World.step(edit self, speed: Speed = :slow) {
     @tweezers.have_advanced(old @tweezers, @sample.held, @wanted)
   }
 
-  // Only a tweezer fills or empties a trap then.
+  // Only a tweezer or a glide fills or empties a trap then, and each slide gets its glide in turn.
   claim if @stage == :arranging {
-    tweezers.are_only_moved_by(@tweezers.jobs, old @sample.held, @sample.held)
+    @tweezers.account_for(old @sample.held, @sample.held)
+      and @tweezers.have_followed_slides(old @tweezers, speed)
   }
 
   // A catch never knocks an atom out of a shielded trap.
@@ -253,6 +254,9 @@ pub fn World.mark(edit self, site: Site, is_wanted: Bool) {
 
 pub fn World.slide(edit self, arrow: Arrow) {
   require @stage == :arranging, slide.is_allowed(@wanted, arrow)
+  claim @wanted == slide.slid(old @wanted, arrow) and @playback is none
+  claim identical(@sample, old @sample)
+  claim @tweezers.have_queued(old @tweezers, old @wanted, arrow, @sample.held)
 
   @tweezers.add_slide(@wanted, arrow, @sample.held)
   @ask_for(slide.slid(@wanted, arrow))
@@ -277,6 +281,8 @@ pub fn World.play(edit self, film: Film) -> Size {
     result == film.largest() and @is_film_short and @playback is none
   }
 
+  claim if not @is_film_short { @has_queued_any_slide(old self) }
+
   playback = Playback(film)
   is_short = grid.count(@sample.held) < playback.atoms_needed
   shown = if is_short { film.largest() } else { 0 }
@@ -291,9 +297,11 @@ pub fn World.run_film(edit self) {
   claim @atom_count() == (old self).atom_count() and @sample.keeps_flying(old @sample)
   claim if old @playback is none { identical(self, old self) }
 
-  spec was_whole = old @tweezers.jobs.is_empty() and every site: Site {
-    if (old @wanted)[site] { (old @sample.held)[site] }
-  }
+  spec was_whole = old @tweezers.jobs.is_empty()
+    and not (old @tweezers).are_sliding()
+    and every site: Site {
+      if (old @wanted)[site] { (old @sample.held)[site] }
+    }
 
   // The film plays on. It goes to the next frame just when this one has been whole for half a
   // second.
@@ -308,6 +316,11 @@ pub fn World.run_film(edit self) {
       }
   }
 
+  // A new frame that's the last one slid by one trap always glides.
+  claim if @wanted != old @wanted and slide.between(old @wanted, @wanted) is some(arrow) {
+    @tweezers.slides == [tweezers.Slide { picture: old @wanted, arrow }]
+  }
+
   // The spares go just when they're waiting and a largest frame is whole. No other atom is touched.
   claim if old @playback is some(before) and @playback is some(now) {
     if before.is_releasing
@@ -316,7 +329,7 @@ pub fn World.run_film(edit self) {
       @sample.held == old @wanted and not now.is_releasing
     } else {
       identical(@sample, old @sample)
-        and identical(@tweezers, old @tweezers)
+        and @has_queued_any_slide(old self)
         and now.is_releasing == before.is_releasing
     }
   }
@@ -332,6 +345,16 @@ pub fn World.run_film(edit self) {
   @glide_toward(playback.frame())
   @wanted = playback.frame()
   @playback = playback
+}
+
+// The tweezers are as they were, but that they've been told of a new picture that's the last one
+// slid by one trap.
+spec fn World.has_queued_any_slide(self, before: World) -> Bool {
+  if @wanted != before.wanted and slide.between(before.wanted, @wanted) is some(arrow) {
+    @tweezers.have_queued(before.tweezers, before.wanted, arrow, @sample.held)
+  } else {
+    identical(@tweezers, before.tweezers)
+  }
 }
 
 // A film's next frame glides in if it's the picture slid by one trap.

@@ -17,6 +17,10 @@ pub table Arrow.opposite(self) -> Arrow {
 
 // The next trap this way, unless the site is at that edge of the grid.
 pub fn Arrow.ahead_of(self, site: Site) -> Site? {
+  claim if result is some(next) {
+    grid.column(next) == grid.column(site) + @columns and grid.row(next) == grid.row(site) + @rows
+  }
+
   (column, row) = (grid.column(site) + @columns, grid.row(site) + @rows)
   if 0 <= column < grid.side and 0 <= row < grid.side { row * grid.side + column } else { none }
 }

@@ -72,6 +72,25 @@ pub proof fn a_hop_passes_no_trap(from: Site, to: Site, progress: F32, other: Si
   length_is_at_least(place(other) - between(from, to, progress))
 }
 
+// Nor does it come nearer to an atom that's hopping the same way at the same time.
+pub proof fn hops_in_step_stay_apart(
+  from: Site,
+  to: Site,
+  other_from: Site,
+  other_to: Site,
+  progress: F32,
+) {
+  require distance(from, to) == 1, 0 <= progress <= 1, other_to != to
+  require column(other_to) - column(other_from) == column(to) - column(from)
+  require row(other_to) - row(other_from) == row(to) - row(from)
+
+  spec apart = between(other_from, other_to, progress) - between(from, to, progress)
+  claim apart.length() / spacing > 0.99
+
+  keep_their_distance(from, to, other_from, other_to, progress)
+  length_is_at_least(apart)
+}
+
 // The site that's nearest to a place, unless that's off the grid.
 pub fn site_at(at: Vec2) -> Site? {
   if not (at.max_abs_component() < reach) { return none }

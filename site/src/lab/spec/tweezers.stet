@@ -1,11 +1,67 @@
 // What the tweezers promise. The world keeps `fit` true at all times.
 part of tweezers
 
-pub spec fn Tweezers.is_unused(self) -> Bool { @jobs.is_empty() and @planned_for is none }
+pub spec fn Tweezers.is_unused(self) -> Bool {
+  @jobs.is_empty() and @planned_for is none and not @are_sliding()
+}
 
 // What the tweezers rely on, and keep true, of the traps that are full.
 pub spec fn Tweezers.fit(self, held: Pattern) -> Bool {
-  are_clear(@jobs, held) and are_gliding(@jobs, held) and @are_on_course(held) and @are_at_work()
+  are_clear(@jobs, held)
+    and are_gliding(@jobs, held)
+    and @are_on_course(held)
+    and @are_at_work()
+    and @are_ready_to_slide(held)
+}
+
+// No move is made during a glide, and each waiting slide will find its picture finished.
+spec fn Tweezers.are_ready_to_slide(self, held: Pattern) -> Bool {
+  (@planned_for is none or not @are_sliding())
+    and (if @glide is some(moving) { moving.fits(held) and @jobs.is_empty() })
+    and every k, next in @slides {
+      slide.is_allowed(next.picture, next.arrow) and every site: Site {
+        if next.picture[site] { @will_hold(site, k, held) }
+      }
+    }
+}
+
+// The trap is sure to be full once so many of the waiting slides have been made.
+pub spec fn Tweezers.will_hold(self, site: Site, made: Int, held: Pattern) -> Bool {
+  if not (0 < made <= @slides.size) { return held[site] }
+  slide.slid(@slides[made - 1].picture, @slides[made - 1].arrow)[site]
+}
+
+// A picture that's finished, or will be, has joined the end of the queue. Any other changes
+// nothing.
+pub spec fn Tweezers.have_queued(
+  self,
+  before: Tweezers,
+  picture: Pattern,
+  arrow: Arrow,
+  held: Pattern,
+) -> Bool {
+  if every site: Site {
+    if picture[site] { before.will_hold(site, before.slides.size, held) }
+  } {
+    identical(self, Tweezers { ..before, slides: @slides, planned_for: none })
+      and @slides == before.slides + [Slide { picture, arrow }]
+  } else {
+    identical(self, before)
+  }
+}
+
+// A glide lasts for just one beat, and each beat begins the glide of the slide that has waited
+// longest. So none is skipped.
+pub spec fn Tweezers.have_followed_slides(self, before: Tweezers, speed: Speed) -> Bool {
+  if before.ticks_into_beat + speed.ticks_per_step < ticks_per_beat {
+    return identical(@glide, before.glide) and identical(@slides, before.slides)
+  }
+
+  next = before.slides.first() else return not @are_sliding()
+  @slides == before.slides[1..]
+    and @glide is some(moving)
+    and moving.arrow == next.arrow
+    and moving.picture == slide.slid(next.picture, next.arrow)
 }
 
 spec fn Job.is_apart_from(self, other: Job) -> Bool {
@@ -49,8 +105,13 @@ spec fn Job.touches(self, site: Site) -> Bool {
   @came_from is some(from) and (site == from or site == @route[0])
 }
 
-// No atom leaves a trap or reaches one without a tweezer.
-pub spec fn are_only_moved_by(jobs: [Job], before: Pattern, held: Pattern) -> Bool {
+// No atom leaves a trap or reaches one without a tweezer or a glide.
+pub spec fn Tweezers.account_for(self, before: Pattern, held: Pattern) -> Bool {
+  are_only_moved_by(@jobs, before, held)
+    or (@glide is some(moving) and moving.has_moved(before, held))
+}
+
+spec fn are_only_moved_by(jobs: [Job], before: Pattern, held: Pattern) -> Bool {
   every site: Site {
     held[site] == before[site] or any job in jobs { job.touches(site) }
   }
@@ -95,13 +156,37 @@ pub proof fn a_tweezer_passes_no_full_trap(tweezers: Tweezers, held: Pattern, k:
   }
 }
 
+// Wherever a gliding atom is drawn, it's a spacing away from every other, whether that glides or
+// not.
+pub proof fn a_gliding_atom_meets_no_other(
+  tweezers: Tweezers,
+  held: Pattern,
+  site: Site,
+  other: Site,
+) {
+  require tweezers.fit(held), held[other], other != site
+  claim if tweezers.place_in_glide(site) is some(at) {
+    ((tweezers.place_in_glide(other) else grid.place(other)) - at).length() / grid.spacing > 0.99
+  }
+
+  if tweezers.glide is some(moving)
+      and moving.atoms[site]
+      and moving.arrow.behind(site) is some(from) {
+    if moving.atoms[other] and moving.arrow.behind(other) is some(other_from) {
+      grid.hops_in_step_stay_apart(from, site, other_from, other, tweezers.progress())
+    } else {
+      grid.a_hop_passes_no_trap(from, site, tweezers.progress(), other)
+    }
+  }
+}
+
 spec fn sites_left(jobs: [Job]) -> Int { jobs.sum(job => job.route.size) }
 
-// The jobs are all done within this many steps.
+// The jobs are all done, and the slides all begun, within this many steps.
 spec fn Tweezers.steps_left(self) -> Int {
   claim result > 0
 
-  (sites_left(@jobs) + 1) * ticks_per_beat - @ticks_into_beat
+  (sites_left(@jobs) + @slides.size + 1) * ticks_per_beat - @ticks_into_beat
 }
 
 // While a picture stays the same, the tweezers plan for it just once. Every other step brings the
