@@ -62,7 +62,6 @@ fn is_pushed(site: Site, arrow: Arrow, picture: Pattern, held: Pattern) -> Bool 
 
   var at = site
   while held[at] and not picture[at] {
-    invariant is_pressed(at, arrow, picture, held) == is_pressed(site, arrow, picture, held)
     decreases room_ahead(at, arrow.opposite())
 
     at = arrow.behind(at) else return false

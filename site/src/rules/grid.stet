@@ -87,7 +87,10 @@ pub proof fn hops_in_step_stay_apart(
   spec apart = between(other_from, other_to, progress) - between(from, to, progress)
   claim apart.length() / spacing > 0.99
 
+  // They stay a spacing apart along one axis.
   keep_their_distance(from, to, other_from, other_to, progress)
+
+  // So they're at least that far apart.
   length_is_at_least(apart)
 }
 
