@@ -44,11 +44,11 @@ Arrange has a strip of up to 24 frames, which the tweezers perform with the same
 - It stops a playing film and ends "Run by itself". The selected frame stays selected.
 - It changes no frame and no saved drawing, and saves nothing. A stroke on the slid picture saves it as usual.
 
-**A finished picture glides.** If every trap of the picture holds an atom, they all set off together as the tweezers' next hop is due, and take one hop's time at the chosen speed. Otherwise the tweezers fill the picture where it now stands.
+**A finished picture glides.** If every trap of the picture holds an atom, they all set off together as the tweezers' next hop is due, and take one hop's time at the chosen speed. A spare that was still being carried is left in the trap that it has reached. A picture that wasn't finished is filled by the tweezers, where it now stands.
 
 - Every press moves the picture at once. If presses come faster than glides, the atoms follow with one glide for each. They make those glides even if you draw or pick another picture meanwhile, and the tweezers go on from there.
 - Spares in the way are pushed along, and no other spare moves. A line of atoms that's packed right up to the grid's edge has nowhere to go, and stays. It already fills its part of the slid picture, so that's whole after one glide all the same.
-- A playing film glides when a frame is the one before it slid by one trap. That includes going from the last frame to the first, and from the picture to the first frame as you press "Play". Picking a frame, a drawing or a picture is always left to the tweezers.
+- A playing film glides when a frame is the one before it slid by one trap. That includes going from the last frame to the first, and from the picture to the first frame as you press "Play". A frame is held for its half second once the glide is over. Picking a frame, a drawing or a picture is always left to the tweezers.
 - Catch ends the glides, and shields the picture's atoms wherever they've got to.
 
 ## The rules
@@ -58,21 +58,24 @@ These are proved, for the world that the page runs.
 - **Each absorbed flash changes an atom's momentum by exactly one unit, along the beam.** In each step of the world, a flying atom absorbs one flash from a beam that it's in, or none. The flash that it gives off in the next step kicks it back by one unit too. Only a wall or a trap changes its momentum otherwise. Momentum is kept in whole numbers, and light travels only in directions for which one unit comes out exact.
 - **Atoms are pushed only by lasers that are lit.** Each beam comes from a laser that's switched on, and the drawing is given that beam's source and direction, and a power above zero. No beam shines during Arrange. The beams stop and start pushing at once, though they take half a second to fade out of sight and back.
 - **An atom bounces only at a wall, and a bounce never changes its speed.**
-- **A trap keeps at most one atom, and no atom is lost or made.** An atom that falls into a full trap empties it, and none drops out of flight unless it's slow and inside a trap. The flying and trapped atoms add up to the same total after a step at any speed, a change of frame or of stage, letting the spares go, and anything that the pointer, the keys or the tour do. The tour may swap an overheated swarm for a fresh one of the same size. The drawing is given as many trapped atoms as there are.
-- **A catch never knocks out an atom that you've arranged.** Every atom that's in the picture or in a tweezer when Catch begins is shielded until it ends, even a spare that's being carried. Any other trap changes only when a slow atom is inside it. That includes a hole in the picture, which may fill and empty again.
+- **A trap keeps at most one atom, and no atom is lost or made.** An atom that falls into a full trap empties it, and none drops out of flight unless it's slow and inside a trap. The flying and trapped atoms add up to the same total after a step at any speed, a slide, a change of frame or of stage, letting the spares go, and anything that the pointer, the keys or the tour do. The tour may swap an overheated swarm for a fresh one of the same size. The drawing is given as many trapped atoms as there are.
+- **A catch never knocks out an atom that you've arranged.** Every atom that's in the picture, in a tweezer, gliding or about to glide when Catch begins is shielded until it ends, even a spare that's being carried or pushed along. Any other trap changes only when a slow atom is inside it. That includes a hole in the picture, which may fill and empty again.
 - **During Catch, nothing that you do on the picture changes the aim or any laser.** Every press, drag and key there is passed to one function, which then changes nothing in the world. The passing on is only tested, and so is that they still work in Cool.
 - **"Light every laser" lights them all where they stand.** It leaves the aim, the tuning, the stage and every atom as they were. That Catch offers it whenever a laser is off is only tested.
 - **Letting the spares go frees every spare, and no atom of the picture.** Returning to Cool empties every trap, and no other change of stage touches an atom.
-- **Choosing Cool never frees an atom of your own picture before you've answered.** It asks just when a film is playing, or when a trap of the picture holds an atom and "Run by itself" is off, and otherwise goes at once. Asking and staying leave the world as it is. The only other ways back to Cool are "Let them go", the tour and "Start over". That the tabs and the buttons each do their own job, and the count that the question gives, are only tested.
+- **Choosing Cool never frees an atom of your own picture before you've answered.** It asks just when a film is playing, or when "Run by itself" is off and a trap of the picture holds an atom or a glide is still to be finished, and otherwise goes at once. Asking and staying leave the world as it is. The only other ways back to Cool are "Let them go", the tour and "Start over". That the tabs and the buttons each do their own job, and the count that the question gives, are only tested.
 - **A planned move never passes through an occupied trap.** It starts at an atom, and goes from neighbor to neighbor through traps that are empty once the earlier moves have been made. Neighbors are just the traps that stand one spacing apart, along a row or a column.
-- **That holds with up to five moves under way at once,** however the picture, the frame, the speed or the stage changes. During Arrange, only a tweezer fills or empties a trap. No hop is ever blocked, no two tweezers touch the same trap, and a carried atom stays a spacing away from every other full trap, give or take 1%.
+- **That holds with up to five moves under way at once,** however the picture, the frame, the speed or the stage changes. During Arrange, only a tweezer or a glide fills or empties a trap. No hop is ever blocked, no two tweezers touch the same trap, and a carried atom stays a spacing away from every other full trap, give or take 1%.
 - **A plan fills the whole picture, or else uses every trapped atom.** Planning always ends, and no part of the picture that was filled is empty at the plan's end.
-- **The tweezers finish.** If the picture is left alone during Arrange, each step brings them nearer to rest, and they rest only when it's filled or every trapped atom is in it.
+- **The tweezers finish.** If the picture is left alone during Arrange, after any slides, each step brings them nearer to rest, and they rest only when it's filled or every trapped atom is in it.
 - **Speed only hurries the tweezers.** At any speed, a step either moves them along within a hop, or leaves them and the traps just as the end of that hop would at 1×. That a whole picture then takes a third or a ninth of the time, and ends with the same traps full, is only tested.
-- **A playing film shows its frames in order, and skips none.** It starts at the first, and its current frame is always the picture. It goes on to the next just when every trap of this one has held an atom, with the tweezers at rest, for half a second. Picking a picture, a mark that changes it, a change of stage, an edit to the film, "Stop" and "Run by itself" each end the play.
+- **A slide never changes the picture's shape.** Every dot goes just one trap the same way, and the opposite slide is then allowed, and gives the picture back. A slide is allowed just when the picture isn't blank and all of it stays on the grid. It ends the tour, and leaves the selected frame. That each button slides its own way, and is disabled when that isn't allowed, is only tested.
+- **A finished picture glides whole.** Its slides each get one glide of one hop's time, in order, and so does a playing film's frame that's the one before slid by one trap. Each glide fills all of the slid picture. Every atom of the picture moves unless its line is packed to the edge, and a spare moves only if another atom is gliding into its trap. That the drawing is given the places of the gliding atoms is only tested.
+- **A gliding atom meets no other.** It goes to a trap that's empty or whose atom is leaving too, and stays a spacing away from every other trapped atom, gliding or not, give or take 1%. No tweezer moves meanwhile.
+- **A playing film shows its frames in order, and skips none.** It starts at the first, and its current frame is always the picture. It goes on to the next just when every trap of this one has held an atom, with the tweezers at rest and nothing left to glide, for half a second. Picking a picture, a mark that changes it, a slide, a change of stage, an edit to the film, "Stop" and "Run by itself" each end the play.
 - **A playing film never runs short of atoms.** It starts just when enough are trapped for every frame, and that stays so while it plays. Otherwise the earliest of its largest frames becomes the picture. The spares go only once they've been asked to and a largest frame is whole, and then all of them do. The number that the advice gives, and when "Let the spares go" can be pressed, are only tested.
 - **The five buttons that edit the film do what "Films" says,** to the frames and the selection. No frame is blank, and there are at most 24. When a button is allowed to act, and that it's given the picture and the selected frame, are only tested.
-- **Only the film's own buttons change its frames.** The compiler refuses an edit that doesn't come from the strip, and any other save but by a stroke or "Forget this one". That those two save only drawings is only tested.
+- **Only the film's own buttons change its frames.** The compiler refuses an edit that doesn't come from the strip, and any other save but by a stroke or "Forget this one". So a slide changes no frame and no saved drawing. That a stroke and "Forget this one" save only drawings is only tested.
 - **A stroke, or forgetting a drawing, takes no other drawing out of the sketchbook.** That the page saves each stroke there is only tested.
 
 The proofs stop at the world's state, and at the lists of lasers and trapped atoms that go to the GPU. They don't cover the shaders, the panel, or most of session.stet, which passes on the visitor's input, moves the film on before each step, and makes a new world for "Start over". Apart from the tweezers' work, they don't rule out a panic. They'd also hold if no atom ever absorbed a flash or fell into a trap.
@@ -89,7 +92,8 @@ These are only tested.
 - The footer stays in view beside the picture, in every stage and with 40 drawings, and hides no control that has the focus. The question fits a phone.
 - The strip and the advice follow the film, playing saves no drawing, and the film outlasts a reload, "Start over" and the tour. The sample plays after one catch, by keys alone.
 - The tour and the flying atoms keep their pace at 9×.
-- With 24 frames and 40 drawings, the strip, "Play" and the speed are in view at 1200 by 720, and can all be reached on a phone. At 1200 by 720, Cool shows the ringed atom's lines.
+- Quick clicks, taps and keys each slide the picture. A finished picture is whole within half a second of one slide, and a film of slid frames changes at least once a second. A stroke on a slid drawing saves a second one.
+- With 24 frames and 40 drawings, the slide buttons, the strip, "Play" and the speed are in view at 1200 by 720, and can all be reached on a phone. At 1200 by 720, Cool shows the ringed atom's lines.
 - The beams are drawn dark once they've faded for Arrange.
 - The controls, the tour and the page's figures work, a stroke marks the traps under it, and the beams, atoms, traps and tweezers appear where the world has them.
 
@@ -105,9 +109,9 @@ A magnetic field, centered where the beams are aimed, gathers the slow atoms. Te
 
 It's in site/src. The atoms move on the CPU, where their rules can be proved, and the GPU draws them.
 
-- rules/ has atoms, beams, traps and plans, with their claims.
-- lab/ runs the experiment. Start at world.stet, whose claims tie the rules together. film.stet edits a film, and playback.stet keeps its place. The tweezers' promises are in lab/spec/, and each proofs/ folder has lemmas.
+- rules/ has atoms, beams, traps, plans, slides and glides, with their claims.
+- lab/ runs the experiment. Start at world.stet, whose claims tie the rules together. film.stet edits a film, and playback.stet keeps its place. Each spec/ folder has promises, such as the tweezers', and each proofs/ folder has lemmas.
 - draw/ has the shaders. Start at scene.stet.
 - panel/ has the words and controls, which reach the world through session.stet.
 
-The panel uses Stet's look, its tabs and its dialog. The question is an AlertDialog and not `confirm`, whose words couldn't follow the count. It leaves out extra/sortable for the strip, since only the film's buttons may change its frames; extra/zoomable, since a drag on the picture already aims or draws; extra/panes, since the panel has nothing to gain from resizing; and toasts and tooltips, since advice should stay in view, on a phone too. It leaves out shortcuts, since the only keys are the arrows and Space, which work on the picture while it has the focus.
+The panel uses Stet's look, its tabs, its icons and its dialog. The question is an AlertDialog and not `confirm`, whose words couldn't follow the count. It leaves out extra/sortable for the strip, since only the film's buttons may change its frames; extra/zoomable, since a drag on the picture already aims or draws; extra/panes, since the panel has nothing to gain from resizing; and toasts and tooltips, since advice should stay in view, on a phone too. It leaves out shortcuts, since the only keys are the arrows and Space, which work on the picture while it has the focus.
