@@ -70,7 +70,7 @@ These are proved, for the world that the page runs.
 - **The tweezers finish.** If the picture is left alone during Arrange, after any slides, each step brings them nearer to rest, and they rest only when it's filled or every trapped atom is in it.
 - **Speed only hurries the tweezers.** At any speed, a step either moves them along within a hop, or leaves them and the traps just as the end of that hop would at 1×. That a whole picture then takes a third or a ninth of the time, and ends with the same traps full, is only tested.
 - **A slide never changes the picture's shape.** Every dot goes just one trap the same way, and the opposite slide is then allowed, and gives the picture back. A slide is allowed just when the picture isn't blank and all of it stays on the grid. It ends the tour, and leaves the selected frame. That each button slides its own way, and is disabled when that isn't allowed, is only tested.
-- **A finished picture glides whole.** Its slides each get one glide of one hop's time, in order, and so does a playing film's frame that's the one before slid by one trap. Each glide fills all of the slid picture. Every atom of the picture moves unless its line is packed to the edge, and a spare moves only if another atom is gliding into its trap. That the drawing is given the places of the gliding atoms is only tested.
+- **A finished picture glides whole.** Its slides each get one glide of one hop's time, in order, and so does a playing film's frame that's the one before slid by one trap. A change of stage, or letting the spares go, ends those that are left. Each glide fills all of the slid picture. Every atom of the picture moves unless its line is packed to the edge, and a spare moves only if another atom is gliding into its trap. That the drawing is given the places of the gliding atoms is only tested.
 - **A gliding atom meets no other.** It goes to a trap that's empty or whose atom is leaving too, and stays a spacing away from every other trapped atom, gliding or not, give or take 1%. No tweezer moves meanwhile.
 - **A playing film shows its frames in order, and skips none.** It starts at the first, and its current frame is always the picture. It goes on to the next just when every trap of this one has held an atom, with the tweezers at rest and nothing left to glide, for half a second. Picking a picture, a mark that changes it, a slide, a change of stage, an edit to the film, "Stop" and "Run by itself" each end the play.
 - **A playing film never runs short of atoms.** It starts just when enough are trapped for every frame, and that stays so while it plays. Otherwise the earliest of its largest frames becomes the picture. The spares go only once they've been asked to and a largest frame is whole, and then all of them do. The number that the advice gives, and when "Let the spares go" can be pressed, are only tested.
