@@ -53,47 +53,66 @@ Arrange has a strip of up to 24 frames, which the tweezers perform with the same
 
 ## The rules
 
-These are proved, for the world that the page runs.
+The rules in bold are proved for the experiment itself. The panel and the drawing around it are only tested: that each button, key and touch does its own job, when a button is offered or disabled, the numbers in the advice and in Cool's question, and what appears on the screen.
 
-- **Each absorbed flash changes an atom's momentum by exactly one unit, along the beam.** In each step of the world, a flying atom absorbs one flash from a beam that it's in, or none. The flash that it gives off in the next step kicks it back by one unit too. Only a wall or a trap changes its momentum otherwise. Momentum is kept in whole numbers, and light travels only in directions for which one unit comes out exact.
-- **Atoms are pushed only by lasers that are lit.** Each beam comes from a laser that's switched on, and the drawing is given that beam's source and direction, and a power above zero. No beam shines during Arrange. The beams stop and start pushing at once, though they take half a second to fade out of sight and back.
+### Light and atoms
+
+- **Each absorbed flash changes an atom's momentum by exactly one unit, along the beam.** In each step, a flying atom absorbs at most one flash, from a beam that it's in. It gives off a flash in the next step, which kicks it by one unit too. Otherwise only a wall or a trap changes its momentum.
+- **Atoms are pushed only by lasers that are lit,** and never during Arrange. The beams stop and start pushing at once, though they take half a second to fade out of sight and back.
 - **An atom bounces only at a wall, and a bounce never changes its speed.**
-- **A trap keeps at most one atom, and no atom is lost or made.** An atom that falls into a full trap empties it, and none drops out of flight unless it's slow and inside a trap. The flying and trapped atoms add up to the same total after a step at any speed, a slide, a change of frame or of stage, letting the spares go, and anything that the pointer, the keys or the tour do. The tour may swap an overheated swarm for a fresh one of the same size. The drawing is given as many trapped atoms as there are.
-- **A catch never knocks out an atom that you've arranged.** Every atom that's in the picture, in a tweezer, gliding or about to glide when Catch begins is shielded until it ends, even a spare that's being carried or pushed along. Any other trap changes only when a slow atom is inside it. That includes a hole in the picture, which may fill and empty again.
-- **During Catch, nothing that you do on the picture changes the aim or any laser.** Every press, drag and key there is passed to one function, which then changes nothing in the world. The passing on is only tested, and so is that they still work in Cool.
-- **"Light every laser" lights them all where they stand.** It leaves the aim, the tuning, the stage and every atom as they were. That Catch offers it whenever a laser is off is only tested.
+- **A trap keeps at most one atom, and no atom is lost or made.** An atom is caught only if it's slow and inside a trap, and one that falls into a full trap empties it. The flying and trapped atoms always add up to the same total, though the tour may swap an overheated swarm for a fresh one of the same size.
+
+### Catching, and going back to Cool
+
+- **A catch never knocks out an atom that you've arranged.** This is proved for the atoms that are in the picture's traps, in a tweezer, gliding or about to glide when Catch begins. They're shielded until it ends. Any other trap may fill and empty again, even a hole in the picture, but only when a slow atom is inside it.
+- **Choosing Cool never frees an atom of your own picture before you've answered.** This is proved for the atoms that are in the picture's traps, gliding or about to glide, and for every atom of a playing film. If there are no such atoms, or "Run by itself" is on, Cool goes at once. Asking and staying change nothing. The only other ways back to Cool are "Let them go", the tour and "Start over".
 - **Letting the spares go frees every spare, and no atom of the picture.** Returning to Cool empties every trap, and no other change of stage touches an atom.
-- **Choosing Cool never frees an atom of your own picture before you've answered.** It asks just when a film is playing, or when "Run by itself" is off and a trap of the picture holds an atom or a glide is still to be finished, and otherwise goes at once. Asking and staying leave the world as it is. The only other ways back to Cool are "Let them go", the tour and "Start over". That the tabs and the buttons each do their own job, and the count that the question gives, are only tested.
-- **A planned move never passes through an occupied trap.** It starts at an atom, and goes from neighbor to neighbor through traps that are empty once the earlier moves have been made. Neighbors are just the traps that stand one spacing apart, along a row or a column.
-- **That holds with up to five moves under way at once,** however the picture, the frame, the speed or the stage changes. During Arrange, only a tweezer or a glide fills or empties a trap. No hop is ever blocked, no two tweezers touch the same trap, and a carried atom stays a spacing away from every other full trap, give or take 1%.
+- **During Catch, nothing that you do on the picture changes the aim or any laser.**
+- **"Light every laser" lights them all where they stand.** It leaves the aim, the tuning, the stage and every atom as they were.
+
+The first two proofs leave out atoms that a slide has left behind. If you slide an unfinished picture, they count as spares until the tweezers fetch them. If Catch cancels a finished picture's glides, they're shielded, but Cool no longer counts them, and may free them without asking. That's a bug, which REVIEWS.md describes.
+
+### The tweezers
+
+- **A planned move never passes through an occupied trap.** It starts at an atom, and goes one trap at a time, along rows and columns, through traps that are empty by then.
+- **That holds with up to five moves under way at once,** however the picture, the frame, the speed or the stage changes. No hop is ever blocked, and no two tweezers touch the same trap. A carried atom stays a spacing away from every other full trap, give or take 1%. Only a tweezer or a glide moves an atom from trap to trap during Arrange.
 - **A plan fills the whole picture, or else uses every trapped atom.** Planning always ends, and no part of the picture that was filled is empty at the plan's end.
-- **The tweezers finish.** If the picture is left alone during Arrange, after any slides, each step brings them nearer to rest, and they rest only when it's filled or every trapped atom is in it.
-- **Speed only hurries the tweezers.** At any speed, a step either moves them along within a hop, or leaves them and the traps just as the end of that hop would at 1×. That a whole picture then takes a third or a ninth of the time, and ends with the same traps full, is only tested.
-- **A slide never changes the picture's shape.** Every dot goes just one trap the same way, and the opposite slide is then allowed, and gives the picture back. A slide is allowed just when the picture isn't blank and all of it stays on the grid. It ends the tour, and leaves the selected frame. That each button slides its own way, and is disabled when that isn't allowed, is only tested.
-- **A finished picture glides whole.** Its slides each get one glide of one hop's time, in order, and so does a playing film's frame that's the one before slid by one trap. A change of stage, or letting the spares go, ends those that are left. Each glide fills all of the slid picture. Every atom of the picture moves unless its line is packed to the edge, and a spare moves only if another atom is gliding into its trap. That the drawing is given the places of the gliding atoms is only tested.
-- **A gliding atom meets no other.** It goes to a trap that's empty or whose atom is leaving too, and stays a spacing away from every other trapped atom, gliding or not, give or take 1%. No tweezer moves meanwhile.
-- **A playing film shows its frames in order, and skips none.** It starts at the first, and its current frame is always the picture. It goes on to the next just when every trap of this one has held an atom, with the tweezers at rest and nothing left to glide, for half a second. Picking a picture, a mark that changes it, a slide, a change of stage, an edit to the film, "Stop" and "Run by itself" each end the play.
-- **A playing film never runs short of atoms.** It starts just when enough are trapped for every frame, and that stays so while it plays. Otherwise the earliest of its largest frames becomes the picture. The spares go only once they've been asked to and a largest frame is whole, and then all of them do. The number that the advice gives, and when "Let the spares go" can be pressed, are only tested.
-- **The five buttons that edit the film do what "Films" says,** to the frames and the selection. No frame is blank, and there are at most 24. When a button is allowed to act, and that it's given the picture and the selected frame, are only tested.
-- **Only the film's own buttons change its frames.** The compiler refuses an edit that doesn't come from the strip, and any other save but by a stroke or "Forget this one". So a slide changes no frame and no saved drawing. That a stroke and "Forget this one" save only drawings is only tested.
-- **A stroke, or forgetting a drawing, takes no other drawing out of the sketchbook.** That the page saves each stroke there is only tested.
+- **The tweezers finish.** If you leave the picture alone during Arrange, even after slides, they work until it's filled or every trapped atom is in it.
+- **Speed only hurries the tweezers.** Each hop ends just as it would at 1×. That a whole picture then takes a third or a ninth of the time, and ends with the same traps full, is only tested.
 
-The proofs stop at the world's state, and at the lists of lasers and trapped atoms that go to the GPU. They don't cover the shaders, the panel, or most of session.stet, which passes on the visitor's input, moves the film on before each step, and makes a new world for "Start over". Apart from the tweezers' work, they don't rule out a panic. They'd also hold if no atom ever absorbed a flash or fell into a trap.
+### Slides and glides
 
-These are only tested.
+- **A slide never changes the picture's shape.** Every dot goes one trap the same way, and the opposite slide gives the picture back. A slide is allowed just when the picture isn't blank and all of it stays on the grid. It ends the tour, and the selected frame stays selected.
+- **A finished picture glides whole,** in that all of the slid picture is filled after each glide. Every atom of it moves, unless its line is packed to the grid's edge, which is common until you let the spares go. A spare moves only if it's pushed.
+- **Each slide of a finished picture gets its own glide,** in order, and each takes one hop's time. So does a playing film's frame that's the one before slid by one trap. Changing the stage, or letting the spares go, cancels any glides that are left.
+- **A gliding atom meets no other.** It stays a spacing away from every other trapped atom, give or take 1%. No tweezer moves meanwhile.
+
+### Films and drawings
+
+- **A playing film shows its frames in order, and skips none.** It starts at the first, and its current frame is always the picture. It goes on just when that frame has been filled and still for half a second. The play ends if you pick, mark or slide a picture, change the stage, edit the film in this tab, or press "Stop" or "Run by itself".
+- **A playing film never runs short of atoms.** It starts just when enough are trapped for every frame. Otherwise the earliest of its largest frames becomes the picture. The spares go only once you've asked and a largest frame is filled, and then they all go.
+- **The five buttons that edit the film do what "Films" says,** to the frames and the selection. No frame is blank, and there are at most 24.
+- **Only the film's own buttons change its frames.** Nothing else saves anything, except a stroke and "Forget this one". So a slide changes no frame and no saved drawing. That those two leave the film alone is only tested.
+- **A stroke, or forgetting a drawing, removes no other drawing.** This is proved for the drawings that differ from the picture on the grid. It's only tested that an old drawing is kept when a new one matches it for a moment, and that each stroke is saved.
+
+### What isn't proved
+
+The proofs don't cover the shaders, the panel, or most of session.stet, which passes on your input, keeps a film moving, and makes a new swarm for "Start over". Apart from the tweezers' work, they don't rule out a panic. They'd also hold if no atom ever absorbed a flash or fell into a trap.
+
+These are only tested too.
 
 - How likely an atom is to absorb a flash, and so that red light cools, blue light heats, and the cloud follows the aim. The shares under "What's simplified" are tested too.
 - There are 324 directions for light, and they balance.
 - Atoms stay inside the chamber and don't jump at a wall, a hot swarm is too fast to catch, and about half of the traps fill.
 - Five tweezers do work together when they can, and a hole is filled from the nearest spare.
-- A catch shields at least as many atoms as have been in place, even if it interrupts the tweezers.
+- While the picture stays the same, a catch shields at least as many atoms as have been in place, even if it interrupts the tweezers.
 - The tour finishes its picture from whatever the visitor has left.
 - Keys reach every trap and laser, and a touch that's interrupted does nothing more.
 - The footer stays in view beside the picture, in every stage and with 40 drawings, and hides no control that has the focus. The question fits a phone.
 - The strip and the advice follow the film, playing saves no drawing, and the film outlasts a reload, "Start over" and the tour. The sample plays after one catch, by keys alone.
 - The tour and the flying atoms keep their pace at 9×.
 - Quick clicks, taps and keys each slide the picture. A finished picture is whole within half a second of one slide, and a film of slid frames changes at least once a second. A stroke on a slid drawing saves a second one.
-- With 24 frames and 40 drawings, the slide buttons, the strip, "Play" and the speed are in view at 1200 by 720, and can all be reached on a phone. At 1200 by 720, Cool shows the ringed atom's lines.
+- With 24 frames and 40 drawings, the slide buttons, the strip, "Play" and the speed are in view at 1200 by 720, and can all be reached on a phone. At 1200 by 720, Cool shows the ringed atom's lines. That size is only tested with a mouse, and on a touch screen they don't all fit (see REVIEWS.md).
 - The beams are drawn dark once they've faded for Arrange.
 - The controls, the tour and the page's figures work, a stroke marks the traps under it, and the beams, atoms, traps and tweezers appear where the world has them.
 
@@ -103,7 +122,7 @@ The page has only been seen on a GPU that's drawn in software, so its frame rate
 
 SPEC.md has only the atoms that fly toward a beam absorb it, but here the rule is that it's true of most flashes, and not all. Absorption falls off smoothly as light goes out of tune, so some flashes go to an atom that isn't flying toward the beam, and speed it up. In a hot swarm that's 10 to 15% of the flashes at a tuning of 36 to the red, 20 to 30% at 12, and nearly half close to resonance. In a cold cloud it's about 40% at 12.
 
-A magnetic field, centered where the beams are aimed, gathers the slow atoms. Temperatures are those of sodium with the same momenta, but sizes, times and colors are chosen for the eye. A trap simply stops the atom that it catches, and gives it a random push when it lets go.
+A magnetic field, centered where the beams are aimed, gathers the slow atoms. Momentum is kept in whole numbers, and light travels only in directions for which one unit comes out exact. Temperatures are those of sodium with the same momenta, but sizes, times and colors are chosen for the eye. A trap simply stops the atom that it catches, and gives it a random push when it lets go.
 
 ## The code
 
