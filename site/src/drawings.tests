@@ -1,7 +1,7 @@
 // Nothing that a visitor draws is lost.
-import test_tabs { css, open_tab, wait }
+import test_tabs { BrowserTab, css, open_tab, wait }
 import ./lab/pictures { Picture }
-import ./looking { look, open_lab, sites_in, trap }
+import ./looking { drawings_in, look, open_lab, sites_in, trap }
 import ./rules/grid { Site }
 
 with test_tabs
@@ -98,4 +98,50 @@ test "a visitor can still draw if what was saved can't be read, or there's no ro
   tab.click("3 · Arrange")
   tab.press_in(css("canvas"), "space")
   expect tab.is_enabled("Clear") and sites_in(tab, 1) == [220]
+}
+
+fn open_arrange() -> BrowserTab {
+  tab = open_tab("/")
+  tab.click("3 · Arrange")
+  tab
+}
+
+fn press_keys(tab: BrowserTab, keys: Str) {
+  for key in keys.words() { tab.press_in(css("canvas"), key) }
+}
+
+fn reload(tab: BrowserTab) {
+  tab.reload()
+  tab.click("3 · Arrange")
+}
+
+test "changing a frame leaves the drawing that it was made from, until she picks that drawing" {
+  tab = open_arrange()
+  for _ in 0..6 { press_keys(tab, "space right") }
+  tab.click("Add frame")
+  reload(tab)
+  tab.click("Frame 1")
+  for _ in 0..3 { press_keys(tab, "space right") }
+  tab.click("Replace")
+  for _ in 0..2 {
+    expect drawings_in(tab) == [[220, 221, 222, 223, 224, 225], [223, 224, 225]]
+    expect tab.count(css("[aria-label='Frame 1'] circle")) == 3
+    reload(tab)
+  }
+
+  tab.click("Your drawing 1")
+  press_keys(tab, "up space right space")
+  expect drawings_in(tab) == [[223, 224, 225], [199, 200, 220, 221, 222, 223, 224, 225]]
+}
+
+test "a picture that's slid onto an older drawing's place begins a new drawing" {
+  tab = open_arrange()
+  press_keys(tab, "space right space right space")
+  tab.click("Clear")
+  press_keys(tab, "down space left space left space")
+  tab.click("Slide up")
+  press_keys(tab, "up space")
+  expect drawings_in(tab) == [[220, 221, 222], [241, 242, 243], [221, 222]]
+  press_keys(tab, "right space")
+  expect drawings_in(tab) == [[220, 221, 222], [241, 242, 243], [222]]
 }

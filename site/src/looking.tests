@@ -53,6 +53,11 @@ pub fn sites_in(tab: BrowserTab, number: Int) -> List<Int> {
   })
 }
 
+// The sites of each drawing under "Your drawings", in order.
+pub fn drawings_in(tab: BrowserTab) -> List<List<Int>> {
+  List.filled_by(tab.count(css("[aria-label^='Your drawing']")), k => sites_in(tab, k + 1))
+}
+
 // A fresh picture, whose height is expected to reach this far from the middle of the chamber.
 pub fn look(tab: BrowserTab, reach: F32 = 132) -> Picture {
   tab.set_gpu_drawing(true)
