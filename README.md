@@ -6,6 +6,8 @@ Three thousand hot atoms fly about a vacuum chamber. Slow them with light, catch
 2. **Catch.** Slow atoms fall into 441 traps. When a second one arrives, both fly out, so about half of the traps stay empty. From the moment that Catch begins, no press, drag or key on the picture aims the beams, or slides or switches a laser. A touch still ends "Run by itself", and the tuning can still be changed. If any laser is off, the advice points to a button, "Light every laser", which switches them all on where they stand.
 3. **Arrange.** Draw on the grid, or pick a picture, and five tweezers of light fill it from the spare atoms. If there aren't enough, go back and catch more. What you've arranged is shielded meanwhile. Each drawing of yours is saved in the browser as you make it, and stays in the panel until you rub it out or press "Forget this one". The browser is taken to be your own, so the page sets no limit on drawings, and "Start over" leaves them.
 
+A stroke changes a saved drawing only if you picked it under "Your drawings", or have just been drawing it. Once a frame, a slide or anything else has set the picture, even to the same one, the next stroke begins a new drawing. So it does after "Forget this one", and after another tab has saved, changed or forgotten a drawing that looks just like yours.
+
 Going back to Cool lets every trapped atom go. So if any trap of the picture holds one, the page asks first, and says how many atoms of the picture would go. The stage stays as it is until you say "Let them go", and "Stay" or Escape changes nothing. The experiment goes on meanwhile, and the count keeps up with it. An atom that a tweezer is carrying outside the picture doesn't count, but the atoms of a picture that's gliding do, wherever they've got to. It doesn't ask while "Run by itself" is on, since that picture isn't yours. Nor does "Start over", or switching on "Run by itself".
 
 Where the panel stands beside the picture, "Run by itself" and "Start over" are always in view, and never hide a control that has the focus. At 1200 by 720, the four slide buttons, the film's strip, "Play" and the speed can be seen without scrolling, and so can the ringed atom's two lines in Cool.
@@ -42,7 +44,7 @@ Arrange has a strip of up to 24 frames, which the tweezers perform with the same
 
 - A slide never changes the picture's shape, and the opposite slide gives the picture back.
 - It stops a playing film and ends "Run by itself". The selected frame stays selected.
-- It changes no frame and no saved drawing, and saves nothing. A stroke on the slid picture saves it as usual.
+- It changes no frame and no saved drawing, and saves nothing. A stroke on the slid picture saves it as a new drawing.
 
 **A finished picture glides.** If every trap of the picture holds an atom, they all set off together as the tweezers' next hop is due, and take one hop's time at the chosen speed. A spare that was still being carried is left in the trap that it has reached. A picture that wasn't finished is filled by the tweezers, where it now stands.
 

@@ -26,7 +26,7 @@ pub var is_asking_to_cool = false
 var hand = Hand()
 pub live cursor = @hand.cursor
 
-live sketchbook = storage.slot("sketchbook", Sketchbook {})
+live sketchbook = storage.slot("sketchbook", Sketchbook {}, on.outside_change: check_open_drawing())
 pub live drawings = @sketchbook.value.drawings
 
 live film = storage.slot("film", Film {}, on.outside_change: follow_other_tab())
@@ -114,12 +114,27 @@ fn enter(stage: Stage) {
 }
 
 pub fn ask_for(picture: Pattern) {
+  claim @world.wanted == picture and @world.open_drawing is none
+
   take_over()
   @world.ask_for(picture)
 }
 
+pub fn pick_drawing(place: Size) {
+  ask_for(@drawings[place])
+  @world.open_drawing = @sketchbook.value.bookmark(place)
+}
+
+// If another tab has taken her drawing away, one that it draws later mustn't pass for it.
+fn check_open_drawing() {
+  if @world.open_drawing is some(open) and @sketchbook.value.find(open) is none {
+    @world.open_drawing = none
+  }
+}
+
 pub fn slide(arrow: Arrow) {
   claim @tour is none and @world.playback is none and @selected_frame == old @selected_frame
+  claim @world.open_drawing is none
 
   // So no frame or drawing changes.
   claim never uses Storage.set
@@ -132,6 +147,7 @@ pub fn slide(arrow: Arrow) {
 pub fn forget_drawing() {
   picture = copy @world.wanted
   @sketchbook.change(it => it.forget(picture))
+  @world.open_drawing = none
 }
 
 // Whatever the hand draws is saved at once, so nothing that replaces the picture can lose it.
@@ -140,11 +156,15 @@ fn use_hand(gesture: fn(edit Hand, edit World)) {
 
   before = copy @world.wanted
   gesture(edit @hand, edit @world)
-  after = copy @world.wanted
-  if after != before { @sketchbook.change(it => it.revise(before, after)) }
+  (open, after) = (copy @world.open_drawing, copy @world.wanted)
+  if after != before {
+    @world.open_drawing = @sketchbook.change(it => it.revise(open, after))
+  }
 }
 
 pub fn select_frame(index: Size) {
+  claim @world.open_drawing is none
+
   ask_for(@frames[index])
   @selected_frame = index
 }

@@ -8,14 +8,72 @@ const ready_made: List<Pattern> = Picture.all.map(picture => picture.pattern())
 pub data Sketchbook { drawings: List<Pattern> = [] }
 Sketchbook is Json
 
-// A stroke has turned one picture into another. That changes a drawing if it was made on one, and
-// otherwise begins a new one.
-pub fn Sketchbook.revise(edit self, before: Pattern, after: Pattern) {
-  claim if is_original(after) { @drawings.has(after) }
-  claim every drawing in old @drawings { drawing == before or @drawings.has(drawing) }
+// Stands for one drawing, which keeps no fixed place while another tab is drawing. `copies` counts
+// the drawings that look like it, and `rank` those of them that come before it.
+pub type Bookmark { pub readonly picture: Pattern, copies: Int, rank: Int }
 
-  @forget(before)
-  if is_original(after) { @drawings.push(after) }
+pub fn Sketchbook.bookmark(self, place: Size) -> Bookmark {
+  require place < @drawings.size
+  claim result.picture == @drawings[place] and @find(result) == place
+
+  picture = @drawings[place]
+  Bookmark {
+    picture,
+    copies: @copies_before(@drawings.size, picture),
+    rank: @copies_before(place, picture),
+  }
+}
+
+// Once a copy has come or gone, there's no telling which was meant, so this finds none.
+pub fn Sketchbook.find(self, bookmark: Bookmark) -> Size? {
+  claim if result is some(place) { @drawings.get(place) == bookmark.picture }
+  claim every place, drawing in @drawings {
+    if drawing == bookmark.picture
+        and @copies_before(@drawings.size, drawing) == bookmark.copies
+        and @copies_before(place, drawing) == bookmark.rank {
+      result == place
+    }
+  }
+
+  if @copies_before(@drawings.size, bookmark.picture) != bookmark.copies { return none }
+  for place, drawing in @drawings {
+    if drawing == bookmark.picture and @copies_before(place, drawing) == bookmark.rank {
+      return place
+    }
+  }
+
+  none
+}
+
+fn Sketchbook.copies_before(self, place: Size, picture: Pattern) -> Int {
+  proved require place <= @drawings.size
+
+  @drawings[..place].count(drawing => drawing == picture)
+}
+
+// A stroke has made this picture. It takes the place of the drawing that's open, if any is, and
+// otherwise begins a new one. Returns the drawing that's open afterward.
+pub fn Sketchbook.revise(edit self, open: Bookmark?, picture: Pattern) -> Bookmark? {
+  spec was = old @drawings
+  spec others = if open is some(bookmark) and (old self).find(bookmark) is some(place) {
+    was[..place] + was[place + 1..]
+  } else {
+    was
+  }
+
+  claim if is_original(picture) {
+    @drawings == others + [picture] and result is some(saved) and @find(saved) == others.size
+  } else {
+    @drawings == others and result is none
+  }
+
+  // Whatever is open, a drawing that looks different from it is never lost.
+  claim every drawing in was { drawing == open?.picture or @drawings.has(drawing) }
+
+  if open is some(bookmark) and @find(bookmark) is some(place) { _ = @drawings.remove(place) }
+  if not is_original(picture) { return none }
+  @drawings.push(picture)
+  @bookmark(@drawings.size - 1)
 }
 
 // A new drawing may pass through an old one on its way, so this only takes out the newer of the

@@ -7,11 +7,10 @@ test "every drawing is kept as it was left, and nothing else is" (sittings: List
   var sketchbook = Sketchbook {}, drawn = List<Pattern>()
   for sitting in sittings {
     start = sitting.start?.pattern() else grid.blank()
-    var picture = copy start
+    var picture = copy start, open: Bookmark? = none
     for dot in sitting.dots {
-      before = copy picture
       picture[dot] = not picture[dot]
-      sketchbook.revise(before, picture)
+      open = sketchbook.revise(open, picture)
     }
 
     if picture != start { drawn.push(picture) }

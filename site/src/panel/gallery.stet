@@ -6,7 +6,11 @@ import ../session
 pub view Gallery() {
   <div class="gallery">
     for picture in Picture.all {
-      <Choice title={picture.title} pattern={picture.pattern()}/>
+      <Choice
+        title={picture.title}
+        pattern={picture.pattern()}
+        on.choose={session.ask_for(picture.pattern())}
+      />
     }
   </div>
 }
@@ -26,20 +30,19 @@ pub view Drawings() {
   </div>
   <div class="gallery">
     for index, drawing in session.drawings key index {
-      <Choice title="Your drawing {index + 1}" pattern={drawing}/>
+      <Choice
+        title="Your drawing {index + 1}"
+        pattern={drawing}
+        on.choose={session.pick_drawing(index)}
+      />
     }
   </div>
 }
 
-view Choice(title: Str, pattern: Pattern) {
+view Choice(title: Str, pattern: Pattern, on.choose) {
   live is_chosen = session.world.wanted == pattern
 
-  <Thumbnail
-    title={title}
-    pattern={pattern}
-    is_chosen={@is_chosen}
-    on.choose={session.ask_for(pattern)}
-  />
+  <Thumbnail title={title} pattern={pattern} is_chosen={@is_chosen} on.choose={on.choose()}/>
 }
 
 pub view Thumbnail(title: Str, pattern: Pattern, is_chosen: Bool, on.choose) {
