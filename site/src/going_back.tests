@@ -1,11 +1,10 @@
 // Going back to Cool asks first, if it would cost the visitor her picture.
 import test_tabs { BrowserTab, becomes_true, css, wait }
-import ./looking { figure, look, open_lab, open_loaded_lab, trap }
+import ./looking { figure, look, open_lab, open_loaded_lab, stage_of, trap }
 import ./rules/grid
 
 with test_tabs
 
-fn stage_of(tab: BrowserTab) -> Text { tab.texts(css("[role=tab][aria-selected=true]"))[0] }
 fn is_asking(tab: BrowserTab) -> Bool { tab.is_visible("Go back to Cool?") }
 
 fn finish_cat(tab: BrowserTab) {

@@ -27,6 +27,8 @@ pub fn open_loaded_lab() -> BrowserTab {
   tab
 }
 
+pub fn stage_of(tab: BrowserTab) -> Text { tab.texts(css("[role=tab][aria-selected=true]"))[0] }
+
 pub fn add_frames(tab: BrowserTab, frames: [pictures.Picture]) {
   for picture in frames {
     tab.click(picture.title)

@@ -4,7 +4,7 @@ import test_tabs { BrowserTab, becomes_true, css, open_blank_tab, open_tab, wait
 import ./lab/pictures { Picture }
 import ./looking {
   add_frames, figure, is_placed, look, open_lab, open_loaded_lab, selected_frame, sites_in,
-  steps_taken, trap,
+  stage_of, steps_taken, trap,
 }
 import ./rules/arrow { Arrow }
 import ./rules/grid
@@ -192,4 +192,56 @@ test "Cool asks about a slid picture before any of its atoms has reached it" {
 
   tab.click("Stay")
   expect tab.is_visible("Your picture is made of 2 atoms.")
+}
+
+// The traps whose atoms are drawn as the picture's.
+fn golden_traps(tab: BrowserTab) -> List<grid.Site> {
+  picture = look(tab, reach: 20)
+  grid.sites().filter(site => is_placed(picture.color(grid.place(site))))
+}
+
+test "Cool asks about two atoms that Catch has stopped far from their picture" {
+  set_time_limit(8m)
+  tab = open_loaded_lab()
+  for key in ["space", "down", "space"] { tab.press_in(css("canvas"), key) }
+  expect becomes_true(30s, () => tab.is_enabled("Let the spares go"))
+  tab.click("Let the spares go")
+  wait(20s)
+  for _ in 0..10 {
+    tab.click("Slide right")
+    wait(100ms)
+  }
+
+  wait(200ms)
+  tab.click("2 · Catch")
+  stopped = golden_traps(tab)
+  wait(850ms)
+  tab.click("1 · Cool")
+  expect tab.is_visible("2 atoms of your picture would be let go.")
+  tab.click("Stay")
+  expect stage_of(tab) == "2 · Catch" and golden_traps(tab) == stopped
+  expect stopped is [upper, lower] and 220 < upper < 230 and lower == upper + grid.side
+}
+
+test "Cool counts all of a rocket whose glides were cut short, and Arrange then finishes it" {
+  set_time_limit(8m)
+  tab = open_finished(:rocket)
+  for way in ["left", "left", "left", "up"] {
+    wait(25ms)
+    tab.click("Slide {way}")
+  }
+
+  wait(300ms)
+  tab.click("2 · Catch")
+  wait(500ms)
+  tab.click("1 · Cool")
+  for _ in 0..=10 {
+    expect tab.is_visible("84 atoms of your picture would be let go.")
+    wait(1s)
+  }
+
+  for target in ["Stay", "3 · Arrange"] { tab.click(target) }
+  expect tab.has_text(css("#advice"), "of 84 are in place.")
+  expect becomes_true(60s, () => tab.is_visible("Your picture is made of 84 atoms."))
+  expect enabled_slides(tab) == [:right, :down]
 }
