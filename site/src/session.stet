@@ -71,6 +71,13 @@ pub fn choose(stage: Stage) {
     }
   }
 
+  // Nor any that the question would count, wherever it stands.
+  claim every site: Site {
+    if old @tour is none and (old @world).is_arranged(site) {
+      @world.sample.held[site] == (old @world).sample.held[site]
+    }
+  }
+
   // Nor any atom of a playing film, or of her picture while it follows a slide.
   spec is_sliding = old @tour is none and (old @world).tweezers.are_sliding()
   claim if (old @world).playback is not none or is_sliding {

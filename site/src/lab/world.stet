@@ -141,6 +141,13 @@ pub fn World.step(edit self, speed: Speed = :slow) {
     }
   }
 
+  // So an atom that was the picture's as the catch began is still the picture's.
+  claim if @stage == :catching {
+    every site: Site {
+      if @shielded[site] { @is_arranged(site) == (old self).is_arranged(site) }
+    }
+  }
+
   // Any other trap changes only if a slow atom has just flown into it.
   claim every site: Site {
     if @stage == :catching and @sample.held[site] != (old @sample.held)[site] {
@@ -214,6 +221,14 @@ pub fn World.enter(edit self, stage: Stage) {
     }
   } else {
     @shielded == old @shielded
+  }
+
+  // A catch begins with just the same atoms counting as the picture's, and they're all shielded.
+  claim if stage == :catching and old @stage != :catching {
+    every site: Site {
+      @is_arranged(site) == (old self).is_arranged(site)
+        and if @is_arranged(site) { @sample.held[site] and @shielded[site] }
+    }
   }
 
   if stage == @stage { return }
