@@ -8,7 +8,7 @@ Three thousand hot atoms fly about a vacuum chamber. Slow them with light, catch
 
 A stroke changes a saved drawing only if you picked it under "Your drawings", or have just been drawing it. Once a frame, a slide or anything else has set the picture, even to the same one, the next stroke begins a new drawing. So it does after "Forget this one", and after another tab has saved, changed or forgotten a drawing that looks just like yours.
 
-Going back to Cool lets every trapped atom go. So if any trap of the picture holds one, the page asks first, and says how many atoms of the picture would go. The stage stays as it is until you say "Let them go", and "Stay" or Escape changes nothing. The experiment goes on meanwhile, and the count keeps up with it. An atom that a tweezer is carrying outside the picture doesn't count, but the atoms of a picture that's gliding do, wherever they've got to. It doesn't ask while "Run by itself" is on, since that picture isn't yours. Nor does "Start over", or switching on "Run by itself".
+Going back to Cool lets every trapped atom go. So if any trap of the picture holds one, the page asks first, and says how many atoms of the picture would go. The stage stays as it is until you say "Let them go", and "Stay" or Escape changes nothing. The experiment goes on meanwhile, and the count keeps up with it. An atom that a tweezer is carrying outside the picture doesn't count, but the atoms of a picture that's gliding do, wherever they've got to, and so do those whose glides Catch has cut short. It doesn't ask while "Run by itself" is on, since that picture isn't yours. Nor does "Start over", or switching on "Run by itself".
 
 Where the panel stands beside the picture, "Run by itself" and "Start over" are always in view, and never hide a control that has the focus. At 1200 by 720, the four slide buttons, the film's strip, "Play" and the speed can be seen without scrolling, and so can the ringed atom's two lines in Cool.
 
@@ -51,7 +51,7 @@ Arrange has a strip of up to 24 frames, which the tweezers perform with the same
 - Every press moves the picture at once. If presses come faster than glides, the atoms follow with one glide for each. They make those glides even if you draw or pick another picture meanwhile, and the tweezers go on from there.
 - Spares in the way are pushed along, and no other spare moves. A line of atoms that's packed right up to the grid's edge has nowhere to go, and stays. It already fills its part of the slid picture, so that's whole after one glide all the same.
 - A playing film glides when a frame is the one before it slid by one trap. That includes going from the last frame to the first, and from the picture to the first frame as you press "Play". A frame is held for its half second once the glide is over. Picking a frame, a drawing or a picture is always left to the tweezers.
-- Catch ends the glides, and shields the picture's atoms wherever they've got to.
+- Catch ends the glides, and shields the picture's atoms wherever they've got to. Just those atoms count as the picture's throughout that catch. Back in Arrange, it's an unfinished picture like any other.
 
 ## The rules
 
@@ -67,12 +67,13 @@ The rules in bold are proved for the experiment itself. The panel and the drawin
 ### Catching, and going back to Cool
 
 - **A catch never knocks out an atom that you've arranged.** This is proved for the atoms that are in the picture's traps, in a tweezer, gliding or about to glide when Catch begins. They're shielded until it ends. Any other trap may fill and empty again, even a hole in the picture, but only when a slow atom is inside it.
-- **Choosing Cool never frees an atom of your own picture before you've answered.** This is proved for the atoms that are in the picture's traps, gliding or about to glide, and for every atom of a playing film. If there are no such atoms, or "Run by itself" is on, Cool goes at once. Asking and staying change nothing. The only other ways back to Cool are "Let them go", the tour and "Start over".
+- **Choosing Cool never frees an atom of your own picture before you've answered.** This is proved for the atoms that are in the picture's traps, gliding or about to glide, for those whose glides this catch has cut short, and for every atom of a playing film. If there are no such atoms, or "Run by itself" is on, Cool goes at once. Asking and staying change nothing. The only other ways back to Cool are "Let them go", the tour and "Start over".
+- **When Catch cuts a picture's glides short, just those atoms count as the picture's** until that catch ends.
 - **Letting the spares go frees every spare, and no atom of the picture.** Returning to Cool empties every trap, and no other change of stage touches an atom.
 - **During Catch, nothing that you do on the picture changes the aim or any laser.**
 - **"Light every laser" lights them all where they stand.** It leaves the aim, the tuning, the stage and every atom as they were.
 
-The first two proofs leave out atoms that a slide has left behind. If you slide an unfinished picture, they count as spares until the tweezers fetch them. If Catch cancels a finished picture's glides, they're shielded, but Cool no longer counts them, and may free them without asking. That's a bug, which REVIEWS.md describes.
+Atoms that an unfinished picture has left behind are spares until the tweezers fetch them, so these rules don't guard them. That happens if you slide it, or come back to Arrange after Catch has cut its glides short.
 
 ### The tweezers
 

@@ -78,8 +78,10 @@ pub fn choose(stage: Stage) {
     }
   }
 
-  // Nor any atom of a playing film, or of her picture while it follows a slide.
-  spec is_sliding = old @tour is none and (old @world).tweezers.are_sliding()
+  // Nor any atom of a playing film, or of her picture while it follows a slide, or once Catch has
+  // cut that short.
+  spec is_sliding = old @tour is none
+    and ((old @world).tweezers.are_sliding() or (old @world).stranded is not none)
   claim if (old @world).playback is not none or is_sliding {
     identical(@world.sample, old @world.sample)
   }
@@ -94,7 +96,7 @@ pub fn choose(stage: Stage) {
   }
 
   is_playing = @world.playback is not none
-  has_atoms = @world.placed() > 0 or @world.tweezers.are_sliding()
+  has_atoms = @world.placed() > 0 or @world.tweezers.are_sliding() or @world.stranded is not none
   if stage == :cooling and (is_playing or (@tour is none and has_atoms)) {
     @held_pointer = none
     @is_asking_to_cool = true

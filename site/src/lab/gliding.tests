@@ -203,3 +203,14 @@ test "a catch shields a spare that's being pushed along, and not one that's left
   world.enter(:catching)
   expect grid.sites().filter(site => world.shielded[site]) == [2, 3]
 }
+
+test "a stranded picture's atoms are its own for that catch alone, and a pushed spare never is" {
+  var world = arranging(grid.sites().map(site => [0, 1, 2, 5].has(site)))
+  world.mark(1, true)
+  for _ in 0..4 { world.slide(:right) }
+  while world.tweezers.glide is none { world.step() }
+  for (stage, arranged) in [(Stage.catching, 2), (:arranging, 5), (:catching, 5)] {
+    world.enter(stage)
+    expect grid.sites().filter(site => world.is_arranged(site)) == [arranged]
+  }
+}

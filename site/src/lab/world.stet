@@ -32,14 +32,16 @@ pub table Stage | label: Str {
 
 // `zoom` goes from 0, for a view of the whole chamber, to 1 for a view of the traps. `dimming` goes
 // to 1 as the beams fade from sight. `wanted` is the picture, and `shielded` has the atoms that
-// were in it, or being carried to it, when catching last began. `is_film_short` says that the
-// picture is the largest frame of a film that had too few atoms to start. `open_drawing` is the
-// saved drawing that a stroke may change, and whatever sets the picture closes it.
+// were in it, or being carried to it, when catching last began. `stranded` has the picture's atoms,
+// during a catch that has cut their glides short. `is_film_short` says that the picture is the
+// largest frame of a film that had too few atoms to start. `open_drawing` is the saved drawing that
+// a stroke may change, and whatever sets the picture closes it.
 pub type World {
   pub optics: Optics,
   pub readonly wanted: Pattern,
   pub open_drawing: Bookmark? = none,
   pub readonly shielded: Pattern,
+  pub readonly stranded: Pattern? = none,
   pub readonly stage: Stage = :cooling,
   pub readonly sample: Sample,
   pub readonly tweezers: Tweezers,
@@ -61,6 +63,13 @@ pub type World {
   // The traps are off for cooling.
   claim if @stage == :cooling {
     every site: Site { not @sample.held[site] }
+  }
+
+  // Atoms are only stranded during a catch, which can't knock them out.
+  claim if @stranded is some(atoms) {
+    @stage == :catching and every site: Site {
+      if atoms[site] { @sample.held[site] and @shielded[site] }
+    }
   }
 
   // A playing film's frame is the picture, and there are enough atoms for every one of its frames.
@@ -92,7 +101,7 @@ pub fn World.new(seed: Int, atom_count: Size = 3000) -> World {
 pub fn World.step(edit self, speed: Speed = :slow) {
   claim @atom_count() == (old self).atom_count()
   claim @stage == old @stage and @wanted == old @wanted and @shielded == old @shielded
-  claim identical(@playback, old @playback)
+  claim identical(@playback, old @playback) and @stranded == old @stranded
 
   // Each flying atom has taken one step in the beams, unless it has just flown out of a collision.
   claim if @stage == :catching {
@@ -141,10 +150,11 @@ pub fn World.step(edit self, speed: Speed = :slow) {
     }
   }
 
-  // So an atom that was the picture's as the catch began is still the picture's.
+  // So an atom that was the picture's as the catch began is still the picture's. If its glides were
+  // cut short, no other joins them.
   claim if @stage == :catching {
     every site: Site {
-      if @shielded[site] { @is_arranged(site) == (old self).is_arranged(site) }
+      if @shielded[site] or old @stranded is not none { @is_arranged(site) == (old self).is_arranged(site) }
     }
   }
 
@@ -231,9 +241,13 @@ pub fn World.enter(edit self, stage: Stage) {
     }
   }
 
+  claim if stage != old @stage {
+    (@stranded is not none) == (stage == :catching and (old @tweezers).are_sliding())
+  }
+
   if stage == @stage { return }
   @stop_film()
-  @tag = none
+  (@tag, @stranded) = (none, none)
   interrupted = replace(edit @tweezers, Tweezers())
   match stage {
     :cooling => {
@@ -247,6 +261,9 @@ pub fn World.enter(edit self, stage: Stage) {
       // Without a shield, no picture could ever have much more than half of the traps.
       @shielded = grid.sites()
         .map(site => @sample.held[site] and (@wanted[site] or interrupted.have_hold_of(site)))
+      if interrupted.are_sliding() {
+        @stranded = grid.sites().map(site => interrupted.are_sliding_at(site))
+      }
     }
     :arranging => {}
   }
@@ -443,7 +460,7 @@ pub fn World.release_spares(edit self) {
   }
 
   @stop_film()
-  @tweezers = Tweezers()
+  (@tweezers, @stranded) = (Tweezers(), none)
   for site in grid.sites() {
     if not @wanted[site] { @release(site) }
   }
@@ -454,13 +471,14 @@ pub fn World.placed(self) -> Int { grid.sites().count(site => @is_placed(site)) 
 
 // Whether a trap holds one of the picture's atoms, which may not have caught up with its slides.
 pub fn World.is_arranged(self, site: Site) -> Bool {
+  if @stranded is some(atoms) { return atoms[site] }
   if @tweezers.are_sliding() { @tweezers.are_sliding_at(site) } else { @is_placed(site) }
 }
 
 fn World.is_placed(self, site: Site) -> Bool { @wanted[site] and @sample.held[site] }
 
 fn World.release(edit self, site: Site) {
-  proved require @tweezers.is_unused() and @playback is none
+  proved require @tweezers.is_unused() and @playback is none and @stranded is none
 
   @sample.release(site, cooling.thermal(released_momentum, edit @rng))
 }
