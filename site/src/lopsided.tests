@@ -1,0 +1,43 @@
+// The advice points to lasers that push the cloud off the traps.
+import test_tabs { BrowserTab, becomes_true, css, open_tab, wait }
+import ./looking { figure, open_lab }
+
+with test_tabs
+
+const lopsided = "The lasers are lopsided, and push the cloud aside. Spread them out in step 1."
+
+fn advice_in(tab: BrowserTab) -> Text { tab.texts(css("#advice"))[0] }
+
+fn place_last_lasers(tab: BrowserTab, angles: [Int]) {
+  if not tab.is_visible("Laser 1") { tab.click(css("summary")) }
+  for k, angle in angles { tab.type("Angle of laser {7 - angles.size + k}", "{angle}") }
+}
+
+test "with every laser on one side the advice says so, until they're spread out again" {
+  set_time_limit(8m)
+  tab = open_lab()
+  tab.type("Tuning", "-16")
+  place_last_lasers(tab, [150, 90, 30])
+  wait(40s)
+  expect figure(tab, "temperature") < 70 and advice_in(tab) == lopsided
+  tab.click("2 · Catch")
+  wait(60s)
+  expect figure(tab, "trapped") == 0 and advice_in(tab) == lopsided
+
+  tab.click("1 · Cool")
+  place_last_lasers(tab, [180, 240, 300])
+  expect advice_in(tab) != lopsided
+  tab.click("2 · Catch")
+  expect becomes_true(60s, () => advice_in(tab).ends_with("Go on to step 3."))
+}
+
+test "one laser is lopsided at 40 degrees and not at 35, and a laser that's off comes first" {
+  tab = open_tab("/")
+  tab.type("Tuning", "-16")
+  place_last_lasers(tab, [35])
+  expect advice_in(tab).starts_with("The swarm is cooling.")
+  place_last_lasers(tab, [40])
+  expect advice_in(tab) == lopsided
+  tab.click("Laser 2")
+  expect advice_in(tab).starts_with("With a laser off")
+}
