@@ -6,6 +6,8 @@ Three thousand hot atoms fly about a vacuum chamber. Slow them with light, catch
 2. **Catch.** Slow atoms fall into 441 traps. When a second one arrives, both fly out, so about half of the traps stay empty. From the moment that Catch begins, no press, drag or key on the picture aims the beams, or slides or switches a laser. A touch still ends "Run by itself", and the tuning can still be changed. If any laser is off, the advice points to a button, "Light every laser", which switches them all on where they stand.
 3. **Arrange.** Draw on the grid, or pick a picture, and five tweezers of light fill it from the spare atoms. If there aren't enough, go back and catch more. What you've arranged is shielded meanwhile. Each drawing of yours is saved in the browser as you make it, and stays in the panel until you rub it out or press "Forget this one". The browser is taken to be your own, so the page sets no limit on drawings, and "Start over" leaves them.
 
+The lasers are lopsided if six equal pushes, each from a laser toward the middle, add up to more than one and a half pushes. The advice then says so, in Cool and in Catch. The warnings about unlit lasers, blue light, resonance and twist come first, and so does "Go on to step 3." Other placings can still catch slowly, and the advice doesn't point to those.
+
 A stroke changes a saved drawing only if you picked it under "Your drawings", or have just been drawing it. Once a frame, a slide or anything else has set the picture, even to the same one, the next stroke begins a new drawing. So it does after "Forget this one", and after another tab has saved, changed or forgotten a drawing that looks just like yours.
 
 Going back to Cool lets every trapped atom go. So if any trap of the picture holds one, the page asks first, and says how many atoms of the picture would go. The stage stays as it is until you say "Let them go", and "Stay" or Escape changes nothing. The experiment goes on meanwhile, and the count keeps up with it. An atom that a tweezer is carrying outside the picture doesn't count, but the atoms of a picture that's gliding do, wherever they've got to, and so do those whose glides Catch has cut short. It doesn't ask while "Run by itself" is on, since that picture isn't yours. Nor does "Start over", or switching on "Run by itself".
@@ -105,6 +107,7 @@ The proofs don't cover the shaders, the panel, or most of session.stet, which pa
 These are only tested too.
 
 - How likely an atom is to absorb a flash, and so that red light cools, blue light heats, and the cloud follows the aim. The shares under "What's simplified" are tested too.
+- The advice calls the lasers lopsided just when the rule above says to.
 - There are 324 directions for light, and they balance.
 - Atoms stay inside the chamber and don't jump at a wall, a hot swarm is too fast to catch, and about half of the traps fill.
 - Five tweezers do work together when they can, and a hole is filled from the nearest spare.

@@ -11,6 +11,7 @@ pub const rail_radius: F32 = 119
 pub const tuning_range: F32 = 60
 pub const twist_range: F32 = 20
 const focus_range: F32 = 70
+const lopsided_pushes: F32 = 1.5
 
 // `angle` is the laser's place on the rail, clockwise from the right.
 pub data Laser { angle: F32, is_on: Bool = true }
@@ -46,6 +47,13 @@ pub fn Optics.aim_at(edit self, at: Vec2) {
 }
 
 pub fn Optics.has_a_laser_off(self) -> Bool { @lasers.any(laser => not laser.is_on) }
+
+// Each laser gives one push toward the middle, and an even placing's pushes cancel out.
+pub fn Optics.is_lopsided(self) -> Bool {
+  var total = Vec2.zero()
+  for laser in @lasers { total -= direction(laser.angle) }
+  total.length() > lopsided_pushes
+}
 
 pub fn Optics.beam_of(self, laser: Laser) -> Beam {
   source = laser.place()

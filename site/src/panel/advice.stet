@@ -8,10 +8,14 @@ const well_loaded_percent = 44
 
 pub fn advice(world: World, microkelvin: F32) -> Text {
   match world.stage {
-    :cooling => on_beams(world.optics) else on_cooling(world.optics.tuning, microkelvin)
+    :cooling => on_beams(world.optics)
+      else on_placing(world.optics)
+      else on_cooling(world.optics.tuning, microkelvin)
     :catching => on_lighting(world.optics)
       else on_beams(world.optics)
-      else on_catching(percent_loaded(world), microkelvin)
+      else on_loading(percent_loaded(world))
+      else on_placing(world.optics)
+      else on_catching(microkelvin)
     :arranging => on_film(world)
       else on_arranging(grid.count(world.sample.held), grid.count(world.wanted), world.placed())
   }
@@ -48,6 +52,11 @@ fn on_beams(optics: Optics) -> Text? {
   none
 }
 
+fn on_placing(optics: Optics) -> Text? {
+  if not optics.is_lopsided() { return none }
+  "The lasers are lopsided, and push the cloud aside. Spread them out in step 1."
+}
+
 fn on_cooling(tuning: F32, microkelvin: F32) -> Text {
   if microkelvin < cold_microkelvin {
     return "The atoms are cold enough to catch. Go on to step 2."
@@ -67,11 +76,12 @@ fn percent_loaded(world: World) -> Int {
   100 * open.count(site => world.sample.held[site]) / open.size
 }
 
-fn on_catching(percent: Int, microkelvin: F32) -> Text {
-  if percent >= well_loaded_percent {
-    return "That's about as full as the grid gets. Go on to step 3."
-  }
+fn on_loading(percent: Int) -> Text? {
+  if percent < well_loaded_percent { return none }
+  "That's about as full as the grid gets. Go on to step 3."
+}
 
+fn on_catching(microkelvin: F32) -> Text {
   if microkelvin > 2 * cold_microkelvin { return "Most atoms are still too fast to catch." }
   "Slow atoms are falling into the traps."
 }

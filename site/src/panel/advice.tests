@@ -10,9 +10,10 @@ expect on_cooling(-36, 1400).starts_with("The swarm is cooling.")
 expect on_cooling(-36, 300).starts_with("Slide the tuning")
 expect on_cooling(-12, 40).ends_with("step 2.")
 
-expect on_catching(3, 900) == "Most atoms are still too fast to catch."
-expect on_catching(20, 40) == "Slow atoms are falling into the traps."
-expect on_catching(50, 40).ends_with("step 3.")
+expect on_catching(900) == "Most atoms are still too fast to catch."
+expect on_catching(40) == "Slow atoms are falling into the traps."
+expect on_loading(3) is none and on_loading(20) is none
+expect on_loading(50)?.ends_with("step 3.") == true
 
 expect on_arranging(200, 0, 0) == "Draw on the grid, or pick a picture."
 expect on_arranging(200, 90, 50) == "50 of 90 are in place."
