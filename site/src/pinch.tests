@@ -1,8 +1,11 @@
 // A pinch doesn't draw.
+import json
 import test_tabs { BrowserTab, css, open_blank_tab, wait }
+import ./lab/film { Film }
 import ./lab/pictures { Picture }
+import ./lab/sketchbook { Sketchbook }
 import ./looking { drawings_in }
-import ./rules/grid
+import ./rules/grid { Pattern }
 
 with test_tabs
 
@@ -76,4 +79,99 @@ test "a pinch leaves her drawing and the cat as they were, and keeps a longer st
   for finger in [1, 2] { lift(tab, finger) }
   whiskered = [8, 9, 10, 11, 12] + grid.sites().filter(site => cat[site]).map(site => Int(site))
   expect drawings_in(tab) == [[1, 2, 3], whiskered] and is_chosen(tab, "Your drawing 2")
+}
+
+// How the picture came to be there. Each makes a first stroke do something different.
+type Start = blank | just_drawn | picked | picked_dot | frame | cat | nearly_cat
+
+fn row_of(columns: [Int]) -> Pattern { grid.sites().map(site => columns.has(site)) }
+
+fn begin(tab: BrowserTab, start: Start) {
+  var nearly_cat = Picture.cat.pattern()
+  nearly_cat[1] = true
+  drawings: List<Pattern> = [row_of([1, 2]), row_of([1]), nearly_cat, row_of([1, 2]), row_of([2])]
+  tab.store(:local, "sketchbook", json.encode(Sketchbook { drawings }))
+  for target in ["Cat", "Clear"] { tab.click(target) }
+  match start {
+    :blank => {}
+    :just_drawn => touch(tab, [2, 1])
+    :picked => tab.click("Your drawing 1")
+    :picked_dot => tab.click("Your drawing 2")
+    :frame => tab.click("Frame 1")
+    :cat => tab.click("Cat")
+    :nearly_cat => tab.click("Your drawing 3")
+  }
+}
+
+// The first finger goes along the top row, where column -1 is off the grid.
+fn trace_out(tab: BrowserTab, columns: [Int]) {
+  put(tab, 1, columns[0], 0)
+  for column in columns[1..] { move(tab, 1, column, 0) }
+}
+
+fn touch(tab: BrowserTab, columns: [Int]) {
+  trace_out(tab, columns)
+  lift(tab, 1)
+}
+
+// A second finger joins the first, and then up to three come, go and move at random.
+fn fumble(tab: BrowserTab) {
+  put(tab, 2, 11, 11)
+  var is_down = [true, true, false]
+  for _ in 0..6 {
+    (k, column, row) = (Random.below(3), Random.below(grid.side), Random.below(grid.side))
+    if not is_down[k] {
+      put(tab, k + 1, column, row)
+      is_down[k] = true
+    } else if is_down.count(it => it) > 1 and Random.below(3) > 0 {
+      lift(tab, k + 1)
+      is_down[k] = false
+    } else {
+      move(tab, k + 1, column, row)
+    }
+  }
+
+  tab.press_in(css("canvas"), "space")
+  if Random.below(3) == 0 { return tab.cancel_touch() }
+  for k in 0..3 {
+    if is_down[k] { lift(tab, k + 1) }
+  }
+}
+
+fn saved_in(tab: BrowserTab) -> List<List<grid.Site>> {
+  stored = json.decode<Sketchbook>(tab.stored(:local, "sketchbook") else panic("nothing is saved"))
+  stored.drawings.map(drawing => grid.sites().filter(site => drawing[site]))
+}
+
+// What's saved now, and after one more tap, which shows the picture and which drawing was open.
+fn outcome(tab: BrowserTab) -> List<List<List<grid.Site>>> {
+  before = saved_in(tab)
+  touch(tab, [20])
+  after = saved_in(tab)
+  expect after.last()?.has(20) == true
+  [before, after]
+}
+
+test "after any pinch, all is as if she had made just a longer stroke, or hadn't touched at all" {
+  set_time_limit(8m)
+  start = each(Start.all)
+  tab = open_phone()
+  tab.store(:local, "film", json.encode(Film { frames: [row_of([1, 2])] }))
+  paths: List<(List<Int>, Bool)> = [
+    ([-1], false),
+    ([1], false),
+    ([-1, 0, -1], false),
+    ([3, 4], true),
+    ([5, 4, 3], true),
+  ]
+  for (path, is_kept) in paths {
+    begin(tab, start)
+    if is_kept { touch(tab, path) }
+    expected = outcome(tab)
+
+    begin(tab, start)
+    trace_out(tab, path)
+    fumble(tab)
+    expect outcome(tab) == expected
+  }
 }
