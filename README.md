@@ -10,6 +10,8 @@ The lasers are lopsided if six equal pushes, each from a laser toward the middle
 
 A stroke changes a saved drawing only if you picked it under "Your drawings", or have just been drawing it. Once a frame, a slide or anything else has set the picture, even to the same one, the next stroke begins a new drawing. So it does after "Forget this one", and after another tab has saved, changed or forgotten a drawing that looks just like yours.
 
+A pinch doesn't draw, or zoom. In Arrange, once a second finger is on the picture, nothing more is drawn until every finger is lifted. If the first finger had changed just one trap, that's taken back, in the picture and in the saved drawings, unless a key or a button has changed the picture since. A longer stroke is kept as far as it got. A pinch still ends the tour, and may stop a play.
+
 Going back to Cool lets every trapped atom go. So if any trap of the picture holds one, the page asks first, and says how many atoms of the picture would go. The stage stays as it is until you say "Let them go", and "Stay" or Escape changes nothing. The experiment goes on meanwhile, and the count keeps up with it. An atom that a tweezer is carrying outside the picture doesn't count, but the atoms of a picture that's gliding do, wherever they've got to, and so do those whose glides Catch has cut short. It doesn't ask while "Run by itself" is on, since that picture isn't yours. Nor does "Start over", or switching on "Run by itself".
 
 Where the panel stands beside the picture, "Run by itself" and "Start over" are always in view, and never hide a control that has the focus. At 1200 by 720, the four slide buttons, the film's strip, "Play" and the speed can be seen without scrolling, and so can the ringed atom's two lines in Cool.
@@ -97,8 +99,10 @@ Atoms that an unfinished picture has left behind are spares until the tweezers f
 - **A playing film shows its frames in order, and skips none.** It starts at the first, and its current frame is always the picture. It goes on just when that frame has been filled and still for half a second. The play ends if you pick, mark or slide a picture, change the stage, edit the film in this tab, or press "Stop" or "Run by itself".
 - **A playing film never runs short of atoms.** It starts just when enough are trapped for every frame. Otherwise the earliest of its largest frames becomes the picture. The spares go only once you've asked and a largest frame is filled, and then they all go.
 - **The five buttons that edit the film do what "Films" says,** to the frames and the selection. No frame is blank, and there are at most 24.
-- **Only the film's own buttons change its frames.** Nothing else saves anything, except a stroke and "Forget this one". So a slide changes no frame and no saved drawing. That those two leave the film alone is only tested.
-- **A stroke, or forgetting a drawing, removes no other drawing.** This is proved for the drawings that differ from the picture on the grid. It's only tested that an old drawing is kept when a new one matches it for a moment, and that each stroke is saved.
+- **Only the film's own buttons change its frames.** Nothing else saves anything, except a stroke, a pinch that takes one back, and "Forget this one". So a slide changes no frame and no saved drawing. That those three leave the film alone is only tested.
+- **A stroke replaces only the drawing that's open,** and leaves the others in order, even one that looks the same. A frame, a slide, a ready-made picture, "Clear", "Play" and the tour's pictures all leave none open. It's only tested that just a stroke or picking a drawing opens one, that it's still the right one after another tab's changes, and that each stroke is saved.
+- **Forgetting a drawing removes none that differs from it.**
+- **Nothing is drawn during a pinch, and taking a stroke back leaves the drawings just as they were,** with the same one open. Counting the fingers as they come and go, choosing when to take a stroke back, and restoring the picture are only tested.
 
 ### What isn't proved
 

@@ -23,6 +23,7 @@ claim never uses Storage.set except [
   session.edit_film,
   session.try_sample,
   session.use_hand,
+  session.take_back,
   session.forget_drawing,
 ]
 

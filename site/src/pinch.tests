@@ -175,3 +175,22 @@ test "after any pinch, all is as if she had made just a longer stroke, or hadn't
     expect outcome(tab) == expected
   }
 }
+
+test "a finger that's lifted behind Cool's question, or off the picture, doesn't count as down" {
+  set_time_limit(8m)
+  tab = open_phone()
+  tab.tap("2 · Catch")
+  wait(8s)
+  for target in ["3 · Arrange", "Cat"] { tab.tap(target) }
+  wait(2s)
+  put(tab, 1, -1, 0)
+  put(tab, 2, -1, 5)
+  move(tab, 2, 5, 30)
+  lift(tab, 2)
+  tab.press_in("3 · Arrange", "right")
+  expect tab.is_visible("Go back to Cool?")
+  lift(tab, 1)
+  for target in ["Stay", "Clear"] { tab.tap(target) }
+  touch(tab, [1, 3])
+  expect drawings_in(tab) == [[1, 2, 3]]
+}

@@ -3,6 +3,7 @@ import shading { Vec2, vec2 }
 import storage
 import ./draw/lens { Lens }
 import ./lab/film { Edit, Film }
+import ./lab/fingers { Change, Fingers }
 import ./lab/hand { Hand }
 import ./lab/optics { Optics }
 import ./lab/readings { Readings }
@@ -36,6 +37,7 @@ pub var selected_frame: Size? = none
 
 // The hand follows the finger that came down last, until the page moves on from what it pressed.
 var held_pointer: Int? = none
+var fingers = Fingers()
 
 pub fn step() {
   if edit @tour is some(tour) { tour.step(edit @world) }
@@ -80,8 +82,8 @@ pub fn choose(stage: Stage) {
 
   // Nor any atom of a playing film, or of her picture while it follows a slide, or once Catch has
   // cut that short.
-  spec is_sliding = old @tour is none
-    and ((old @world).tweezers.are_sliding() or (old @world).stranded is not none)
+  spec is_sliding =
+    old @tour is none and ((old @world).tweezers.are_sliding() or (old @world).stranded is not none)
   claim if (old @world).playback is not none or is_sliding {
     identical(@world.sample, old @world.sample)
   }
@@ -160,15 +162,29 @@ pub fn forget_drawing() {
 }
 
 // Whatever the hand draws is saved at once, so nothing that replaces the picture can lose it.
-fn use_hand(gesture: fn(edit Hand, edit World)) {
+fn use_hand(gesture: fn(edit Hand, edit World), pointer: Int? = none) {
   claim if old @world.stage == :catching { identical(@world, old @world) }
+  claim if old @world.stage == :arranging and old @fingers.are_pinching {
+    identical(@world, old @world)
+  }
 
+  if is_pinching() { return }
   before = copy @world.wanted
   gesture(edit @hand, edit @world)
   (open, after) = (copy @world.open_drawing, copy @world.wanted)
-  if after != before {
-    @world.open_drawing = @sketchbook.change(it => it.revise(open, after))
-  }
+  if after == before { return }
+  revision = @sketchbook.change(it => it.revise(open, after))
+  @world.open_drawing = revision.saved
+  if pointer is some(id) { @fingers.note(id, Change { before, after, revision }) }
+}
+
+fn is_pinching() -> Bool { @world.stage == :arranging and @fingers.are_pinching }
+
+// It's too late for this once anything else has changed or set the picture.
+fn take_back(change: Change) {
+  if @world.wanted != change.after or @world.open_drawing != change.revision.saved { return }
+  @world.ask_for(change.before)
+  @world.open_drawing = @sketchbook.change(it => it.take_back(change.revision))
 }
 
 pub fn select_frame(index: Size) {
@@ -278,18 +294,26 @@ pub fn press_key(event: KeyEvent) {
 pub fn press(event: PointerEvent) {
   if event.button != 0 { return }
   take_over()
+  slip = if event.touch { @fingers.put_down(event.id) } else { none }
+  if is_pinching() {
+    @held_pointer = none
+    if slip is some(change) { take_back(change) }
+    return
+  }
+
   @held_pointer = event.id
   at = place_of(event)
-  use_hand((edit hand, edit world) => hand.press(edit world, at))
+  use_hand((edit hand, edit world) => hand.press(edit world, at), pointer: event.id)
 }
 
 pub fn drag(event: PointerEvent) {
   if @held_pointer != event.id { return }
   at = place_of(event)
-  use_hand((edit hand, edit world) => hand.drag(edit world, at))
+  use_hand((edit hand, edit world) => hand.drag(edit world, at), pointer: event.id)
 }
 
 pub fn lift(event: PointerEvent) {
+  @fingers.lift(event.id)
   if @held_pointer != event.id { return }
   @held_pointer = none
   use_hand((edit hand, edit world) => hand.lift(edit world))
@@ -297,6 +321,7 @@ pub fn lift(event: PointerEvent) {
 
 // A press that the browser takes away isn't a tap.
 pub fn cancel(event: PointerEvent) {
+  @fingers.lift(event.id)
   if @held_pointer == event.id { @held_pointer = none }
 }
 

@@ -51,9 +51,13 @@ fn Sketchbook.copies_before(self, place: Size, picture: Pattern) -> Int {
   @drawings[..place].count(drawing => drawing == picture)
 }
 
-// A stroke has made this picture. It takes the place of the drawing that's open, if any is, and
-// otherwise begins a new one. Returns the drawing that's open afterward.
-pub fn Sketchbook.revise(edit self, open: Bookmark?, picture: Pattern) -> Bookmark? {
+// `replaced` is the drawing that a stroke took out, and its place. `saved` is the one that it put
+// in.
+pub data Revision { replaced: (Size, Pattern)? = none, saved: Bookmark? = none }
+
+// A stroke has made this picture. It replaces the drawing that's open, if any is, and otherwise
+// begins a new one.
+pub fn Sketchbook.revise(edit self, open: Bookmark?, picture: Pattern) -> Revision {
   spec was = old @drawings
   spec others = if open is some(bookmark) and (old self).find(bookmark) is some(place) {
     was[..place] + was[place + 1..]
@@ -62,18 +66,59 @@ pub fn Sketchbook.revise(edit self, open: Bookmark?, picture: Pattern) -> Bookma
   }
 
   claim if is_original(picture) {
-    @drawings == others + [picture] and result is some(saved) and @find(saved) == others.size
+    @drawings == others + [picture] and result.saved is some(saved) and @find(saved) == others.size
   } else {
-    @drawings == others and result is none
+    @drawings == others and result.saved is none
   }
 
   // Whatever is open, a drawing that looks different from it is never lost.
   claim every drawing in was { drawing == open?.picture or @drawings.has(drawing) }
 
-  if open is some(bookmark) and @find(bookmark) is some(place) { _ = @drawings.remove(place) }
-  if not is_original(picture) { return none }
+  replaced = @take_out(open)
+  if not is_original(picture) { return Revision { replaced } }
   @drawings.push(picture)
-  @bookmark(@drawings.size - 1)
+  Revision { replaced, saved: @bookmark(@drawings.size - 1) }
+}
+
+// Returns the drawing that's been put back.
+pub fn Sketchbook.take_back(edit self, revision: Revision) -> Bookmark? {
+  claim every drawing in old @drawings {
+    drawing == revision.saved?.picture or @drawings.has(drawing)
+  }
+
+  _ = @take_out(revision.saved)
+  (old_place, drawing) = try revision.replaced
+
+  // Another tab may have forgotten some drawings meanwhile.
+  place = min(old_place, @drawings.size)
+  @drawings.insert(place, drawing)
+  @bookmark(place)
+}
+
+fn Sketchbook.take_out(edit self, bookmark: Bookmark?) -> (Size, Pattern)? {
+  place = try @find(try bookmark)
+  (place, @drawings.remove(place))
+}
+
+fn revised_and_taken_back(
+  take sketchbook: Sketchbook,
+  open: Bookmark?,
+  picture: Pattern,
+) -> (Sketchbook, Bookmark?) {
+  reopened = sketchbook.take_back(sketchbook.revise(open, picture))
+  (sketchbook, reopened)
+}
+
+// Every drawing is back in its place, and the same one is open.
+pub proof fn taking_back_leaves_no_trace(before: Sketchbook, open: Bookmark?, picture: Pattern) {
+  spec undone = revised_and_taken_back(before, open, picture)
+  spec (after, reopened) = (undone.0, undone.1)
+  claim after.drawings == before.drawings
+  claim if open is some(bookmark) and before.find(bookmark) is some(place) {
+    reopened is some(again) and after.find(again) == place
+  } else {
+    reopened is none
+  }
 }
 
 // A new drawing may pass through an old one on its way, so this only takes out the newer of the

@@ -10,7 +10,7 @@ test "every drawing is kept as it was left, and nothing else is" (sittings: List
     var picture = copy start, open: Bookmark? = none
     for dot in sitting.dots {
       picture[dot] = not picture[dot]
-      open = sketchbook.revise(open, picture)
+      open = sketchbook.revise(open, picture).saved
     }
 
     if picture != start { drawn.push(picture) }

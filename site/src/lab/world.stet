@@ -154,7 +154,9 @@ pub fn World.step(edit self, speed: Speed = :slow) {
   // cut short, no other joins them.
   claim if @stage == :catching {
     every site: Site {
-      if @shielded[site] or old @stranded is not none { @is_arranged(site) == (old self).is_arranged(site) }
+      if @shielded[site] or old @stranded is not none {
+        @is_arranged(site) == (old self).is_arranged(site)
+      }
     }
   }
 
