@@ -11,8 +11,8 @@ with test_tabs
 fn first_traps(count: Int) -> Pattern { grid.sites().map(site => site < count) }
 
 // Arrange has begun, with 40 drawings and enough atoms for the film.
-fn open_studio(frame_count: Size, width: Int, height: Int) -> BrowserTab {
-  tab = open_lab()
+fn open_studio(frame_count: Size, width: Int, height: Int, has_touch: Bool = false) -> BrowserTab {
+  tab = open_lab(has_touch: has_touch)
   tab.resize(width, height)
   film = Film { frames: List.filled_by(frame_count, k => first_traps(1 + k % 3)) }
   sketchbook = Sketchbook { drawings: List.filled_by(40, k => first_traps(k + 1)) }
@@ -38,7 +38,7 @@ const slides: List<Text> = ["Slide right", "Slide down", "Slide left", "Slide up
 test "at 1200 by 720 the slides, the strip, Play, the speed and each frame that plays are in view" {
   set_time_limit(8m)
   frame_count = each(12, 24)
-  tab = open_studio(frame_count, 1200, 720)
+  tab = open_studio(frame_count, 1200, 720, has_touch: each(false, true))
   for target in [css("h1"), css("#strip"), "Play", "1×", "9×"] {
     expect is_inside(tab, target, css(".contents"))
   }
@@ -54,7 +54,7 @@ test "at 1200 by 720 the slides, the strip, Play, the speed and each frame that 
 
 test "at 1200 by 720 Cool shows the ringed atom's two lines" {
   set_time_limit(8m)
-  tab = open_lab()
+  tab = open_lab(has_touch: each(false, true))
   tab.resize(1200, 720)
   wait(1s)
   expect is_inside(tab, css("h1"), css(".contents"))

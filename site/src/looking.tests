@@ -6,8 +6,9 @@ import ./lab/pictures
 import ./rules/grid
 
 // Drawing in software is slow, so frames are few, and are only drawn by `look`.
-pub fn open_lab() -> BrowserTab {
+pub fn open_lab(has_touch: Bool = false) -> BrowserTab {
   tab = open_blank_tab()
+  if has_touch { tab.add_touch_screen() }
   tab.add_gpu()
   tab.resize(900, 528)
   tab.set_frame_rate(15)

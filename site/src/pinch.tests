@@ -1,10 +1,10 @@
 // A pinch doesn't draw.
 import json
-import test_tabs { BrowserTab, css, open_blank_tab, wait }
+import test_tabs { BrowserTab, css, wait }
 import ./lab/film { Film }
 import ./lab/pictures { Picture }
 import ./lab/sketchbook { Sketchbook }
-import ./looking { drawings_in }
+import ./looking { drawings_in, open_lab }
 import ./rules/grid { Pattern }
 
 with test_tabs
@@ -25,13 +25,8 @@ fn move(tab: BrowserTab, finger: Int, column: Int, row: Int) {
 fn lift(tab: BrowserTab, finger: Int) { tab.finger_up(finger: finger) }
 
 fn open_phone() -> BrowserTab {
-  tab = open_blank_tab()
-  tab.add_gpu()
-  tab.add_touch_screen()
+  tab = open_lab(has_touch: true)
   tab.resize(390, 800)
-  tab.set_frame_rate(15)
-  tab.visit("/")
-  tab.set_gpu_drawing(false)
   tab.tap("3 · Arrange")
   wait(2s)
   tab
