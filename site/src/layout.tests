@@ -61,6 +61,72 @@ test "at 1200 by 720 Cool shows the ringed atom's two lines" {
   expect is_inside(tab, css("#tagged"), css(".contents"))
 }
 
+// The panel hasn't been scrolled, and shows the footer and each of these.
+fn expect_in_view(tab: BrowserTab, targets: [Text]) {
+  expect is_inside(tab, css("h1"), css(".contents")) and is_inside(tab, css("footer"), css("main"))
+  expect targets.filter(target => not is_inside(tab, target, css(".contents"))) == []
+}
+
+test "at 1200 by 720 all that's promised in Arrange is in view, for any film and either pointer" {
+  set_time_limit(8m)
+  tab = open_studio(0, 1200, 720, has_touch: each(false, true))
+  promised = slides + [css("#strip"), css("#play"), "1×", "3×", "9×"]
+  expect_in_view(tab, promised + ["Try a sample"])
+  for frame_count in 1..=24 {
+    film = Film { frames: List.filled_by(frame_count, k => first_traps(1 + k % 3)) }
+    tab.store(:local, "film", json.encode(film))
+    expect tab.is_visible("Frame {frame_count}")
+    expect_in_view(tab, promised)
+    if frame_count == 1 { continue }
+    for target in ["Play", "Let the spares go"] { tab.click(target) }
+    expect_in_view(tab, promised + ["Waiting for the largest frame…"])
+  }
+}
+
+test "at 1200 by 720 no advice in Cool hides the ringed atom's lines, or moves a slider" {
+  set_time_limit(8m)
+  tab = open_lab(has_touch: each(false, true))
+  tab.resize(1200, 720)
+  wait(1s)
+  top = tab.bounding_box("Tuning").y
+  for (slider, value, words) in [
+    ("Tuning", "-16", "The swarm is cooling."),
+    ("Angle of laser 6", "120", "lopsided"),
+    ("Twist the beams", "20", "whirlpool"),
+    ("Tuning", "-2", "resonance"),
+    ("Tuning", "20", "Blue light"),
+    ("Laser 1", "", "With a laser off"),
+  ] {
+    tab.click(css("summary"))
+    if value == "" { tab.click(slider) } else { tab.type(slider, value) }
+    tab.click(css("summary"))
+    expect tab.has_text(css("#advice"), words) and tab.bounding_box("Tuning").y == top
+    expect_in_view(tab, [css("#tagged")])
+  }
+}
+
+test "at 1200 by 720 the buttons keep their size for a finger" {
+  set_time_limit(8m)
+  (frame_count, frame_width, frame_height) = each((12, 45, 45), (24, 34, 44))
+  tab = open_studio(frame_count, 1200, 720, has_touch: true)
+  for (target, width, height) in [
+    ("1 · Cool", 55, 50),
+    ("Cat", 45, 45),
+    ("Slide left", 36, 36),
+    ("Clear", 65, 44),
+    ("Let the spares go", 151, 44),
+    ("Play", 64, 44),
+    ("1×", 36, 30),
+    ("Later", 41, 36),
+    ("Frame 1", frame_width, frame_height),
+    ("Your drawing 1", 45, 45),
+    ("Start over", 84, 36),
+  ] {
+    box = tab.bounding_box(target)
+    expect box.width >= F64(width) and box.height >= F64(height)
+  }
+}
+
 test "on a phone every frame and button can be reached, and nothing scrolls sideways" {
   set_time_limit(8m)
   tab = open_studio(24, 390, 800)
