@@ -14,7 +14,7 @@ A pinch doesn't draw, or zoom. In Arrange, once a second finger is on the pictur
 
 Going back to Cool lets every trapped atom go. So if any trap of the picture holds one, the page asks first, and says how many atoms of the picture would go. The stage stays as it is until you say "Let them go", and "Stay" or Escape changes nothing. The experiment goes on meanwhile, and the count keeps up with it. An atom that a tweezer is carrying outside the picture doesn't count, but the atoms of a picture that's gliding do, wherever they've got to, and so do those whose glides Catch has cut short. It doesn't ask while "Run by itself" is on, since that picture isn't yours. Nor does "Start over", or switching on "Run by itself".
 
-Where the panel stands beside the picture, "Run by itself" and "Start over" are always in view, and never hide a control that has the focus. At 1200 by 720, the four slide buttons, the film's strip, "Play" and the speed can be seen without scrolling, and so can the ringed atom's two lines in Cool.
+Where the panel stands beside the picture, "Run by itself" and "Start over" are always in view, and never hide a control that has the focus. At 1200 by 720, with a mouse or a touch screen, the four slide buttons, the film's strip, "Play" and the speed can be seen without scrolling, and so can the ringed atom's two lines in Cool.
 
 Keys can do all that the pointer can. With the focus on the picture, the arrows aim the beams in Cool and move over the grid in Arrange, and Space marks a trap. The panel has a switch and a slider for each laser.
 
@@ -122,7 +122,7 @@ These are only tested too.
 - The strip and the advice follow the film, playing saves no drawing, and the film outlasts a reload, "Start over" and the tour. The sample plays after one catch, by keys alone.
 - The tour and the flying atoms keep their pace at 9×.
 - Quick clicks, taps and keys each slide the picture. A finished picture is whole within half a second of one slide, and a film of slid frames changes at least once a second. A stroke on a slid drawing saves a second one.
-- With 24 frames and 40 drawings, the slide buttons, the strip, "Play" and the speed are in view at 1200 by 720, and can all be reached on a phone. At 1200 by 720, Cool shows the ringed atom's lines. That size is only tested with a mouse, and on a touch screen they don't all fit (see REVIEWS.md).
+- With 24 frames and 40 drawings, the slide buttons, the strip, "Play" and the speed are in view at 1200 by 720, and can all be reached on a phone. At 1200 by 720, Cool shows the ringed atom's lines. That size is tested with a mouse and with a touch screen, where the buttons keep their size for a finger.
 - The beams are drawn dark once they've faded for Arrange.
 - The controls, the tour and the page's figures work, a stroke marks the traps under it, and the beams, atoms, traps and tweezers appear where the world has them.
 
@@ -139,7 +139,7 @@ A magnetic field, centered where the beams are aimed, gathers the slow atoms. Mo
 It's in site/src. The atoms move on the CPU, where their rules can be proved, and the GPU draws them.
 
 - rules/ has atoms, beams, traps, plans, slides and glides, with their claims.
-- lab/ runs the experiment. Start at world.stet, whose claims tie the rules together. film.stet edits a film, and playback.stet keeps its place. Each spec/ folder has promises, such as the tweezers', and each proofs/ folder has lemmas.
+- lab/ runs the experiment. Start at world.stet, whose claims tie the rules together. film.stet edits a film, and playback.stet keeps its place. sketchbook.stet keeps the drawings, and fingers.stet tells a pinch from a stroke. Each spec/ folder has promises, such as the tweezers', and each proofs/ folder has lemmas.
 - draw/ has the shaders. Start at scene.stet.
 - panel/ has the words and controls, which reach the world through session.stet.
 

@@ -26,6 +26,16 @@ h1 { font-size: 1.55rem; font-weight: 400; }
 .figures dt { font-size: 0.75rem; color: var(--muted-foreground); }
 .figures dd { margin: 0; font-size: 1.3rem; font-variant-numeric: tabular-nums; white-space: nowrap; }
 
+/* A finger gets larger words and buttons. On a tablet, the panel widens so that their rows don't
+   wrap, and its explanations and gaps make up the height. */
+@media (pointer: coarse) and (orientation: landscape) and (min-width: 64rem) {
+  main { grid-template-columns: 24rem minmax(0, 1fr); }
+  .contents { --gap: 0.45rem; padding-top: 0.6rem; }
+  .contents > [role=tabpanel] { --gap: 0.5rem; }
+  [role=tabpanel] p { font-size: 0.875rem; }
+  aside footer { padding-block: 0.25rem; }
+}
+
 @media (orientation: portrait) {
   main { grid-template: "picture" min(100vw, 58%) "panel" minmax(0, 1fr) / 100%; }
   aside { padding: 1rem max(1rem, 50vw - 15rem); overflow-y: auto; border-right: 0; }

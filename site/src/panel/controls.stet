@@ -90,7 +90,7 @@ pub view ArrangingControls() {
   live is_releasing = session.world.playback?.is_releasing == true
 
   <p>
-    "Draw on the grid, and tweezers of light carry spare atoms into your picture. They never pass through a full trap. Start a stroke on the picture to rub it out."
+    "Draw on the grid, and tweezers of light fill it in. Start a stroke on the picture to rub it out."
   </p>
   <Gallery/>
   <SlideButtons/>
@@ -103,6 +103,7 @@ pub view ArrangingControls() {
   <PlayAndSpeed/>
   <Strip/>
   <Drawings/>
+  <p>"The tweezers carry spare atoms into your picture, and never pass through a full trap."</p>
   <p>"With a keyboard, tab to the grid, move with the arrow keys, and mark a trap with Space."</p>
 }
 
