@@ -100,9 +100,9 @@ Atoms that an unfinished picture has left behind are spares until the tweezers f
 - **A playing film never runs short of atoms.** It starts just when enough are trapped for every frame. Otherwise the earliest of its largest frames becomes the picture. The spares go only once you've asked and a largest frame is filled, and then they all go.
 - **The five buttons that edit the film do what "Films" says,** to the frames and the selection. No frame is blank, and there are at most 24.
 - **Only the film's own buttons change its frames.** Nothing else saves anything, except a stroke, a pinch that takes one back, and "Forget this one". So a slide changes no frame and no saved drawing. That those three leave the film alone is only tested.
-- **A stroke replaces only the drawing that's open,** and leaves the others in order, even one that looks the same. A frame, a slide, a ready-made picture, "Clear", "Play" and the tour's pictures all leave none open. It's only tested that just a stroke or picking a drawing opens one, that it's still the right one after another tab's changes, and that each stroke is saved.
+- **A stroke replaces only the drawing that's open,** which is the one that you picked or are drawing. It leaves the others in order, even one that looks the same. A frame, a slide, a ready-made picture, "Clear" and "Play" all leave none open, and so does the tour when it changes the picture. It's only tested that just a stroke or picking a drawing opens one, that it's still the right one after another tab's changes, and that each stroke is saved.
 - **Forgetting a drawing removes none that differs from it.**
-- **Nothing is drawn during a pinch, and taking a stroke back leaves the drawings just as they were,** with the same one open. Counting the fingers as they come and go, choosing when to take a stroke back, and restoring the picture are only tested.
+- **Nothing is drawn during a pinch in Arrange, and taking a stroke back leaves the drawings just as they were,** with the same one open. Counting the fingers as they come and go, choosing when to take a stroke back, and restoring the picture are only tested.
 
 ### What isn't proved
 

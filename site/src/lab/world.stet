@@ -243,8 +243,17 @@ pub fn World.enter(edit self, stage: Stage) {
     }
   }
 
+  // Atoms are stranded just if a catch cuts glides short, and they're those of the slid picture.
   claim if stage != old @stage {
     (@stranded is not none) == (stage == :catching and (old @tweezers).are_sliding())
+  }
+
+  claim if stage != old @stage and @stranded is not none {
+    every site: Site {
+      @is_arranged(site)
+        == (((old @tweezers).glide is some(glide) and glide.picture[site])
+          or ((old @tweezers).slides.first() is some(next) and next.picture[site]))
+    }
   }
 
   if stage == @stage { return }
