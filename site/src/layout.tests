@@ -2,13 +2,11 @@
 import json
 import test_tabs { BrowserTab, becomes_true, css, wait }
 import ./lab/film { Film }
+import ./lab/loading { first_traps }
 import ./lab/sketchbook { Sketchbook }
 import ./looking { open_lab, selected_frame }
-import ./rules/grid { Pattern }
 
 with test_tabs
-
-fn first_traps(count: Int) -> Pattern { grid.sites().map(site => site < count) }
 
 // Arrange has begun, with 40 drawings and enough atoms for the film.
 fn open_studio(frame_count: Size, width: Int, height: Int, has_touch: Bool = false) -> BrowserTab {

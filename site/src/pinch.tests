@@ -2,6 +2,7 @@
 import json
 import test_tabs { BrowserTab, css, wait }
 import ./lab/film { Film }
+import ./lab/loading { sites_of, traps_at }
 import ./lab/pictures { Picture }
 import ./lab/sketchbook { Sketchbook }
 import ./looking { drawings_in, open_lab }
@@ -79,12 +80,16 @@ test "a pinch leaves her drawing and the cat as they were, and keeps a longer st
 // How the picture came to be there. Each makes a first stroke do something different.
 type Start = blank | just_drawn | picked | picked_dot | frame | cat | nearly_cat
 
-fn row_of(columns: [Int]) -> Pattern { grid.sites().map(site => columns.has(site)) }
-
 fn begin(tab: BrowserTab, start: Start) {
   var nearly_cat = Picture.cat.pattern()
   nearly_cat[1] = true
-  drawings: List<Pattern> = [row_of([1, 2]), row_of([1]), nearly_cat, row_of([1, 2]), row_of([2])]
+  drawings: List<Pattern> = [
+    traps_at([1, 2]),
+    traps_at([1]),
+    nearly_cat,
+    traps_at([1, 2]),
+    traps_at([2]),
+  ]
   tab.store(:local, "sketchbook", json.encode(Sketchbook { drawings }))
   for target in ["Cat", "Clear"] { tab.click(target) }
   match start {
@@ -135,7 +140,7 @@ fn fumble(tab: BrowserTab) {
 
 fn saved_in(tab: BrowserTab) -> List<List<grid.Site>> {
   stored = json.decode<Sketchbook>(tab.stored(:local, "sketchbook") else panic("nothing is saved"))
-  stored.drawings.map(drawing => grid.sites().filter(site => drawing[site]))
+  stored.drawings.map(sites_of)
 }
 
 // What's saved now, and after one more tap, which shows the picture and which drawing was open.
@@ -151,7 +156,7 @@ test "after any pinch, all is as if she had made just a longer stroke, or hadn't
   set_time_limit(8m)
   start = each(Start.all)
   tab = open_phone()
-  tab.store(:local, "film", json.encode(Film { frames: [row_of([1, 2])] }))
+  tab.store(:local, "film", json.encode(Film { frames: [traps_at([1, 2])] }))
   paths: List<(List<Int>, Bool)> = [
     ([-1], false),
     ([1], false),

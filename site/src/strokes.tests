@@ -2,6 +2,7 @@
 import json
 import test_tabs { BrowserTab, css, open_tab }
 import ./lab/film { Film }
+import ./lab/loading { sites_of, traps_at }
 import ./lab/pictures { Picture }
 import ./lab/sketchbook { Sketchbook }
 import ./rules/grid { Pattern }
@@ -31,7 +32,7 @@ type Deed =
 data Turn { deed: Deed, stroke: Dot? }
 type Turns = List<Turn> where it.size <= 12
 
-fn dots(offsets: [Int]) -> Pattern { grid.sites().map(site => offsets.has(site - grid.middle)) }
+fn from_middle(offsets: [Int]) -> Pattern { traps_at(offsets.map(offset => grid.middle + offset)) }
 
 // The model tells drawings apart by their ids, which the page doesn't have.
 data Drawing { id: Int, picture: Pattern }
@@ -72,12 +73,12 @@ fn act(tab: BrowserTab, edit model: Model, deed: Deed) {
     }
     :show_frame(last) => {
       tab.click("Frame {last + 1}")
-      model.set(dots([0, last]))
+      model.set(from_middle([0, last]))
     }
     :play => {
       // With no atoms, this shows the largest frame.
       tab.click("Play")
-      model.set(dots([0, 1]))
+      model.set(from_middle([0, 1]))
     }
     :slide_left => if tab.is_enabled("Slide left") {
       tab.click("Slide left")
@@ -110,12 +111,13 @@ fn act(tab: BrowserTab, edit model: Model, deed: Deed) {
   }
 }
 
-fn sites_of(picture: Pattern) -> List<grid.Site> { grid.sites().filter(site => picture[site]) }
-
 fn follow(turns: [Turn]) {
-  saved = [dots([0]), dots([0, 1]), dots([1]), dots([0])]
+  saved = [from_middle([0]), from_middle([0, 1]), from_middle([1]), from_middle([0])]
   tabs = [open_tab("/"), open_tab("/")]
-  tabs[0].store(:local, "film", json.encode(Film { frames: [dots([0]), dots([0, 1])] }))
+  tabs[0].store(:local, "film", json.encode(Film {
+    frames: [from_middle([0]), from_middle([0, 1])],
+  }))
+
   tabs[0].store(:local, "sketchbook", json.encode(Sketchbook { drawings: saved }))
   for tab in tabs { tab.click("3 · Arrange") }
 

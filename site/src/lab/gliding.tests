@@ -5,10 +5,10 @@ import ../rules/arrow { Arrow }
 import ../rules/grid { Pattern }
 import ../rules/slide
 import ./film { Film, Frame }
-import ./loading { random_pattern }
+import ./loading { arranging, random_pattern, sites_of, traps_at }
 import ./pictures { Picture }
 import ./tweezers { Speed }
-import ./world { Stage, World, arranging }
+import ./world { Stage, World }
 
 fn finished(picture: Pattern) -> World {
   var world = arranging(picture)
@@ -48,7 +48,7 @@ test "every atom of the rocket has come the same way at each step of its glide" 
   world.slide(:up)
   while world.tweezers.glide is none { world.step() }
   for tick in 0..9 {
-    for site in grid.sites().filter(site => world.wanted[site]) {
+    for site in sites_of(world.wanted) {
       at = world.tweezers.place_in_glide(site) else panic("an atom was left behind")
       expect (at - grid.place(site) - vec2(0, 1.6 * F32(9 - tick) / 9)).length() < 0.001
     }
@@ -101,7 +101,7 @@ test "a filled picture glides even though a tweezer is still carrying a spare" {
   world.slide(:left)
   for _ in 0..18 { world.step() }
   expect is_at_rest(world)
-  expect grid.sites().filter(site => world.sample.held[site]) == [2, grid.middle - 1]
+  expect sites_of(world.sample.held) == [2, grid.middle - 1]
 }
 
 test "a mark made before the atoms have caught up is filled after their glides" {
@@ -117,7 +117,7 @@ test "a mark made before the atoms have caught up is filled after their glides" 
 
 // Runs until the film moves on. Returns how many steps were in a glide, were at rest with the frame
 // filled, and had the tweezers at work.
-fn play_frame(edit world: World, speed: Speed) -> (Int, Int, Int) {
+fn tally_frame(edit world: World, speed: Speed) -> (Int, Int, Int) {
   current = world.playback?.current
   var gliding = 0, held = 0, carrying = 0
   while world.playback?.current == current {
@@ -143,18 +143,17 @@ test "a film of the cat and the lowered cat glides from the start, with or witho
   _ = world.play(Film { frames: [cat, world.wanted] })
   for _ in 0..5 {
     first_step = world.steps
-    expect play_frame(edit world, speed) == (steps, 30, 0) and world.steps - first_step < 60
+    expect tally_frame(edit world, speed) == (steps, 30, 0) and world.steps - first_step < 60
   }
 }
 
 test "a frame that's two traps on, or only partly the one before, is left to the tweezers" {
-  frames: List<Pattern> =
-    [[30, 31], [31, 32], [33, 34], [34, 36]].map(sites => grid.sites().map(site => sites.has(site)))
+  frames: List<Pattern> = [[30, 31], [31, 32], [33, 34], [34, 36]].map(sites => traps_at(sites))
   var world = finished(frames[0])
   _ = world.play(Film { frames: frames.map(frame => Frame(frame)) })
-  expect play_frame(edit world, :slow) == (0, 30, 0)
+  expect tally_frame(edit world, :slow) == (0, 30, 0)
   for is_glide in [true, false, false, false, true] {
-    (gliding, held, carrying) = play_frame(edit world, :slow)
+    (gliding, held, carrying) = tally_frame(edit world, :slow)
     expect (gliding > 0) == is_glide and (carrying > 0) != is_glide and held == 30
   }
 }
@@ -196,16 +195,16 @@ test "a catch shields all of a picture whose atoms haven't caught up with its sl
 }
 
 test "a catch shields a spare that's being pushed along, and not one that's left behind" {
-  var world = arranging(grid.sites().map(site => [0, 1, 2].has(site)))
+  var world = arranging(traps_at([0, 1, 2]))
   world.mark(1, true)
   world.slide(:right)
   while world.tweezers.glide is none { world.step() }
   world.enter(:catching)
-  expect grid.sites().filter(site => world.shielded[site]) == [2, 3]
+  expect sites_of(world.shielded) == [2, 3]
 }
 
 test "a stranded picture's atoms are its own for that catch alone, and a pushed spare never is" {
-  var world = arranging(grid.sites().map(site => [0, 1, 2, 5].has(site)))
+  var world = arranging(traps_at([0, 1, 2, 5]))
   world.mark(1, true)
   for _ in 0..4 { world.slide(:right) }
   while world.tweezers.glide is none { world.step() }

@@ -1,10 +1,15 @@
-// Helpers for the tests that begin with atoms in the traps.
+// Helpers for the tests that need a pattern, or begin with atoms in the traps.
 import random { Rng }
 import shading { Vec2 }
 import ../rules/atom { Atom }
-import ../rules/grid { Pattern }
+import ../rules/grid { Pattern, Site }
 import ../rules/momentum { Momentum }
 import ../rules/sample { Sample }
+import ./world { World }
+
+pub fn traps_at(sites: [Int]) -> Pattern { grid.sites().map(site => sites.has(site)) }
+pub fn first_traps(count: Int) -> Pattern { grid.sites().map(site => site < count) }
+pub fn sites_of(pattern: Pattern) -> List<Site> { grid.sites().filter(site => pattern[site]) }
 
 pub fn random_pattern(edit rng: Rng) -> Pattern {
   share = rng.float()
@@ -16,3 +21,6 @@ pub fn holding(held: Pattern) -> Sample {
   for site in grid.sites().filter(site => held[site]) { sample.fall_in(0, site, Momentum {}) }
   sample
 }
+
+// Arrange has begun, with just these traps full and no atom flying.
+pub fn arranging(held: Pattern) -> World { World.of(holding(held), :arranging, random.new(1)) }

@@ -1,12 +1,11 @@
 import random
 import ../rules/grid { Pattern, Site }
-import ./loading { random_pattern }
+import ./loading { arranging, first_traps, random_pattern }
 import ./pictures { Picture }
 import ./tweezers { Speed }
-import ./world { World, arranging }
+import ./world { World }
 
 fn film_of(pictures: [Picture]) -> Film { Film { frames: pictures.map(it => it.pattern()) } }
-fn first_traps(count: Int) -> Pattern { grid.sites().map(site => site < count) }
 
 fn is_finished(world: World) -> Bool {
   world.tweezers.jobs.is_empty() and world.placed() == grid.count(world.wanted)

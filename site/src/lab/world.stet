@@ -87,11 +87,19 @@ pub fn World.new(seed: Int, atom_count: Size = 3000) -> World {
 
   var rng = random.new(seed)
   swarm = List.filled_by(atom_count, _ => cooling.hot_atom(edit rng))
+  World.of(Sample(swarm), :cooling, rng)
+}
+
+// A world that begins with these atoms, and no picture.
+pub fn World.of(take sample: Sample, stage: Stage, take rng: Rng) -> World {
+  proved require stage != :cooling or every site: Site { not sample.held[site] }
+
   World {
     optics: Optics(),
     wanted: grid.blank(),
     shielded: grid.blank(),
-    sample: Sample(swarm),
+    stage,
+    sample,
     tweezers: Tweezers(),
     rng,
   }

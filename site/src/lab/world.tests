@@ -1,4 +1,4 @@
-import ./loading { holding, random_pattern }
+import ./loading { arranging, random_pattern }
 
 fn run_for(edit world: World, seconds: Int) {
   for _ in 0..seconds * steps_per_second { world.step() }
@@ -105,13 +105,8 @@ test "an arranged atom that's being moved up to make room isn't knocked out by a
 test "whenever a catch begins, it shields as many atoms as have ever been in place" (seed: Int) {
   set_time_limit(2m)
   var rng = random.new(seed), most_placed = 0
-  var world = World {
-    ..World(1, atom_count: 0),
-    stage: :arranging,
-    sample: holding(random_pattern(edit rng)),
-    wanted: random_pattern(edit rng),
-  }
-
+  var world = arranging(random_pattern(edit rng))
+  world.ask_for(random_pattern(edit rng))
   for _ in 0..60 {
     for _ in 0..7 { world.step() }
     most_placed = max(most_placed, world.placed())
@@ -131,9 +126,4 @@ test "faster tweezers don't hurry the flying atoms" {
   }
 
   expect fast.sample.flying.map(atom => atom.at) == slow.sample.flying.map(atom => atom.at)
-}
-
-// Arrange has begun, with just these traps full and no atom flying.
-pub fn arranging(held: Pattern) -> World {
-  World { ..World(1, atom_count: 0), stage: :arranging, sample: holding(held) }
 }

@@ -1,5 +1,6 @@
 import math
-import ../lab/world { Stage, arranging }
+import ../lab/loading { arranging }
+import ../lab/world { Stage }
 
 expect on_beams(Optics()) is none
 expect on_beams(Optics { lasers: [] }) == "Every laser is off, so nothing slows the atoms."

@@ -1,9 +1,8 @@
 import random
-
-fn pattern_of(sites: [Int]) -> Pattern { List.filled_by(grid.site_count, site => sites.has(site)) }
+import ../lab/loading { traps_at }
 
 fn routes(held: [Int], wanted: [Int]) -> List<List<Site>> {
-  Plan(pattern_of(held), pattern_of(wanted)).moves.map(move => move.route)
+  Plan(traps_at(held), traps_at(wanted)).moves.map(move => move.route)
 }
 
 test "a hole is filled from the nearest spare" { expect routes([0, 6], [4]) == [[6, 5, 4]] }

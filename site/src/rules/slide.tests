@@ -1,13 +1,12 @@
+import ../lab/loading { traps_at }
 import ../lab/pictures { Picture }
 
-fn dots(sites: [Int]) -> Pattern { grid.sites().map(site => sites.has(site)) }
-
 test "each arrow moves every dot one trap its own way" {
-  corner = dots([22, 23, 43])
-  expect slid(corner, :left) == dots([21, 22, 42])
-  expect slid(corner, :right) == dots([23, 24, 44])
-  expect slid(corner, :up) == dots([1, 2, 22])
-  expect slid(corner, :down) == dots([43, 44, 64])
+  corner = traps_at([22, 23, 43])
+  expect slid(corner, :left) == traps_at([21, 22, 42])
+  expect slid(corner, :right) == traps_at([23, 24, 44])
+  expect slid(corner, :up) == traps_at([1, 2, 22])
+  expect slid(corner, :down) == traps_at([43, 44, 64])
 }
 
 test "a picture slides as far as the edge, and comes back as it was" {
@@ -16,8 +15,8 @@ test "a picture slides as far as the edge, and comes back as it was" {
     (Picture.cat.pattern(), [0, 0, 2, 2]),
     (Picture.snowflake.pattern(), [0, 0, 0, 0]),
     (grid.blank(), [0, 0, 0, 0]),
-    (dots([20]), [20, 0, 0, 20]),
-    (dots([420]), [0, 20, 20, 0]),
+    (traps_at([20]), [20, 0, 0, 20]),
+    (traps_at([420]), [0, 20, 20, 0]),
   )
   for arrow in Arrow.all {
     var moved = copy picture
@@ -35,10 +34,16 @@ test "a picture slides as far as the edge, and comes back as it was" {
 
 test "only a whole picture that has moved by one trap is taken for a slide" {
   for arrow in Arrow.all {
-    expect between(dots([22, 23]), slid(dots([22, 23]), arrow)) == arrow
+    expect between(traps_at([22, 23]), slid(traps_at([22, 23]), arrow)) == arrow
   }
 
-  for after in [dots([19, 20]), dots([20]), dots([20, 21]), dots([17, 18]), dots([39, 40])] {
-    expect between(dots([19, 20]), after) is none
+  for after in [
+    traps_at([19, 20]),
+    traps_at([20]),
+    traps_at([20, 21]),
+    traps_at([17, 18]),
+    traps_at([39, 40]),
+  ] {
+    expect between(traps_at([19, 20]), after) is none
   }
 }
