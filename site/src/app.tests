@@ -1,11 +1,12 @@
 import shading { direction, vec2 }
-import test_tabs { BrowserTab, css, open_blank_tab, open_tab, wait }
+import test_tabs { BrowserTab, css, open_tab, wait }
 import ./lab/tour { Tour }
 import ./lab/world { Stage, World }
 import ./looking {
-  figure, is_blue, is_dark, is_gold, is_pink, is_placed, is_red, is_spare, is_violet, look,
-  open_lab, steps_taken, trap,
+  is_aimed_at, is_blue, is_dark, is_gold, is_pink, is_placed, is_red, is_spare, is_violet, look,
+  trap,
 }
+import ./visiting { figure, is_chosen, open_lab, steps_taken }
 
 with test_tabs
 
@@ -21,30 +22,30 @@ fn touring_twin(tab: BrowserTab) -> World {
 
 test "the first screen has six red beams and a chamber" {
   set_time_limit(8m)
-  picture = look(open_lab())
+  canvas = look(open_lab())
   for k in 0..6 {
-    expect is_red(picture.color(direction(F32(k) * 1.047) * 112))
-    expect is_dark(picture.color(direction((F32(k) + 0.5) * 1.047) * 112))
+    expect is_red(canvas.color(direction(F32(k) * 1.047) * 112))
+    expect is_dark(canvas.color(direction((F32(k) + 0.5) * 1.047) * 112))
   }
 
-  expect picture.color(vec2(0, -102)).b > picture.color(vec2(0, -109)).b + 20
+  expect canvas.color(vec2(0, -102)).b > canvas.color(vec2(0, -109)).b + 20
 }
 
 test "the atoms, and the tagged one's ring and trail, are drawn where the world has them" {
   set_time_limit(8m)
   tab = open_lab()
-  picture = look(tab)
+  canvas = look(tab)
   twin = touring_twin(tab)
   warm = twin.sample.flying.filter(
     atom => 22 < atom.momentum.in_units().length() < 28 and atom.glow > 0.8
   )
-  expect warm[..20].count(atom => is_gold(picture.color(atom.at))) >= 18
-  expect warm[..20].count(atom => is_gold(picture.color(-atom.at))) <= 10
+  expect warm[..20].count(atom => is_gold(canvas.color(atom.at))) >= 18
+  expect warm[..20].count(atom => is_gold(canvas.color(-atom.at))) <= 10
 
   tag = twin.tag else panic("no atom is tagged")
   head = tag.trail[tag.trail.size - 1].at
   for at in [head, head + vec2(0, 3), head - vec2(0, 3), tag.trail[tag.trail.size - 4].at] {
-    expect picture.color(at).b > 130 and picture.color(at).g > 130
+    expect canvas.color(at).b > 130 and canvas.color(at).g > 130
   }
 
   expect tab.has_text(css("#tagged"), "absorbed {tag.flashes} flash")
@@ -55,11 +56,11 @@ test "a barb on the trail points back at the beam that its flash came from" {
   set_time_limit(8m)
   tab = open_lab()
   wait(900ms)
-  picture = look(tab)
+  canvas = look(tab)
   tag = touring_twin(tab).tag else panic("no atom is tagged")
   hit = tag.trail.last_where(step => step.push != vec2(0, 0)) else panic("there was no flash")
   (upstream, downstream) =
-    (picture.color(hit.at - hit.push * 4), picture.color(hit.at + hit.push * 4))
+    (canvas.color(hit.at - hit.push * 4), canvas.color(hit.at + hit.push * 4))
   expect upstream.r > 150 and upstream.r > downstream.r + 40
 }
 
@@ -72,10 +73,10 @@ test "red light makes a bright cold cloud where it's aimed, until the visitor st
   look(tab).drag(vec2(0, 0), vec2(25, -15))
   wait(10s)
   expect figure(tab, "temperature") < 150
-  picture = look(tab)
-  cloud = picture.color(vec2(25, -15))
+  canvas = look(tab)
+  cloud = canvas.color(vec2(25, -15))
   expect is_blue(cloud) and cloud.b > 160
-  expect picture.color(vec2(0, 10)).b < 120
+  expect canvas.color(vec2(0, 10)).b < 120
 
   tab.click("Start over")
   wait(300ms)
@@ -91,8 +92,8 @@ test "the beams turn blue with the tuning, and swing aside with the twist" {
   expect is_blue(look(tab).color(vec2(112, 0)))
 
   tab.type("Twist the beams", "20")
-  picture = look(tab)
-  expect picture.color(vec2(107, 14)).b > picture.color(vec2(107, -14)).b + 10
+  canvas = look(tab)
+  expect canvas.color(vec2(107, 14)).b > canvas.color(vec2(107, -14)).b + 10
 }
 
 test "a tapped laser goes dark, a dragged one moves, and the sight follows the aim" {
@@ -106,10 +107,7 @@ test "a tapped laser goes dark, a dragged one moves, and the sight follows the a
   expect is_dark(after.color(vec2(112, 0))) and is_dark(after.color(vec2(-112, 0)))
   expect is_red(after.color(vec2(0, -112)))
   expect after.color(vec2(130, 5)).b > after.color(vec2(-130, 5)).b + 40
-  for k in 0..4 {
-    arc = after.color(vec2(0, 60) + direction((F32(k) + 0.5) * 1.571) * 20)
-    expect arc.b > 100 and arc.g > 80
-  }
+  expect is_aimed_at(after, vec2(0, 60))
 }
 
 test "the beams are drawn lit for catching, and dark for arranging" {
@@ -137,20 +135,20 @@ test "the traps catch atoms and leave holes, and a collision makes a spark" {
   tab.click("2 · Catch")
   twin.enter(:catching)
   wait(14s)
-  picture = look(tab, reach: 20)
+  canvas = look(tab, reach: 20)
   for _ in 0..steps_taken(tab) { twin.step() }
 
   trapped = figure(tab, "trapped")
   expect 170 < trapped < 260 and trapped + figure(tab, "flying") == 3000
   expect trapped == twin.sample.held.count(is_held => is_held)
-  top_row = List.filled_by(21, column => is_spare(picture.color(trap(column, 0))))
+  top_row = List.filled_by(21, column => is_spare(canvas.color(trap(column, 0))))
   expect top_row == twin.sample.held[..21]
   hole = top_row.find(false) else panic("there are no holes")
-  expect is_violet(picture.color(trap(hole, 0) + vec2(0.45, 0)))
+  expect is_violet(canvas.color(trap(hole, 0) + vec2(0.45, 0)))
 
   spark = twin.sparks.last_where(spark => spark.cause == :collided and spark.age > 0.1)
     else panic("nothing has collided")
-  expect is_gold(picture.color(spark.at + vec2(1.2 * spark.age.sqrt(), 0)))
+  expect is_gold(canvas.color(spark.at + vec2(1.2 * spark.age.sqrt(), 0)))
 }
 
 test "a drawn line is filled, the spares go, and a tweezer carries an atom along its route" {
@@ -194,12 +192,12 @@ test "a ready-made picture is marked on the grid, the right way up" {
   tab.click("3 · Arrange")
   expect tab.is_visible("The traps are empty. Catch some atoms in step 2.")
   tab.click("Heart")
-  expect tab.attribute("Heart", "aria-pressed") == "true"
+  expect is_chosen(tab, "Heart")
   expect tab.attribute("Cat", "aria-pressed") == "false"
   wait(2s)
-  picture = look(tab, reach: 20)
-  expect is_gold(picture.color(trap(10, 17) + vec2(0, 0.45)))
-  expect is_violet(picture.color(trap(10, 3) + vec2(0, 0.45)))
+  canvas = look(tab, reach: 20)
+  expect is_gold(canvas.color(trap(10, 17) + vec2(0, 0.45)))
+  expect is_violet(canvas.color(trap(10, 3) + vec2(0, 0.45)))
 }
 
 test "the page runs by itself until it's touched, and again when it's asked to" {

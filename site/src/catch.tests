@@ -1,9 +1,10 @@
 // A slip of the hand doesn't spoil a catch.
-import shading { Vec2, direction, vec2 }
+import shading { direction, vec2 }
 import test_tabs { BrowserTab, css, open_tab, role, wait }
 import ./lab/world { World }
-import ./looking { Picture, figure, look, open_lab, steps_taken }
+import ./looking { Canvas, is_aimed_at, look }
 import ./rules/grid
+import ./visiting { figure, lasers_in, open_lab, steps_taken }
 
 with test_tabs
 
@@ -31,24 +32,10 @@ test "a catch goes just as it would have without a tap in the corner of the pict
   expect tab.has_text(css("#advice"), "Go on to step 3.")
 }
 
-// Each laser's angle, or none if it's off. They're listed in Cool.
-fn lasers_in(tab: BrowserTab) -> List<Int?> {
-  if not tab.is_visible("Laser 1") { tab.click(css("summary")) }
-  List.filled_by(6, k => {
-    angle = tab.value("Angle of laser {k + 1}").to_int() else panic("an angle isn't a number")
-    if tab.is_checked("Laser {k + 1}") { some(angle) } else { none }
-  })
-}
-
-fn is_aimed_at(picture: Picture, at: Vec2) -> Bool {
-  arcs = List.filled_by(4, k => picture.color(at + direction((F32(k) + 0.5) * 1.571) * 20))
-  arcs.all(arc => arc.b > 100 and arc.g > 80)
-}
-
 // Taps laser 1, drags laser 2 to 90 degrees, and moves the aim 50 to the left.
-fn meddle(tab: BrowserTab, picture: Picture) {
-  picture.drag(vec2(124, 0), vec2(124, 0))
-  picture.drag(direction(1.047) * 124, vec2(0, 124))
+fn meddle(tab: BrowserTab, canvas: Canvas) {
+  canvas.drag(vec2(124, 0), vec2(124, 0))
+  canvas.drag(direction(1.047) * 124, vec2(0, 124))
   for _ in 0..10 { tab.press_in(css("canvas"), "left") }
 }
 

@@ -1,8 +1,9 @@
 // Nothing that a visitor draws is lost.
 import test_tabs { BrowserTab, css, open_tab, wait }
 import ./lab/pictures { Picture }
-import ./looking { drawings_in, look, open_lab, sites_in, trap }
-import ./rules/grid { Site }
+import ./looking { look, trap }
+import ./rules/grid
+import ./visiting { drawings_in, is_chosen, open_arrange, open_lab, press_keys, sites_in }
 
 with test_tabs
 
@@ -19,7 +20,7 @@ test "a drawing can be had back after a ready-made picture, the tour and a reloa
   tab.click("3 · Arrange")
   expect sites_in(tab, 1) == [1, 2, 3, 4]
   tab.click("Your drawing 1")
-  expect tab.attribute("Your drawing 1", "aria-pressed") == "true"
+  expect is_chosen(tab, "Your drawing 1")
 }
 
 type Ending = clear | pick_whale | start_over | reload
@@ -74,12 +75,11 @@ test "every drawing is kept as it was left, in either of two tabs" {
 }
 
 test "a stroke changes only the drawing that it's made on, and only that one is forgotten" {
-  tab = open_tab("/")
-  tab.click("3 · Arrange")
-  for key in ["space", "right"] { tab.press_in(css("canvas"), key) }
+  tab = open_arrange()
+  press_keys(tab, "space right")
   tab.click("Clear")
   expect tab.is_disabled("Forget this one")
-  for key in ["space", "right"] { tab.press_in(css("canvas"), key) }
+  press_keys(tab, "space right")
 
   tab.click("Your drawing 1")
   tab.press_in(css("canvas"), "space")
@@ -98,16 +98,6 @@ test "a visitor can still draw if what was saved can't be read, or there's no ro
   tab.click("3 · Arrange")
   tab.press_in(css("canvas"), "space")
   expect tab.is_enabled("Clear") and sites_in(tab, 1) == [220]
-}
-
-fn open_arrange() -> BrowserTab {
-  tab = open_tab("/")
-  tab.click("3 · Arrange")
-  tab
-}
-
-fn press_keys(tab: BrowserTab, keys: Str) {
-  for key in keys.words() { tab.press_in(css("canvas"), key) }
 }
 
 fn reload(tab: BrowserTab) {

@@ -4,6 +4,7 @@ import test_tabs { BrowserTab, css, open_tab }
 import ./lab/sketchbook { Sketchbook }
 import ./lab/world { Stage }
 import ./rules/grid { Pattern }
+import ./visiting { is_chosen }
 
 with test_tabs
 
@@ -34,7 +35,7 @@ test "with 40 drawings the footer is in view, the last can be chosen, and starti
   tab.scroll_by("Cat", 0.0, 5000.0)
   expect is_in_window(tab, "Your drawing 40", 720) and shows_footer(tab, 720)
   tab.click("Your drawing 40")
-  expect tab.attribute("Your drawing 40", "aria-pressed") == "true"
+  expect is_chosen(tab, "Your drawing 40")
 
   tab.click("Start over")
   tab.click("3 · Arrange")

@@ -1,7 +1,8 @@
 // Going back to Cool asks first, if it would cost the visitor her picture.
 import test_tabs { BrowserTab, becomes_true, css, wait }
-import ./looking { figure, look, open_lab, open_loaded_lab, stage_of, trap }
+import ./looking { look, trap }
 import ./rules/grid
+import ./visiting { figure, is_chosen, open_lab, open_loaded_lab, stage_of }
 
 with test_tabs
 
@@ -17,8 +18,8 @@ fn finish_cat(tab: BrowserTab) {
 
 // A trapped atom twinkles, but its green is always far above an empty trap's.
 fn full_traps(tab: BrowserTab) -> List<Bool> {
-  picture = look(tab, reach: 20)
-  grid.sites().map(site => picture.color(trap(grid.column(site), grid.row(site))).g > 110)
+  canvas = look(tab, reach: 20)
+  grid.sites().map(site => canvas.color(trap(grid.column(site), grid.row(site))).g > 110)
 }
 
 test "Cool asks before it lets a finished cat go, and does so only when it's told to" {
@@ -41,7 +42,7 @@ test "Cool asks before it lets a finished cat go, and does so only when it's tol
   expect not is_asking(tab) and stage_of(tab) == "1 · Cool"
   expect figure(tab, "trapped") == 0 and figure(tab, "flying") == 3000
   tab.click("3 · Arrange")
-  expect tab.attribute("Cat", "aria-pressed") == "true"
+  expect is_chosen(tab, "Cat")
 }
 
 test "each key that chooses Cool asks too, and keys can give either answer" {
@@ -96,7 +97,7 @@ test "a press that's still down when Cool asks draws nothing more" {
   tab.press("escape")
   tab.point_at(css("canvas"), 274.0, 264.0)
   tab.pointer_up()
-  expect tab.attribute("Cat", "aria-pressed") == "true"
+  expect is_chosen(tab, "Cat")
 }
 
 test "Cool goes at once if the picture holds no atom" {

@@ -1,10 +1,11 @@
 // Whatever the pointer can do to the picture can also be done by keys.
-import shading { direction, vec2 }
+import shading { vec2 }
 import test_tabs { css, open_tab, wait }
 import ./lab/optics { laser_count }
 import ./lab/pictures { Picture }
-import ./looking { is_dark, is_gold, is_red, is_violet, look, open_lab, trap }
+import ./looking { is_aimed_at, is_dark, is_gold, is_red, is_violet, look, trap }
 import ./rules/grid
+import ./visiting { open_arrange, open_lab, press_keys }
 
 with test_tabs
 
@@ -15,13 +16,10 @@ test "keys aim the beams, move a laser and switch one off" {
   tab.click(css("summary"))
   tab.press_in("Laser 1", "space")
   tab.type("Angle of laser 4", "270")
-  picture = look(tab)
-  expect is_dark(picture.color(vec2(112, 0))) and is_dark(picture.color(vec2(-112, 0)))
-  expect is_red(picture.color(vec2(0, -112)))
-  for k in 0..4 {
-    arc = picture.color(vec2(0, 60) + direction((F32(k) + 0.5) * 1.571) * 20)
-    expect arc.b > 100 and arc.g > 80
-  }
+  canvas = look(tab)
+  expect is_dark(canvas.color(vec2(112, 0))) and is_dark(canvas.color(vec2(-112, 0)))
+  expect is_red(canvas.color(vec2(0, -112)))
+  expect is_aimed_at(canvas, vec2(0, 60))
 }
 
 test "keys mark the trap that's inside the cursor" {
@@ -29,20 +27,19 @@ test "keys mark the trap that's inside the cursor" {
   tab = open_lab()
   tab.click("3 · Arrange")
   wait(2s)
-  for key in ["right", "right", "up", "space"] { tab.press_in(css("canvas"), key) }
-  picture = look(tab, reach: 20)
-  expect is_gold(picture.color(trap(12, 9) + vec2(0, 0.45)))
-  expect is_violet(picture.color(trap(10, 10) + vec2(0, 0.45)))
-  expect picture.color(trap(12, 9) + vec2(0.8, 0)).g > 150
-  expect picture.color(trap(10, 10) + vec2(0.8, 0)).g < 60
+  press_keys(tab, "right right up space")
+  canvas = look(tab, reach: 20)
+  expect is_gold(canvas.color(trap(12, 9) + vec2(0, 0.45)))
+  expect is_violet(canvas.color(trap(10, 10) + vec2(0, 0.45)))
+  expect canvas.color(trap(12, 9) + vec2(0.8, 0)).g > 150
+  expect canvas.color(trap(10, 10) + vec2(0.8, 0)).g < 60
 }
 
 test "keys reach every trap, stop at the grid's edges, and can draw and rub out any picture" {
   set_time_limit(8m)
   picture = each(Picture.all)
   pattern = picture.pattern()
-  tab = open_tab("/")
-  tab.click("3 · Arrange")
+  tab = open_arrange()
   tab.focus(css("canvas"))
   for is_drawn in [true, false] {
     for _ in 0..grid.side { tab.press("up") }

@@ -4,7 +4,7 @@ import test_tabs { BrowserTab, becomes_true, css, wait }
 import ./lab/film { Film }
 import ./lab/loading { first_traps }
 import ./lab/sketchbook { Sketchbook }
-import ./looking { open_lab, selected_frame }
+import ./visiting { open_lab, selected_frame }
 
 with test_tabs
 

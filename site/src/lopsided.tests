@@ -1,12 +1,10 @@
 // The advice points to lasers that push the cloud off the traps.
 import test_tabs { BrowserTab, becomes_true, css, open_tab, wait }
-import ./looking { figure, open_lab }
+import ./visiting { advice_in, figure, open_lab }
 
 with test_tabs
 
 const lopsided = "The lasers are lopsided, and push the cloud aside. Spread them out in step 1."
-
-fn advice_in(tab: BrowserTab) -> Text { tab.texts(css("#advice"))[0] }
 
 fn place_last_lasers(tab: BrowserTab, angles: [Int]) {
   if not tab.is_visible("Laser 1") { tab.click(css("summary")) }

@@ -2,11 +2,11 @@
 import json
 import test_tabs { BrowserTab, css, wait }
 import ./lab/film { Film }
-import ./lab/loading { sites_of, traps_at }
+import ./lab/loading { traps_at }
 import ./lab/pictures { Picture }
 import ./lab/sketchbook { Sketchbook }
-import ./looking { drawings_in, open_lab }
 import ./rules/grid { Pattern }
+import ./visiting { drawings_in, is_chosen, open_lab, saved_in }
 
 with test_tabs
 
@@ -32,8 +32,6 @@ fn open_phone() -> BrowserTab {
   wait(2s)
   tab
 }
-
-fn is_chosen(tab: BrowserTab, title: Str) -> Bool { tab.attribute(title, "aria-pressed") == "true" }
 
 test "a pinch leaves her drawing and the cat as they were, and keeps a longer stroke" {
   set_time_limit(8m)
@@ -136,11 +134,6 @@ fn fumble(tab: BrowserTab) {
   for k in 0..3 {
     if is_down[k] { lift(tab, k + 1) }
   }
-}
-
-fn saved_in(tab: BrowserTab) -> List<List<grid.Site>> {
-  stored = json.decode<Sketchbook>(tab.stored(:local, "sketchbook") else panic("nothing is saved"))
-  stored.drawings.map(sites_of)
 }
 
 // What's saved now, and after one more tap, which shows the picture and which drawing was open.

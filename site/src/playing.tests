@@ -1,14 +1,10 @@
 // The tweezers perform the film.
-import test_tabs { BrowserTab, becomes_true, css, open_tab, wait }
-import ./looking { add_frames, figure, open_lab, open_loaded_lab, selected_frame }
+import test_tabs { BrowserTab, becomes_true, css, wait }
+import ./visiting {
+  add_frames, advice_in, figure, is_chosen, open_arrange, open_lab, open_loaded_lab, selected_frame,
+}
 
 with test_tabs
-
-fn advice_in(tab: BrowserTab) -> Text { tab.texts(css("#advice"))[0] }
-
-fn is_picture(tab: BrowserTab, title: Str) -> Bool {
-  tab.attribute(title, "aria-pressed") == "true"
-}
 
 fn wait_for_advice(tab: BrowserTab, words: Str) {
   expect becomes_true(30s, () => advice_in(tab) == words)
@@ -28,7 +24,7 @@ test "a film goes round with the same atoms, and stopping leaves its frame to be
   trapped = figure(tab, "trapped")
   for (number, title) in [(1, "Heart"), (2, "Cat"), (3, "Whale"), (1, "Heart")] {
     expect advice_in(tab) == "Frame {number} of 3" and selected_frame(tab) == number
-    expect is_picture(tab, title) and figure(tab, "trapped") == trapped
+    expect is_chosen(tab, title) and figure(tab, "trapped") == trapped
     expect becomes_true(30s, () => advice_in(tab) != "Frame {number} of 3")
   }
 
@@ -47,7 +43,7 @@ test "a film that's short of atoms says so, and starts after another catch" {
   wait_for_advice(tab, "Your picture is made of 103 atoms.")
   for target in ["Let the spares go", "Play"] { tab.click(target) }
   expect advice_in(tab) == "The film needs 10 more atoms. Catch again in step 2."
-  expect selected_frame(tab) == 2 and is_picture(tab, "Butterfly") and tab.is_enabled("Play")
+  expect selected_frame(tab) == 2 and is_chosen(tab, "Butterfly") and tab.is_enabled("Play")
 
   wait(4s)
   tab.click("2 · Catch")
@@ -55,12 +51,11 @@ test "a film that's short of atoms says so, and starts after another catch" {
   tab.click("3 · Arrange")
   expect advice_in(tab).ends_with("of 113 are in place.")
   tab.click("Play")
-  expect advice_in(tab) == "Frame 1 of 3" and is_picture(tab, "Whale")
+  expect advice_in(tab) == "Frame 1 of 3" and is_chosen(tab, "Whale")
 }
 
 test "Play needs two frames, ends the tour, and counts a whole frame if the traps are empty" {
-  tab = open_tab("/")
-  tab.click("3 · Arrange")
+  tab = open_arrange()
   for _ in 0..2 {
     expect tab.is_disabled("Play")
     add_frames(tab, [:whale])
@@ -88,8 +83,7 @@ test "whatever changes the picture, the film or the stage stops the play, and no
   }
 
   for target in ["2 · Catch", "3 · Arrange", "Play"] { tab.click(target) }
-  other = open_tab("/")
-  other.click("3 · Arrange")
+  other = open_arrange()
   add_frames(other, [:whale])
   expect becomes_true(1s, () => tab.is_visible("Play"))
 

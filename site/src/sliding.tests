@@ -1,28 +1,19 @@
 // Four buttons slide the picture.
 import shading { vec2 }
-import test_tabs { BrowserTab, becomes_true, css, open_blank_tab, open_tab, wait }
+import test_tabs { BrowserTab, becomes_true, css, wait }
 import ./lab/pictures { Picture }
-import ./looking {
-  add_frames, figure, is_placed, look, open_lab, open_loaded_lab, selected_frame, sites_in,
-  stage_of, steps_taken, trap,
-}
+import ./looking { is_placed, look }
 import ./rules/arrow { Arrow }
 import ./rules/grid
+import ./visiting {
+  add_frames, figure, is_chosen, open_arrange, open_finished, open_lab, open_loaded_lab, press_keys,
+  selected_frame, sites_in, stage_of, steps_taken,
+}
 
 with test_tabs
 
-fn open_arrange() -> BrowserTab {
-  tab = open_tab("/")
-  tab.click("3 · Arrange")
-  tab
-}
-
 fn enabled_slides(tab: BrowserTab) -> List<Arrow> {
   Arrow.all.filter(arrow => tab.is_enabled("Slide {arrow.name}"))
-}
-
-fn is_picture(tab: BrowserTab, title: Str) -> Bool {
-  tab.attribute(title, "aria-pressed") == "true"
 }
 
 test "a button is disabled if the picture is blank or would leave the grid" {
@@ -32,12 +23,12 @@ test "a button is disabled if the picture is blank or would leave the grid" {
   for _ in 0..3 {
     expect enabled_slides(tab) == Arrow.all
     tab.click("Slide right")
-    expect not is_picture(tab, "Rocket")
+    expect not is_chosen(tab, "Rocket")
   }
 
   expect enabled_slides(tab) == [:left, :up, :down]
   for _ in 0..3 { tab.click("Slide left") }
-  expect is_picture(tab, "Rocket")
+  expect is_chosen(tab, "Rocket")
 
   tab.click("Cat")
   for _ in 0..2 {
@@ -52,12 +43,12 @@ test "a button is disabled if the picture is blank or would leave the grid" {
 
 test "a slide leaves a drawing as it was saved, and a stroke then saves a second" {
   tab = open_arrange()
-  for key in ["space", "right", "space", "down", "space"] { tab.press_in(css("canvas"), key) }
+  press_keys(tab, "space right space down space")
   tab.click("Slide up")
   expect sites_in(tab, 1) == [220, 221, 242] and not tab.is_visible("Your drawing 2")
-  expect not is_picture(tab, "Your drawing 1")
+  expect not is_chosen(tab, "Your drawing 1")
 
-  for key in ["down", "space"] { tab.press_in(css("canvas"), key) }
+  press_keys(tab, "down space")
   tab.reload()
   tab.click("3 · Arrange")
   expect sites_in(tab, 1) == [220, 221, 242] and sites_in(tab, 2) == [199, 200, 221, 263]
@@ -76,37 +67,26 @@ test "a slide leaves the frames and the selection alone, and drops the advice on
 
 test "quick clicks, taps and keys all count" {
   set_time_limit(4m)
-  tab = open_blank_tab()
-  tab.add_touch_screen()
+  tab = open_lab(has_touch: true, has_gpu: false)
   tab.resize(390, 800)
-  tab.visit("/")
   for target in ["3 · Arrange", "Rocket"] { tab.tap(target) }
   for _ in 0..3 { tab.tap("Slide left") }
   expect tab.is_disabled("Slide left")
   tab.double_click("Slide right")
   tab.press_in("Slide right", "space")
-  expect is_picture(tab, "Rocket")
+  expect is_chosen(tab, "Rocket")
 }
 
 test "a slide by keyboard ends the tour, and lowers its heart" {
   set_time_limit(8m)
   tab = open_lab()
   expect becomes_true(60s, () => tab.has_text(css("#advice"), "The spares are let go."))
-  expect tab.is_checked("Run by itself") and is_picture(tab, "Heart")
+  expect tab.is_checked("Run by itself") and is_chosen(tab, "Heart")
   tab.press_in("Slide down", "enter")
-  expect not tab.is_checked("Run by itself") and not is_picture(tab, "Heart")
+  expect not tab.is_checked("Run by itself") and not is_chosen(tab, "Heart")
   wait(6s)
   tab.press_in("Slide up", "enter")
-  expect is_picture(tab, "Heart")
-}
-
-// The picture is finished, the spares have gone, and the speed is 1×.
-fn open_finished(picture: Picture) -> BrowserTab {
-  tab = open_loaded_lab()
-  for target in ["9×", picture.title] { tab.click(target) }
-  expect becomes_true(30s, () => tab.is_enabled("Let the spares go"))
-  for target in ["1×", "Let the spares go"] { tab.click(target) }
-  tab
+  expect is_chosen(tab, "Heart")
 }
 
 fn has_just_the_rockets_atoms(tab: BrowserTab) -> Bool {
@@ -166,11 +146,11 @@ test "a film of the cat and the lowered cat changes every second, until a slide 
   for number in [1, 2, 1, 2] {
     expect becomes_true(1s, () => selected_frame(tab) == number)
     wait(500ms)
-    expect selected_frame(tab) == number and is_picture(tab, "Cat") == (number == 1)
+    expect selected_frame(tab) == number and is_chosen(tab, "Cat") == (number == 1)
   }
 
   tab.click("Slide up")
-  expect tab.is_visible("Play") and is_picture(tab, "Cat")
+  expect tab.is_visible("Play") and is_chosen(tab, "Cat")
   wait(1s)
   expect tab.is_visible("Your picture is made of 103 atoms.") and selected_frame(tab) == 2
   expect film is not none and tab.stored(:local, "film") == film
@@ -180,7 +160,7 @@ test "a film of the cat and the lowered cat changes every second, until a slide 
 test "Cool asks about a slid picture before any of its atoms has reached it" {
   set_time_limit(8m)
   tab = open_loaded_lab()
-  for key in ["space", "down", "space"] { tab.press_in(css("canvas"), key) }
+  press_keys(tab, "space down space")
   expect becomes_true(30s, () => tab.is_enabled("Let the spares go"))
   tab.click("Let the spares go")
   for _ in 0..10 { tab.click("Slide right") }
@@ -196,14 +176,14 @@ test "Cool asks about a slid picture before any of its atoms has reached it" {
 
 // The traps whose atoms are drawn as the picture's.
 fn golden_traps(tab: BrowserTab) -> List<grid.Site> {
-  picture = look(tab, reach: 20)
-  grid.sites().filter(site => is_placed(picture.color(grid.place(site))))
+  canvas = look(tab, reach: 20)
+  grid.sites().filter(site => is_placed(canvas.color(grid.place(site))))
 }
 
 test "Cool asks about two atoms that Catch has stopped far from their picture" {
   set_time_limit(8m)
   tab = open_loaded_lab()
-  for key in ["space", "down", "space"] { tab.press_in(css("canvas"), key) }
+  press_keys(tab, "space down space")
   expect becomes_true(30s, () => tab.is_enabled("Let the spares go"))
   tab.click("Let the spares go")
   wait(20s)

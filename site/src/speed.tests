@@ -1,15 +1,14 @@
 // The visitor sets the tweezers' speed, and the tour keeps its own.
-import test_tabs { becomes_true, css, open_tab, wait }
+import test_tabs { becomes_true, css, wait }
 import ./lab/tour { Tour }
 import ./lab/world { World }
-import ./looking { open_lab, open_loaded_lab, steps_taken }
+import ./visiting { open_arrange, open_lab, open_loaded_lab, steps_taken }
 
 with test_tabs
 
 test "a visit begins at 1×, and a choice ends the tour and outlasts starting over" {
   chosen = css("[aria-labelledby=speed] [aria-pressed=true]")
-  tab = open_tab("/")
-  tab.click("3 · Arrange")
+  tab = open_arrange()
   expect tab.texts(chosen) == ["1×"]
   tab.click("Run by itself")
   tab.click("3×")

@@ -1,18 +1,12 @@
 // Only the film's own buttons change its frames.
 import json
 import test_tabs { BrowserTab, becomes_true, css, open_tab }
-import ./lab/film { Edit, Film }
+import ./lab/film { Edit }
 import ./lab/pictures { Picture }
-import ./looking { add_frames, open_lab, selected_frame }
 import ./rules/grid
+import ./visiting { add_frames, is_chosen, open_arrange, open_lab, press_keys, selected_frame }
 
 with test_tabs
-
-fn open_strip() -> BrowserTab {
-  tab = open_tab("/")
-  tab.click("3 · Arrange")
-  tab
-}
 
 // The number of dots that the strip draws for each frame.
 fn dots_in(tab: BrowserTab) -> List<Int> {
@@ -31,12 +25,12 @@ fn enabled_edits(tab: BrowserTab) -> List<Edit> {
 }
 
 test "frames are added, moved, replaced and removed, and are still there after a reload" {
-  tab = open_strip()
+  tab = open_arrange()
   add_frames(tab, [:heart, :cat, :whale])
   expect dots_in(tab) == [105, 103, 87] and selected_frame(tab) == 3
 
   tab.click("Frame 1")
-  expect tab.attribute("Heart", "aria-pressed") == "true" and tab.is_disabled("Earlier")
+  expect is_chosen(tab, "Heart") and tab.is_disabled("Earlier")
   add_frames(tab, [:rocket])
   expect shows(tab, [:heart, :rocket, :cat, :whale]) and selected_frame(tab) == 2
   tab.click("Later")
@@ -45,7 +39,7 @@ test "frames are added, moved, replaced and removed, and are still there after a
   expect shows(tab, [:heart, :cat, :butterfly, :whale])
   tab.click("Remove")
   expect shows(tab, [:heart, :cat, :whale]) and selected_frame(tab) == 3
-  expect tab.is_disabled("Later") and tab.attribute("Butterfly", "aria-pressed") == "true"
+  expect tab.is_disabled("Later") and is_chosen(tab, "Butterfly")
 
   tab.reload()
   tab.click("3 · Arrange")
@@ -66,7 +60,7 @@ test "a frame is a copy, which can't be blank and outlasts its drawing and the t
   tab = open_lab()
   tab.click("3 · Arrange")
   expect enabled_edits(tab) == []
-  for key in ["space", "right", "space", "right", "space"] { tab.press_in(css("canvas"), key) }
+  press_keys(tab, "space right space right space")
   expect enabled_edits(tab) == [:add]
   tab.click("Add frame")
   expect enabled_edits(tab) == [:add, :replace, :remove]
@@ -81,7 +75,7 @@ test "a frame is a copy, which can't be blank and outlasts its drawing and the t
 }
 
 test "a film of 24 frames takes no more, but one can still be replaced" {
-  tab = open_strip()
+  tab = open_arrange()
   tab.click("Cat")
   for _ in 0..24 { tab.click("Add frame") }
   expect tab.is_disabled("Add frame")
@@ -90,7 +84,7 @@ test "a film of 24 frames takes no more, but one can still be replaced" {
 }
 
 test "each of the strip's controls ends the tour" {
-  tab = open_strip()
+  tab = open_arrange()
   add_frames(tab, [:heart, :cat, :whale])
   for target in ["Frame 2", "Run by itself"] { tab.click(target) }
   expect tab.is_checked("Run by itself")
@@ -99,7 +93,7 @@ test "each of the strip's controls ends the tour" {
 }
 
 test "two tabs edit one film, and neither removes a frame that it didn't select" {
-  (first, second) = (open_strip(), open_strip())
+  (first, second) = (open_arrange(), open_arrange())
   add_frames(first, [:heart, :cat])
   second.click("Frame 1")
   add_frames(second, [:whale])
@@ -120,10 +114,10 @@ test "a film can still be made if the saved one can't be read, or there's no roo
 }
 
 test "only an empty strip offers the sample, which ends the tour and leaves the picture alone" {
-  tab = open_strip()
+  tab = open_arrange()
   add_frames(tab, [:cat])
   expect not tab.is_visible("Try a sample")
   for target in ["Remove", "Run by itself", "Try a sample"] { tab.click(target) }
   expect dots_in(tab) == [44, 44, 44, 44] and not tab.is_visible("Try a sample")
-  expect not tab.is_checked("Run by itself") and tab.attribute("Cat", "aria-pressed") == "true"
+  expect not tab.is_checked("Run by itself") and is_chosen(tab, "Cat")
 }

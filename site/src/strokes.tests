@@ -6,6 +6,7 @@ import ./lab/loading { sites_of, traps_at }
 import ./lab/pictures { Picture }
 import ./lab/sketchbook { Sketchbook }
 import ./rules/grid { Pattern }
+import ./visiting { saved_in }
 
 with test_tabs
 
@@ -141,9 +142,7 @@ fn follow(turns: [Turn]) {
       model.mark(dot)
     }
 
-    stored =
-      json.decode<Sketchbook>(tab.stored(:local, "sketchbook") else panic("nothing is saved"))
-    expect stored.drawings.map(sites_of) == model.drawings.map(drawing => sites_of(drawing.picture))
+    expect saved_in(tab) == model.drawings.map(drawing => sites_of(drawing.picture))
   }
 }
 

@@ -1,20 +1,13 @@
 // A touch that's interrupted does nothing more.
-import test_tabs { BrowserTab, css, open_blank_tab }
+import test_tabs { css }
+import ./visiting { open_lab }
 
 with test_tabs
 
-// With no GPU the view stays wide, with the grid around (274, 264) and laser 1 at (520, 264).
-fn open_touch_screen() -> BrowserTab {
-  tab = open_blank_tab()
-  tab.add_touch_screen()
-  tab.resize(900, 528)
-  tab.visit("/")
-  tab
-}
-
+// With no GPU, the grid is around (274, 264) and laser 1 is at (520, 264).
 test "a tap switches a laser off, but a touch that the browser cancels doesn't" {
   set_time_limit(4m)
-  tab = open_touch_screen()
+  tab = open_lab(has_touch: true, has_gpu: false)
   tab.click(css("summary"))
   tab.finger_down(css("canvas"), 520.0, 264.0)
   tab.cancel_touch()
@@ -37,7 +30,7 @@ test "a finger that's still down when the page moves on changes no laser and dra
     ("3 · Arrange", "Start over"),
     ("3 · Arrange", "Run by itself"),
   )
-  tab = open_touch_screen()
+  tab = open_lab(has_touch: true, has_gpu: false)
   tab.click(stage)
   tab.finger_down(css("canvas"), 520.0, 264.0)
   tab.press_in(interruption, "space")
