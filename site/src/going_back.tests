@@ -1,8 +1,10 @@
 // Going back to Cool asks first, if it would cost the visitor her picture.
 import test_tabs { BrowserTab, becomes_true, css, wait }
-import ./looking { look, trap }
+import ./looking { is_placed, look, trap }
 import ./rules/grid
-import ./visiting { figure, is_chosen, open_lab, open_loaded_lab, stage_of }
+import ./visiting {
+  enabled_slides, figure, is_chosen, open_finished, open_lab, open_loaded_lab, press_keys, stage_of,
+}
 
 with test_tabs
 
@@ -128,4 +130,73 @@ test "starting over and switching on the tour don't ask" {
   tab.click(each("Start over", "Run by itself"))
   wait(200ms)
   expect not is_asking(tab) and stage_of(tab) == "1 · Cool" and figure(tab, "trapped") == 0
+}
+
+test "Cool asks about a slid picture before any of its atoms has reached it" {
+  set_time_limit(8m)
+  tab = open_loaded_lab()
+  press_keys(tab, "space down space")
+  expect becomes_true(30s, () => tab.is_enabled("Let the spares go"))
+  tab.click("Let the spares go")
+  for _ in 0..10 { tab.click("Slide right") }
+  tab.click("1 · Cool")
+  for _ in 0..10 {
+    expect tab.is_visible("2 atoms of your picture would be let go.")
+    wait(200ms)
+  }
+
+  tab.click("Stay")
+  expect tab.is_visible("Your picture is made of 2 atoms.")
+}
+
+// The traps whose atoms are drawn as the picture's.
+fn golden_traps(tab: BrowserTab) -> List<grid.Site> {
+  canvas = look(tab, reach: 20)
+  grid.sites().filter(site => is_placed(canvas.color(grid.place(site))))
+}
+
+test "Cool asks about two atoms that Catch has stopped far from their picture" {
+  set_time_limit(8m)
+  tab = open_loaded_lab()
+  press_keys(tab, "space down space")
+  expect becomes_true(30s, () => tab.is_enabled("Let the spares go"))
+  tab.click("Let the spares go")
+  wait(20s)
+  for _ in 0..10 {
+    tab.click("Slide right")
+    wait(100ms)
+  }
+
+  wait(200ms)
+  tab.click("2 · Catch")
+  stopped = golden_traps(tab)
+  wait(850ms)
+  tab.click("1 · Cool")
+  expect tab.is_visible("2 atoms of your picture would be let go.")
+  tab.click("Stay")
+  expect stage_of(tab) == "2 · Catch" and golden_traps(tab) == stopped
+  expect stopped is [upper, lower] and 220 < upper < 230 and lower == upper + grid.side
+}
+
+test "Cool counts all of a rocket whose glides were cut short, and Arrange then finishes it" {
+  set_time_limit(8m)
+  tab = open_finished(:rocket)
+  for way in ["left", "left", "left", "up"] {
+    wait(25ms)
+    tab.click("Slide {way}")
+  }
+
+  wait(300ms)
+  tab.click("2 · Catch")
+  wait(500ms)
+  tab.click("1 · Cool")
+  for _ in 0..=10 {
+    expect tab.is_visible("84 atoms of your picture would be let go.")
+    wait(1s)
+  }
+
+  for target in ["Stay", "3 · Arrange"] { tab.click(target) }
+  expect tab.has_text(css("#advice"), "of 84 are in place.")
+  expect becomes_true(60s, () => tab.is_visible("Your picture is made of 84 atoms."))
+  expect enabled_slides(tab) == [:right, :down]
 }

@@ -6,15 +6,11 @@ import ./looking { is_placed, look }
 import ./rules/arrow { Arrow }
 import ./rules/grid
 import ./visiting {
-  add_frames, figure, is_chosen, open_arrange, open_finished, open_lab, open_loaded_lab, press_keys,
-  selected_frame, sites_in, stage_of, steps_taken,
+  add_frames, enabled_slides, figure, is_chosen, open_arrange, open_finished, open_lab, press_keys,
+  selected_frame, sites_in, steps_taken,
 }
 
 with test_tabs
-
-fn enabled_slides(tab: BrowserTab) -> List<Arrow> {
-  Arrow.all.filter(arrow => tab.is_enabled("Slide {arrow.name}"))
-}
 
 test "a button is disabled if the picture is blank or would leave the grid" {
   tab = open_arrange()
@@ -155,73 +151,4 @@ test "a film of the cat and the lowered cat changes every second, until a slide 
   expect tab.is_visible("Your picture is made of 103 atoms.") and selected_frame(tab) == 2
   expect film is not none and tab.stored(:local, "film") == film
   expect tab.stored(:local, "sketchbook") is none
-}
-
-test "Cool asks about a slid picture before any of its atoms has reached it" {
-  set_time_limit(8m)
-  tab = open_loaded_lab()
-  press_keys(tab, "space down space")
-  expect becomes_true(30s, () => tab.is_enabled("Let the spares go"))
-  tab.click("Let the spares go")
-  for _ in 0..10 { tab.click("Slide right") }
-  tab.click("1 · Cool")
-  for _ in 0..10 {
-    expect tab.is_visible("2 atoms of your picture would be let go.")
-    wait(200ms)
-  }
-
-  tab.click("Stay")
-  expect tab.is_visible("Your picture is made of 2 atoms.")
-}
-
-// The traps whose atoms are drawn as the picture's.
-fn golden_traps(tab: BrowserTab) -> List<grid.Site> {
-  canvas = look(tab, reach: 20)
-  grid.sites().filter(site => is_placed(canvas.color(grid.place(site))))
-}
-
-test "Cool asks about two atoms that Catch has stopped far from their picture" {
-  set_time_limit(8m)
-  tab = open_loaded_lab()
-  press_keys(tab, "space down space")
-  expect becomes_true(30s, () => tab.is_enabled("Let the spares go"))
-  tab.click("Let the spares go")
-  wait(20s)
-  for _ in 0..10 {
-    tab.click("Slide right")
-    wait(100ms)
-  }
-
-  wait(200ms)
-  tab.click("2 · Catch")
-  stopped = golden_traps(tab)
-  wait(850ms)
-  tab.click("1 · Cool")
-  expect tab.is_visible("2 atoms of your picture would be let go.")
-  tab.click("Stay")
-  expect stage_of(tab) == "2 · Catch" and golden_traps(tab) == stopped
-  expect stopped is [upper, lower] and 220 < upper < 230 and lower == upper + grid.side
-}
-
-test "Cool counts all of a rocket whose glides were cut short, and Arrange then finishes it" {
-  set_time_limit(8m)
-  tab = open_finished(:rocket)
-  for way in ["left", "left", "left", "up"] {
-    wait(25ms)
-    tab.click("Slide {way}")
-  }
-
-  wait(300ms)
-  tab.click("2 · Catch")
-  wait(500ms)
-  tab.click("1 · Cool")
-  for _ in 0..=10 {
-    expect tab.is_visible("84 atoms of your picture would be let go.")
-    wait(1s)
-  }
-
-  for target in ["Stay", "3 · Arrange"] { tab.click(target) }
-  expect tab.has_text(css("#advice"), "of 84 are in place.")
-  expect becomes_true(60s, () => tab.is_visible("Your picture is made of 84 atoms."))
-  expect enabled_slides(tab) == [:right, :down]
 }

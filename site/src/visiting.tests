@@ -4,6 +4,7 @@ import test_tabs { BrowserTab, becomes_true, css, open_blank_tab, open_tab, wait
 import ./lab/loading { sites_of }
 import ./lab/pictures { Picture }
 import ./lab/sketchbook { Sketchbook }
+import ./rules/arrow { Arrow }
 import ./rules/grid { Site }
 
 // Drawing in software is slow, so frames are few, and are only drawn by `look`. With no GPU the
@@ -84,6 +85,10 @@ pub fn lasers_in(tab: BrowserTab) -> List<Int?> {
     angle = tab.value("Angle of laser {k + 1}").to_int() else panic("an angle isn't a number")
     if tab.is_checked("Laser {k + 1}") { some(angle) } else { none }
   })
+}
+
+pub fn enabled_slides(tab: BrowserTab) -> List<Arrow> {
+  Arrow.all.filter(arrow => tab.is_enabled("Slide {arrow.name}"))
 }
 
 // The number of the frame that the strip has selected, counting from 1.

@@ -1,4 +1,4 @@
-// The advice points to lasers that push the cloud off the traps.
+// The advice points to whatever keeps the beams from gathering a cloud.
 import test_tabs { BrowserTab, becomes_true, css, open_tab, wait }
 import ./visiting { advice_in, figure, open_lab }
 
