@@ -5,7 +5,6 @@ import ./lab/film { Film }
 import ./lab/loading { first_traps }
 import ./lab/sketchbook { Sketchbook }
 import ./lab/world { Stage }
-import ./rules/grid { Pattern }
 import ./visiting { is_chosen, open_lab, selected_frame }
 
 with test_tabs
@@ -35,32 +34,6 @@ fn is_inside(tab: BrowserTab, target: Str, container: Str) -> Bool {
 
 const slides: List<Text> = ["Slide right", "Slide down", "Slide left", "Slide up"]
 
-test "at 1200 by 720 the slides, the strip, Play, the speed and each frame that plays are in view" {
-  set_time_limit(8m)
-  frame_count = each(12, 24)
-  tab = open_studio(frame_count, 1200, 720, has_touch: each(false, true))
-  for target in [css("h1"), css("#strip"), "Play", "1×", "9×"] {
-    expect is_inside(tab, target, css(".contents"))
-  }
-
-  for target in slides { expect is_inside(tab, target, css(".contents")) }
-  expect is_inside(tab, css("footer"), css("main"))
-  for target in ["9×", "Play"] { tab.click(target) }
-  for number in 1..=frame_count {
-    expect becomes_true(10s, () => selected_frame(tab) == number)
-    expect is_inside(tab, "Frame {number}", css(".contents"))
-  }
-}
-
-test "at 1200 by 720 Cool shows the ringed atom's two lines" {
-  set_time_limit(8m)
-  tab = open_lab(has_touch: each(false, true))
-  tab.resize(1200, 720)
-  wait(1s)
-  expect is_inside(tab, css("h1"), css(".contents"))
-  expect is_inside(tab, css("#tagged"), css(".contents"))
-}
-
 // The panel hasn't been scrolled, and shows the footer and each of these.
 fn expect_in_view(tab: BrowserTab, targets: [Text]) {
   expect is_inside(tab, css("h1"), css(".contents")) and is_inside(tab, css("footer"), css("main"))
@@ -76,10 +49,21 @@ test "at 1200 by 720 all that's promised in Arrange is in view, for any film and
     film = Film { frames: List.filled_by(frame_count, k => first_traps(1 + k % 3)) }
     tab.store(:local, "film", json.encode(film))
     expect tab.is_visible("Frame {frame_count}")
-    expect_in_view(tab, promised)
+    expect_in_view(tab, promised + ["Play"])
     if frame_count == 1 { continue }
     for target in ["Play", "Let the spares go"] { tab.click(target) }
     expect_in_view(tab, promised + ["Waiting for the largest frame…"])
+  }
+}
+
+test "at 1200 by 720 each frame is in view as it plays" {
+  set_time_limit(8m)
+  frame_count = each(12, 24)
+  tab = open_studio(frame_count, 1200, 720, has_touch: each(false, true))
+  for target in ["9×", "Play"] { tab.click(target) }
+  for number in 1..=frame_count {
+    expect becomes_true(10s, () => selected_frame(tab) == number)
+    expect_in_view(tab, ["Frame {number}"])
   }
 }
 
@@ -88,6 +72,7 @@ test "at 1200 by 720 no advice in Cool hides the ringed atom's lines, or moves a
   tab = open_lab(has_touch: each(false, true))
   tab.resize(1200, 720)
   wait(1s)
+  expect_in_view(tab, [css("#tagged")])
   top = tab.bounding_box("Tuning").y
   for (slider, value, words) in [
     ("Tuning", "-16", "The swarm is cooling."),
@@ -153,7 +138,7 @@ test "Tab goes on from a button that has just disabled itself" {
 }
 
 fn open_with_drawings(count: Size, width: Int, height: Int) -> BrowserTab {
-  drawings: List<Pattern> = List.filled_by(count, k => grid.sites().map(site => site <= k))
+  drawings = List.filled_by(count, k => first_traps(k + 1))
   tab = open_tab("/")
   tab.resize(width, height)
   tab.store(:local, "sketchbook", json.encode(Sketchbook { drawings }))
