@@ -39,3 +39,25 @@ test "one laser is lopsided at 40 degrees and not at 35, and a laser that's off 
   tab.click("Laser 2")
   expect advice_in(tab).starts_with("With a laser off")
 }
+
+test "Cool's advice changes at each bound of the tuning and the twist, and with the last laser" {
+  tab = open_tab("/")
+  for (slider, value, words) in [
+    ("Tuning", 1, "Blue light"),
+    ("Tuning", 0, "This close to resonance"),
+    ("Tuning", -4, "This close to resonance"),
+    ("Tuning", -5, "The swarm is cooling."),
+    ("Twist the beams", 8, "The swarm is cooling."),
+    ("Twist the beams", 9, "whirlpool"),
+    ("Twist the beams", -9, "whirlpool"),
+  ] {
+    tab.type(slider, "{value}")
+    expect advice_in(tab).contains(words)
+  }
+
+  tab.click(css("summary"))
+  for number in 1..=5 { tab.click("Laser {number}") }
+  expect advice_in(tab).ends_with("Tap the laser in step 1 to light it.")
+  tab.click("Laser 6")
+  expect advice_in(tab) == "Every laser is off, so nothing slows the atoms."
+}

@@ -4,7 +4,7 @@ import test_tabs { BrowserTab, css, open_tab, role, wait }
 import ./lab/world { World }
 import ./looking { Canvas, is_aimed_at, look }
 import ./rules/grid
-import ./visiting { figure, lasers_in, open_lab, steps_taken }
+import ./visiting { advice_in, figure, lasers_in, open_lab, press_keys, steps_taken }
 
 with test_tabs
 
@@ -103,4 +103,21 @@ test "Catch offers that button, and its advice names it, however many lasers are
     tab.press_in("Light every laser", "enter")
     expect tab.is_focused(role(:tabpanel)) and tab.has_text(css("#advice"), "the swarm heats up")
   }
+}
+
+test "Catch undoes the twist and the aim, and keeps the tuning and the lasers' places" {
+  set_time_limit(8m)
+  tab = open_lab()
+  tab.type("Tuning", "-16")
+  tab.type("Twist the beams", "20")
+  tab.click(css("summary"))
+  tab.type("Angle of laser 2", "70")
+  for _ in 0..10 { press_keys(tab, "left") }
+  expect advice_in(tab).contains("whirlpool") and is_aimed_at(look(tab), vec2(-50, 0))
+
+  tab.click("2 · Catch")
+  expect not advice_in(tab).contains("whirlpool")
+  tab.click("1 · Cool")
+  expect tab.value("Twist the beams") == "0" and is_aimed_at(look(tab), vec2(0, 0))
+  expect tab.is_visible("16 to the red") and lasers_in(tab) == [0, 70, 120, 180, 240, 300]
 }

@@ -141,6 +141,17 @@ test "a picture that's slid onto an older drawing's place begins a new drawing" 
   expect drawings_in(tab) == [[220, 221, 222], [241, 242, 243], [222]]
 }
 
+test "a drawing that a frame matches shows as chosen, and can be forgotten without the frame" {
+  tab = open_arrange()
+  press_keys(tab, "space right space right space")
+  for target in ["Add frame", "Clear", "Frame 1"] { tab.click(target) }
+  expect is_chosen(tab, "Your drawing 1")
+  tab.click("Forget this one")
+  expect drawings_in(tab) == [] and tab.count(css("[aria-label='Frame 1'] circle")) == 3
+  press_keys(tab, "right space")
+  expect drawings_in(tab) == [[220, 221, 222, 223]]
+}
+
 // So many traps to the right of the middle. There are few, so that pictures often look alike.
 type Dot = Int where 0 <= it <= 1
 type Choice = Int where 0 <= it <= 3

@@ -200,3 +200,28 @@ test "Cool counts all of a rocket whose glides were cut short, and Arrange then 
   expect becomes_true(60s, () => tab.is_visible("Your picture is made of 84 atoms."))
   expect enabled_slides(tab) == [:right, :down]
 }
+
+test "Cool counts a cleared rocket's atoms until their glide is over, and then doesn't ask" {
+  set_time_limit(8m)
+  tab = open_finished(:rocket)
+  for target in ["Slide left", "Clear", "1 · Cool"] { tab.click(target) }
+  expect tab.is_visible("84 atoms of your picture would be let go.")
+  wait(1s)
+  expect tab.is_visible("0 atoms of your picture would be let go.")
+  tab.click("Stay")
+  expect figure(tab, "trapped") == 84
+  tab.click("1 · Cool")
+  expect not is_asking(tab) and stage_of(tab) == "1 · Cool"
+}
+
+test "Cool counts a stranded rocket's atoms though the cat is the picture, and Arrange makes it" {
+  set_time_limit(8m)
+  tab = open_finished(:rocket)
+  for target in List.filled(3, "Slide left") + ["Cat", "2 · Catch"] { tab.click(target) }
+  wait(10s)
+  tab.click("1 · Cool")
+  expect tab.is_visible("84 atoms of your picture would be let go.")
+  for target in ["Stay", "3 · Arrange"] { tab.click(target) }
+  expect becomes_true(60s, () => tab.is_visible("Your picture is made of 103 atoms."))
+  expect is_chosen(tab, "Cat")
+}

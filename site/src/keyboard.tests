@@ -5,7 +5,7 @@ import ./lab/optics { laser_count }
 import ./lab/pictures { Picture }
 import ./looking { is_aimed_at, is_dark, is_gold, is_red, is_violet, look, trap }
 import ./rules/grid
-import ./visiting { open_arrange, open_lab, press_keys }
+import ./visiting { drawings_in, open_arrange, open_lab, press_keys }
 
 with test_tabs
 
@@ -70,4 +70,15 @@ test "keys reach every laser, and leave the others alone" {
     expect tab.is_checked("Laser {number}") == (number != chosen)
     expect tab.value("Angle of laser {number}") == "{angle}"
   }
+}
+
+test "the browser's keys and other letters don't end the tour or draw, and Space ends it" {
+  is_arranging = each(false, true)
+  tab = if is_arranging { open_arrange() } else { open_tab("/") }
+  if is_arranging { tab.click("Run by itself") }
+  press_keys(tab, "ctrl+space alt+up a")
+  expect tab.is_checked("Run by itself") and tab.stored(:local, "sketchbook") is none
+  press_keys(tab, "space")
+  expect not tab.is_checked("Run by itself")
+  expect drawings_in(tab) == if is_arranging { [[220]] } else { [] }
 }

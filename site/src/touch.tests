@@ -1,16 +1,18 @@
 // A touch that's interrupted does nothing more, and a pinch doesn't draw.
 import json
-import test_tabs { BrowserTab, css, wait }
+import test_tabs { BrowserTab, becomes_true, css, wait }
 import ./lab/film { Film }
 import ./lab/loading { traps_at }
 import ./lab/pictures { Picture }
 import ./lab/sketchbook { Sketchbook }
 import ./rules/grid { Pattern }
-import ./visiting { drawings_in, is_chosen, open_lab, saved_in }
+import ./visiting {
+  add_frames, advice_in, drawings_in, is_chosen, lasers_in, open_lab, press_keys, saved_in,
+}
 
 with test_tabs
 
-// With no GPU, the grid is around (274, 264) and laser 1 is at (520, 264).
+// With no GPU, the grid is around (274, 264) and laser 1 is at (520, 264), facing laser 4.
 test "a tap switches a laser off, but a touch that the browser cancels doesn't" {
   set_time_limit(4m)
   tab = open_lab(has_touch: true, has_gpu: false)
@@ -22,6 +24,15 @@ test "a tap switches a laser off, but a touch that the browser cancels doesn't" 
   tab.finger_down(css("canvas"), 520.0, 264.0)
   tab.finger_up()
   expect not tab.is_checked("Laser 1")
+}
+
+test "of two fingers on two lasers, only the one that came down last makes a tap" {
+  set_time_limit(4m)
+  tab = open_lab(has_touch: true, has_gpu: false)
+  tab.finger_down(css("canvas"), 520.0, 264.0, finger: 1)
+  tab.finger_down(css("canvas"), 28.0, 264.0, finger: 2)
+  for finger in [1, 2] { tab.finger_up(finger: finger) }
+  expect lasers_in(tab) == [0, 60, 120, none, 240, 300]
 }
 
 test "a finger that's still down when the page moves on changes no laser and draws nothing" {
@@ -226,4 +237,39 @@ test "a finger that's lifted behind Cool's question, or off the picture, doesn't
   for target in ["Stay", "Clear"] { tab.tap(target) }
   touch(tab, [1, 3])
   expect drawings_in(tab) == [[1, 2, 3]]
+}
+
+test "a pinch doesn't take back its first finger's trap once Space has marked another" {
+  set_time_limit(8m)
+  has_space = each(true, false)
+  tab = open_phone()
+  put(tab, 1, 3, 0)
+  if has_space { press_keys(tab, "space") }
+  put(tab, 2, 15, 15)
+  for finger in [1, 2] { lift(tab, finger) }
+  expect drawings_in(tab) == if has_space { [[3, 220]] } else { [] }
+  expect tab.is_enabled("Clear") == has_space
+}
+
+test "a pinch stops a film only if its first finger lands on a trap, and saves no drawing" {
+  set_time_limit(8m)
+  tab = open_phone()
+  tab.tap("2 · Catch")
+  tab.type("Tuning", "-16")
+  expect becomes_true(60s, () => advice_in(tab).ends_with("Go on to step 3."))
+  tab.tap("3 · Arrange")
+  add_frames(tab, [:heart, :heart])
+  for target in ["9×", "Play"] { tab.tap(target) }
+  for (column, plays_on) in [(-1, true), (0, false)] {
+    put(tab, 1, column, 0)
+    put(tab, 2, 11, 11)
+    for finger in [1, 2] { lift(tab, finger) }
+    expect tab.is_visible("Stop") == plays_on and is_chosen(tab, "Heart")
+    if plays_on {
+      expect becomes_true(30s, () => advice_in(tab) == "Frame 2 of 2")
+    }
+  }
+
+  expect becomes_true(30s, () => advice_in(tab) == "Your picture is made of 105 atoms.")
+  expect drawings_in(tab) == [] and saved_in(tab) == []
 }
