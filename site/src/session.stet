@@ -63,43 +63,35 @@ pub fn start_over() {
 // Any change that the visitor makes ends the tour.
 fn take_over() { @tour = none }
 
-// Cooling lets every atom go, so it waits for an answer if her own picture holds any, or her film
-// is playing.
+// Cooling lets every atom go, so it waits for an answer if that would be a loss to her.
 pub fn choose(stage: Stage) {
-  // Choosing a stage never frees an atom of her own picture.
+  spec before = old @world
+  spec is_her_picture = old @tour is none
+  spec is_playing = before.playback is not none
+  spec is_ahead_of_its_atoms = before.tweezers.are_sliding() or before.stranded is not none
+  spec holds_an_atom = any site: Site { before.wanted[site] and before.sample.held[site] }
+
+  // Choosing a stage never frees an atom of her own picture, wherever that atom stands.
   claim every site: Site {
-    if old @tour is none and (old @world).wanted[site] and (old @world).sample.held[site] {
-      @world.sample.held[site]
+    if is_her_picture and before.is_arranged(site) {
+      @world.sample.held[site] == before.sample.held[site]
     }
   }
 
-  // Nor any that the question would count, wherever it stands.
-  claim every site: Site {
-    if old @tour is none and (old @world).is_arranged(site) {
-      @world.sample.held[site] == (old @world).sample.held[site]
-    }
-  }
-
-  // Nor any atom of a playing film, or of her picture while it follows a slide, or once Catch has
-  // cut that short.
-  spec is_sliding =
-    old @tour is none and ((old @world).tweezers.are_sliding() or (old @world).stranded is not none)
-  claim if (old @world).playback is not none or is_sliding {
-    identical(@world.sample, old @world.sample)
+  // Nor any atom at all, while a film plays or her picture is ahead of its atoms.
+  claim if is_playing or (is_her_picture and is_ahead_of_its_atoms) {
+    identical(@world.sample, before.sample)
   }
 
   // It asks only if one would have gone, and otherwise goes at once.
-  spec has_picture = old @tour is none
-    and any site: Site { (old @world).wanted[site] and (old @world).sample.held[site] }
-  claim if stage == :cooling and (has_picture or is_sliding or (old @world).playback is not none) {
-    @is_asking_to_cool and identical(@world, old @world)
+  spec would_lose = is_playing or (is_her_picture and (holds_an_atom or is_ahead_of_its_atoms))
+  claim if stage == :cooling and would_lose {
+    @is_asking_to_cool and identical(@world, before)
   } else {
     @world.stage == stage and @tour is none and @is_asking_to_cool == old @is_asking_to_cool
   }
 
-  is_playing = @world.playback is not none
-  has_atoms = @world.placed() > 0 or @world.tweezers.are_sliding() or @world.stranded is not none
-  if stage == :cooling and (is_playing or (@tour is none and has_atoms)) {
+  if stage == :cooling and @world.loss_by_cooling().needs_asking(@tour is not none) {
     @held_pointer = none
     @is_asking_to_cool = true
   } else {

@@ -56,13 +56,6 @@ pub fn Tweezers.place_of(self, job: Job) -> Vec2? {
   grid.between(try job.came_from, job.route[0], @progress())
 }
 
-// Whether a tweezer or a slide has hold of the atom that belongs to this site.
-pub fn Tweezers.have_hold_of(self, site: Site) -> Bool {
-  @jobs.any(job => job.came_from is not none and job.route[0] == site)
-    or @are_sliding_at(site)
-    or (@glide is some(moving) and moving.atoms[site])
-}
-
 // Where the atom that belongs to this site is now, if it's gliding.
 pub fn Tweezers.place_in_glide(self, site: Site) -> Vec2? {
   moving = try @glide
@@ -72,12 +65,6 @@ pub fn Tweezers.place_in_glide(self, site: Site) -> Vec2? {
 
 // A slid picture's atoms are gliding, or are about to.
 pub fn Tweezers.are_sliding(self) -> Bool { @glide is not none or not @slides.is_empty() }
-
-// Whether this site's atom is one of those.
-pub fn Tweezers.are_sliding_at(self, site: Site) -> Bool {
-  (@glide is some(moving) and moving.picture[site])
-    or (@slides.first() is some(next) and next.picture[site])
-}
 
 // The picture will glide if it's finished, or will be once the earlier slides have been made.
 pub fn Tweezers.add_slide(edit self, picture: Pattern, arrow: Arrow, held: Pattern) {

@@ -18,6 +18,8 @@ import ./sparks { Spark }
 import ./tag { Tag }
 import ./tweezers { Speed, Tweezers }
 
+part world/her_atoms
+
 pub const steps_per_second = 60
 
 const zoom_steps: F32 = 110
@@ -67,7 +69,7 @@ pub type World {
 
   // Atoms are only stranded during a catch, which can't knock them out.
   claim if @stranded is some(atoms) {
-    @stage == :catching and every site: Site {
+    @stage == :catching and atoms.has(true) and every site: Site {
       if atoms[site] { @sample.held[site] and @shielded[site] }
     }
   }
@@ -266,8 +268,9 @@ pub fn World.enter(edit self, stage: Stage) {
 
   if stage == @stage { return }
   @stop_film()
-  (@tag, @stranded) = (none, none)
-  interrupted = replace(edit @tweezers, Tweezers())
+  if stage == :catching { @shielded = @atoms_to_shield() }
+  @stranded = if stage == :catching { @atoms_to_strand() } else { none }
+  (@tag, @tweezers) = (none, Tweezers())
   match stage {
     :cooling => {
       @optics.slack = 0
@@ -276,13 +279,6 @@ pub fn World.enter(edit self, stage: Stage) {
     :catching => {
       // The cloud is brought over the traps, and allowed to spread across them.
       @optics = Optics { ..@optics, focus: Vec2.zero(), twist: 0, slack: grid.reach * 0.7 }
-
-      // Without a shield, no picture could ever have much more than half of the traps.
-      @shielded = grid.sites()
-        .map(site => @sample.held[site] and (@wanted[site] or interrupted.have_hold_of(site)))
-      if interrupted.are_sliding() {
-        @stranded = grid.sites().map(site => interrupted.are_sliding_at(site))
-      }
     }
     :arranging => {}
   }
@@ -484,17 +480,6 @@ pub fn World.release_spares(edit self) {
     if not @wanted[site] { @release(site) }
   }
 }
-
-// How many of the picture's sites hold an atom.
-pub fn World.placed(self) -> Int { grid.sites().count(site => @is_placed(site)) }
-
-// Whether a trap holds one of the picture's atoms, which may not have caught up with its slides.
-pub fn World.is_arranged(self, site: Site) -> Bool {
-  if @stranded is some(atoms) { return atoms[site] }
-  if @tweezers.are_sliding() { @tweezers.are_sliding_at(site) } else { @is_placed(site) }
-}
-
-fn World.is_placed(self, site: Site) -> Bool { @wanted[site] and @sample.held[site] }
 
 fn World.release(edit self, site: Site) {
   proved require @tweezers.is_unused() and @playback is none and @stranded is none

@@ -51,8 +51,7 @@ pub view Panel() {
 
 // The experiment goes on behind the question, so its count follows the traps.
 view CoolingQuestion() {
-  live arranged = grid.sites().count(site => session.world.is_arranged(site))
-  live trapped = grid.count(session.world.sample.held)
+  live loss = session.world.loss_by_cooling()
 
   fn answer(lets_them_go: Bool) {
     if lets_them_go { session.let_them_go() } else { session.stay() }
@@ -69,10 +68,11 @@ view CoolingQuestion() {
   >
     <h2 id="question">"Go back to Cool?"</h2>
     <p id="loss">
-      if session.world.playback is none {
-        "{@arranged.with_noun("atom", "atoms")} of your picture would be let go."
-      } else {
-        "Your film would stop, and {@trapped.with_noun("atom", "atoms")} would be let go."
+      match @loss {
+        :picture(atoms) => "{atoms.with_noun("atom", "atoms")} of your picture would be let go."
+        :film(
+          atoms
+        ) => "Your film would stop, and {atoms.with_noun("atom", "atoms")} would be let go."
       }
     </p>
     <div class="confirm-buttons">

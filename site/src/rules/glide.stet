@@ -48,6 +48,8 @@ pub fn start(edit sample: Sample, picture: Pattern, arrow: Arrow) -> Glide {
     if not sample.hop(from, to) { panic("a glide was blocked") }
   }
 
+  // The slid picture isn't blank, since it could be slid back.
+  proof slide.the_opposite_slide_gives_it_back(picture, arrow)
   Glide { arrow, picture: slide.slid(picture, arrow), atoms: slide.slid(leaving, arrow) }
 }
 

@@ -3,9 +3,10 @@ part of glide
 
 spec fn Glide.leaves(self, site: Site) -> Bool { @arrow.ahead_of(site) is some(to) and @atoms[to] }
 
-// The picture is whole, and each trap that's being left is empty or has a gliding atom on its way.
+// The picture is whole and isn't blank, and each trap that's being left is empty or has a gliding
+// atom on its way.
 pub spec fn Glide.fits(self, held: Pattern) -> Bool {
-  every site: Site {
+  @picture.has(true) and every site: Site {
     (held[site] or not @picture[site])
       and if @atoms[site] {
         held[site] and @arrow.behind(site) is some(from) and (@atoms[from] or not held[from])
