@@ -3,6 +3,7 @@ import browser
 import gpu
 import graphics
 import ./draw/scene
+import ./drawings
 import ./lab/tour { Tour }
 import ./lab/world { World, steps_per_second }
 import ./panel/panel { Panel }
@@ -14,6 +15,12 @@ must be proved
 
 // No control can get around the question that guards her picture. The tour's picture isn't hers.
 claim never uses World.enter except [session.choose, session.let_them_go, Tour.step]
+
+// Whatever sets the whole picture closes the open drawing, so the next stroke can't spoil it.
+claim before World.ask_for(_, _) { drawings.close called }
+
+// Picking is the only way to open a drawing without saving it. A playing film never opens one.
+claim never uses drawings.pick except [session.pick_drawing]
 
 // Only the film's own buttons change its frames.
 claim never uses session.edit_film except [Strip]

@@ -2,13 +2,13 @@
 import shading { Vec2, vec2 }
 import storage
 import ./draw/lens { Lens }
+import ./drawings
 import ./lab/film { Edit, Film }
 import ./lab/fingers { Change, Fingers }
 import ./lab/hand { Hand }
 import ./lab/optics { Optics }
 import ./lab/readings { Readings }
 import ./lab/sample_film { sample_film }
-import ./lab/sketchbook { Sketchbook }
 import ./lab/tour { Tour }
 import ./lab/tweezers { Speed }
 import ./lab/world { Stage, World }
@@ -27,9 +27,6 @@ pub var is_asking_to_cool = false
 var hand = Hand()
 pub live cursor = @hand.cursor
 
-live sketchbook = storage.slot("sketchbook", Sketchbook {}, on.outside_change: check_open_drawing())
-pub live drawings = @sketchbook.value.drawings
-
 live film = storage.slot("film", Film {}, on.outside_change: follow_other_tab())
 pub live frames = @film.value.frames
 pub live can_play = @film.value.can_play()
@@ -40,11 +37,19 @@ var held_pointer: Int? = none
 var fingers = Fingers()
 
 pub fn step() {
-  if edit @tour is some(tour) { tour.step(edit @world) }
+  step_tour()
   @world.run_film()
   if @world.playback is some(playback) { @selected_frame = playback.current }
   @world.step(speed: if @tour is none { @speed } else { :slow })
   if @world.steps % steps_per_reading == 0 { @readings = Readings(@world) }
+}
+
+// The tour's pictures aren't hers, so none of them carries a drawing on.
+fn step_tour() {
+  claim if old @tour is not none { drawings.open is none }
+
+  if @tour is not none { drawings.close() }
+  if edit @tour is some(tour) { tour.step(edit @world) }
 }
 
 pub fn set_touring(is_on: Bool) {
@@ -56,6 +61,9 @@ pub fn set_touring(is_on: Bool) {
 }
 
 pub fn start_over() {
+  claim drawings.open is none
+
+  drawings.close()
   @world = World(Random.below(1_000_000))
   set_touring(@tour is not none)
 }
@@ -91,6 +99,8 @@ pub fn choose(stage: Stage) {
     @world.stage == stage and @tour is none and @is_asking_to_cool == old @is_asking_to_cool
   }
 
+  claim drawings.open == old drawings.open
+
   if stage == :cooling and @world.loss_by_cooling().needs_asking(@tour is not none) {
     @held_pointer = none
     @is_asking_to_cool = true
@@ -100,7 +110,7 @@ pub fn choose(stage: Stage) {
 }
 
 pub fn stay() {
-  claim identical(@world, old @world)
+  claim identical(@world, old @world) and drawings.open == old drawings.open
 
   @is_asking_to_cool = false
 }
@@ -116,57 +126,51 @@ fn enter(stage: Stage) {
   @world.enter(stage)
 }
 
-pub fn ask_for(picture: Pattern) {
-  claim @world.wanted == picture and @world.open_drawing is none
-
+// Only a stroke carries a drawing on. Anything else closes it, even if the picture stays the same.
+fn begin_new_picture() {
   take_over()
+  drawings.close()
+}
+
+pub fn ask_for(picture: Pattern) {
+  claim @world.wanted == picture and drawings.open is none
+
+  begin_new_picture()
   @world.ask_for(picture)
 }
 
 pub fn pick_drawing(place: Size) {
-  ask_for(@drawings[place])
-  @world.open_drawing = @sketchbook.value.bookmark(place)
-}
-
-// If another tab has taken her drawing away, one that it draws later mustn't pass for it.
-fn check_open_drawing() {
-  if @world.open_drawing is some(open) and @sketchbook.value.find(open) is none {
-    @world.open_drawing = none
-  }
+  ask_for(drawings.all[place])
+  drawings.pick(place)
 }
 
 pub fn slide(arrow: Arrow) {
   claim @tour is none and @world.playback is none and @selected_frame == old @selected_frame
-  claim @world.open_drawing is none
+  claim drawings.open is none
 
   // So no frame or drawing changes.
   claim never uses Storage.set
 
-  take_over()
+  begin_new_picture()
   @world.slide(arrow)
 }
 
 // The picture stays on the grid, so one more stroke would keep it again.
-pub fn forget_drawing() {
-  picture = copy @world.wanted
-  @sketchbook.change(it => it.forget(picture))
-  @world.open_drawing = none
-}
+pub fn forget_drawing() { drawings.forget(@world.wanted) }
 
 // Whatever the hand draws is saved at once, so nothing that replaces the picture can lose it.
 fn use_hand(gesture: fn(edit Hand, edit World), pointer: Int? = none) {
-  claim if old @world.stage == :catching { identical(@world, old @world) }
-  claim if old @world.stage == :arranging and old @fingers.are_pinching {
-    identical(@world, old @world)
+  claim if old @world.stage == :catching
+      or (old @world.stage == :arranging and old @fingers.are_pinching) {
+    identical(@world, old @world) and drawings.open == old drawings.open
   }
 
   if is_pinching() { return }
   before = copy @world.wanted
   gesture(edit @hand, edit @world)
-  (open, after) = (copy @world.open_drawing, copy @world.wanted)
+  after = copy @world.wanted
   if after == before { return }
-  revision = @sketchbook.change(it => it.revise(open, after))
-  @world.open_drawing = revision.saved
+  revision = drawings.save(after)
   if pointer is some(id) { @fingers.note(id, Change { before, after, revision }) }
 }
 
@@ -174,13 +178,13 @@ fn is_pinching() -> Bool { @world.stage == :arranging and @fingers.are_pinching 
 
 // It's too late for this once anything else has changed or set the picture.
 fn take_back(change: Change) {
-  if @world.wanted != change.after or @world.open_drawing != change.revision.saved { return }
-  @world.ask_for(change.before)
-  @world.open_drawing = @sketchbook.change(it => it.take_back(change.revision))
+  if @world.wanted != change.after or drawings.open != change.revision.saved { return }
+  ask_for(change.before)
+  drawings.take_back(change.revision)
 }
 
 pub fn select_frame(index: Size) {
-  claim @world.open_drawing is none
+  claim drawings.open is none
 
   ask_for(@frames[index])
   @selected_frame = index
@@ -213,7 +217,9 @@ fn follow_other_tab() {
 }
 
 pub fn play() {
-  take_over()
+  claim drawings.open is none
+
+  begin_new_picture()
   @selected_frame = @world.play(@film.value)
 }
 

@@ -32,7 +32,6 @@ pub fn Tour.new() -> Tour { Tour {} }
 
 pub fn Tour.step(edit self, edit world: World) {
   claim world.atom_count() == (old world).atom_count()
-  claim world.wanted == old world.wanted or world.open_drawing is none
 
   if @steps == 0 {
     @begin_act(edit world)

@@ -13,7 +13,6 @@ import ./cooling
 import ./film { Film }
 import ./optics { Laser, Optics }
 import ./playback { Playback }
-import ./sketchbook { Bookmark }
 import ./sparks { Spark }
 import ./tag { Tag }
 import ./tweezers { Speed, Tweezers }
@@ -36,12 +35,10 @@ pub table Stage | label: Str {
 // to 1 as the beams fade from sight. `wanted` is the picture, and `shielded` has the atoms that
 // were in it, or being carried to it, when catching last began. `stranded` has the picture's atoms,
 // during a catch that has cut their glides short. `is_film_short` says that the picture is the
-// largest frame of a film that had too few atoms to start. `open_drawing` is the saved drawing that
-// a stroke may change, and whatever sets the picture closes it.
+// largest frame of a film that had too few atoms to start.
 pub type World {
   pub optics: Optics,
   pub readonly wanted: Pattern,
-  pub open_drawing: Bookmark? = none,
   pub readonly shielded: Pattern,
   pub readonly stranded: Pattern? = none,
   pub readonly stage: Stage = :cooling,
@@ -287,16 +284,10 @@ pub fn World.enter(edit self, stage: Stage) {
 }
 
 pub fn World.ask_for(edit self, picture: Pattern) {
-  claim identical(self, World {
-    ..old self,
-    wanted: picture,
-    open_drawing: none,
-    playback: none,
-    is_film_short: false,
-  })
+  claim identical(self, World { ..old self, wanted: picture, playback: none, is_film_short: false })
 
   @stop_film()
-  (@wanted, @open_drawing) = (picture, none)
+  @wanted = picture
 }
 
 // Adds a site to the picture, or rubs it out.
@@ -310,7 +301,7 @@ pub fn World.mark(edit self, site: Site, is_wanted: Bool) {
 
 pub fn World.slide(edit self, arrow: Arrow) {
   require @stage == :arranging, slide.is_allowed(@wanted, arrow)
-  claim @wanted == slide.slid(old @wanted, arrow) and @playback is none and @open_drawing is none
+  claim @wanted == slide.slid(old @wanted, arrow) and @playback is none
   claim identical(@sample, old @sample)
   claim @tweezers.have_queued(old @tweezers, old @wanted, arrow, @sample.held)
 
@@ -321,7 +312,7 @@ pub fn World.slide(edit self, arrow: Arrow) {
 // Returns the place of the frame that has become the picture.
 pub fn World.play(edit self, film: Film) -> Size {
   require @stage == :arranging, film.can_play()
-  claim result < film.frames.size and @wanted == film.frames[result] and @open_drawing is none
+  claim result < film.frames.size and @wanted == film.frames[result]
   claim identical(@sample, old @sample)
 
   // It starts at the first frame if it has the atoms, and otherwise shows its earliest largest one.
@@ -352,7 +343,6 @@ pub fn World.play(edit self, film: Film) -> Size {
 pub fn World.run_film(edit self) {
   claim @atom_count() == (old self).atom_count() and @sample.keeps_flying(old @sample)
   claim if old @playback is none { identical(self, old self) }
-  claim if old @open_drawing is none { @open_drawing is none }
 
   spec was_whole = old @tweezers.jobs.is_empty()
     and not (old @tweezers).are_sliding()
@@ -399,6 +389,9 @@ pub fn World.run_film(edit self) {
   }
 
   playback.step(is_whole)
+
+  // The film only moves on from a whole frame, so a slide will find that finished.
+  prove playback.frame() == @wanted or @is_whole()
   @glide_toward(playback.frame())
   @wanted = playback.frame()
   @playback = playback

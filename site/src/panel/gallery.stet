@@ -1,4 +1,5 @@
 // A button for each ready-made picture and each of the visitor's own, with a small copy of it.
+import ../drawings
 import ../lab/pictures { Picture }
 import ../rules/grid { Pattern }
 import ../session
@@ -16,20 +17,20 @@ pub view Gallery() {
 }
 
 pub view Drawings() {
-  if session.drawings.is_empty() { return }
+  if drawings.all.is_empty() { return }
 
   <div class="row">
     "Your drawings"
     <button
       class="ghost small end"
-      disabled={not session.drawings.has(session.world.wanted)}
+      disabled={not drawings.all.has(session.world.wanted)}
       on.click={session.forget_drawing()}
     >
       "Forget this one"
     </button>
   </div>
   <div class="gallery">
-    for index, drawing in session.drawings key index {
+    for index, drawing in drawings.all key index {
       <Choice
         title="Your drawing {index + 1}"
         pattern={drawing}
