@@ -29,7 +29,7 @@ claim never uses session.try_sample except [Strip]
 claim never uses Storage.set except [
   session.edit_film,
   session.try_sample,
-  session.use_hand,
+  session.draw_by,
   session.take_back,
   session.forget_drawing,
 ]

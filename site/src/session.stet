@@ -4,9 +4,9 @@ import storage
 import ./draw/lens { Lens }
 import ./drawings
 import ./lab/film { Edit, Film }
-import ./lab/fingers { Change, Fingers }
 import ./lab/hand { Hand }
 import ./lab/optics { Optics }
+import ./lab/pointers { Pointers, StrokePart }
 import ./lab/readings { Readings }
 import ./lab/sample_film { sample_film }
 import ./lab/tour { Tour }
@@ -32,9 +32,7 @@ pub live frames = @film.value.frames
 pub live can_play = @film.value.can_play()
 pub var selected_frame: Size? = none
 
-// The hand follows the finger that came down last, until the page moves on from what it pressed.
-var held_pointer: Int? = none
-var fingers = Fingers()
+var pointers = Pointers()
 
 pub fn step() {
   step_tour()
@@ -55,7 +53,7 @@ fn step_tour() {
 pub fn set_touring(is_on: Bool) {
   claim @world.playback is none
 
-  @held_pointer = none
+  @pointers.stop_following()
   @world.stop_film()
   @tour = if is_on { Tour() } else { none }
 }
@@ -102,7 +100,7 @@ pub fn choose(stage: Stage) {
   claim drawings.open == old drawings.open
 
   if stage == :cooling and @world.loss_by_cooling().needs_asking(@tour is not none) {
-    @held_pointer = none
+    @pointers.stop_following()
     @is_asking_to_cool = true
   } else {
     enter(stage)
@@ -122,7 +120,7 @@ pub fn let_them_go() {
 
 fn enter(stage: Stage) {
   take_over()
-  @held_pointer = none
+  @pointers.stop_following()
   @world.enter(stage)
 }
 
@@ -157,31 +155,6 @@ pub fn slide(arrow: Arrow) {
 
 // The picture stays on the grid, so one more stroke would keep it again.
 pub fn forget_drawing() { drawings.forget(@world.wanted) }
-
-// Whatever the hand draws is saved at once, so nothing that replaces the picture can lose it.
-fn use_hand(gesture: fn(edit Hand, edit World), pointer: Int? = none) {
-  claim if old @world.stage == :catching
-      or (old @world.stage == :arranging and old @fingers.are_pinching) {
-    identical(@world, old @world) and drawings.open == old drawings.open
-  }
-
-  if is_pinching() { return }
-  before = copy @world.wanted
-  gesture(edit @hand, edit @world)
-  after = copy @world.wanted
-  if after == before { return }
-  revision = drawings.save(after)
-  if pointer is some(id) { @fingers.note(id, Change { before, after, revision }) }
-}
-
-fn is_pinching() -> Bool { @world.stage == :arranging and @fingers.are_pinching }
-
-// It's too late for this once anything else has changed or set the picture.
-fn take_back(change: Change) {
-  if @world.wanted != change.after or drawings.open != change.revision.saved { return }
-  ask_for(change.before)
-  drawings.take_back(change.revision)
-}
 
 pub fn select_frame(index: Size) {
   claim drawings.open is none
@@ -280,7 +253,9 @@ pub fn press_key(event: KeyEvent) {
   if Arrow.all.first_where(arrow => arrow.key == event.key) is some(arrow) {
     use_hand((edit hand, edit world) => hand.nudge(edit world, arrow))
   } else if event.key == " " {
-    if not event.repeat { use_hand((edit hand, edit world) => hand.mark(edit world)) }
+    if not event.repeat {
+      _ = draw_by((edit hand, edit world) => hand.mark(edit world))
+    }
   } else {
     return
   }
@@ -292,38 +267,70 @@ pub fn press_key(event: KeyEvent) {
 pub fn press(event: PointerEvent) {
   if event.button != 0 { return }
   take_over()
-  slip = if event.touch { @fingers.put_down(event.id) } else { none }
+  slip = @pointers.put_down(event.id, event.touch)
   if is_pinching() {
-    @held_pointer = none
-    if slip is some(change) { take_back(change) }
+    @pointers.stop_following()
+    if slip is some(part) { take_back(part) }
     return
   }
 
-  @held_pointer = event.id
   at = place_of(event)
-  use_hand((edit hand, edit world) => hand.press(edit world, at), pointer: event.id)
+  drawn = draw_by((edit hand, edit world) => hand.press(edit world, at))
+  if drawn is some(part) { @pointers.note(event.id, part) }
 }
 
 pub fn drag(event: PointerEvent) {
-  if @held_pointer != event.id { return }
+  if @pointers.followed != event.id { return }
   at = place_of(event)
-  use_hand((edit hand, edit world) => hand.drag(edit world, at), pointer: event.id)
+  drawn = draw_by((edit hand, edit world) => hand.drag(edit world, at))
+  if drawn is some(part) { @pointers.note(event.id, part) }
 }
 
 pub fn lift(event: PointerEvent) {
-  @fingers.lift(event.id)
-  if @held_pointer != event.id { return }
-  @held_pointer = none
-  use_hand((edit hand, edit world) => hand.lift(edit world))
+  was_followed = @pointers.followed == event.id
+  @pointers.lift(event.id)
+  if was_followed { use_hand((edit hand, edit world) => hand.lift(edit world)) }
 }
 
 // A press that the browser takes away isn't a tap.
-pub fn cancel(event: PointerEvent) {
-  @fingers.lift(event.id)
-  if @held_pointer == event.id { @held_pointer = none }
-}
+pub fn cancel(event: PointerEvent) { @pointers.lift(event.id) }
 
 fn place_of(event: PointerEvent) -> Vec2 {
   lens = Lens(@world, vec2(F32(event.width), F32(event.height)))
   lens.camera.top_left + vec2(F32(event.x), F32(event.y)) * lens.pixel
+}
+
+// In Cool, a second finger just takes over from the first.
+fn is_pinching() -> Bool { @world.stage == :arranging and @pointers.are_pinching }
+
+// No gesture may do anything during Catch, or during a pinch in Arrange.
+spec fn must_be_still(world: World, pointers: Pointers) -> Bool {
+  world.stage == :catching or (world.stage == :arranging and pointers.are_pinching)
+}
+
+// Every gesture comes through here.
+fn use_hand(gesture: fn(edit Hand, edit World)) {
+  claim if must_be_still(old @world, old @pointers) { identical(@world, old @world) }
+
+  if not is_pinching() { gesture(edit @hand, edit @world) }
+}
+
+// Whatever a gesture draws is saved at once, so nothing that replaces the picture can lose it.
+fn draw_by(gesture: fn(edit Hand, edit World)) -> StrokePart? {
+  claim if must_be_still(old @world, old @pointers) {
+    identical(@world, old @world) and drawings.open == old drawings.open
+  }
+
+  before = copy @world.wanted
+  use_hand(gesture)
+  after = copy @world.wanted
+  if after == before { return none }
+  StrokePart { before, after, revision: drawings.save(after) }
+}
+
+// It's too late for this once anything else has changed or set the picture.
+fn take_back(part: StrokePart) {
+  if @world.wanted != part.after or drawings.open != part.revision.saved { return }
+  ask_for(part.before)
+  drawings.take_back(part.revision)
 }

@@ -85,6 +85,9 @@ pub fn Hand.lift(edit self, edit world: World) {
   claim leaves_atoms_alone(old world, world)
   claim leaves_a_catch_alone(old world, world)
 
+  // So there's no drawing to save.
+  claim world.wanted == old world.wanted
+
   if world.stage != :catching and @grip is :tapping(index) {
     edit laser = world.optics.lasers[index]
     laser.is_on = not laser.is_on
@@ -97,6 +100,9 @@ pub fn Hand.lift(edit self, edit world: World) {
 pub fn Hand.nudge(edit self, edit world: World, arrow: Arrow) {
   claim leaves_atoms_alone(old world, world)
   claim leaves_a_catch_alone(old world, world)
+
+  // So there's no drawing to save.
+  claim world.wanted == old world.wanted
 
   if world.stage == :arranging {
     from = @cursor else grid.middle
