@@ -19,6 +19,7 @@ import ./tag { Tag }
 import ./tweezers { Speed, Tweezers }
 
 part world/stages, world/picture, world/her_atoms, world/spares, world/playing
+part spec/world
 
 pub const steps_per_second = 60
 
@@ -105,76 +106,12 @@ pub fn World.of(take sample: Sample, stage: Stage, take rng: Rng) -> World {
 
 // `speed` is the tweezers' alone.
 pub fn World.step(edit self, speed: Speed = :slow) {
-  claim @atom_count() == (old self).atom_count()
-  claim @stage == old @stage and @wanted == old @wanted and @shielded == old @shielded
-  claim identical(@playback, old @playback) and @stranded == old @stranded
-
-  // Each flying atom has taken one step in the beams, unless it has just flown out of a collision.
-  claim if @stage == :catching {
-    every atom in @sample.flying {
-      catching.has_collided(atom)
-        or any before in old @sample.flying { atom.follows(before, @beams()) }
-    }
-  } else {
-    @sample.flying_follows(old @sample, @beams())
-  }
-
-  // No atom drops out of flight, unless its step has left it slow and inside a trap.
-  claim if @stage == :catching {
-    every before in old @sample.flying {
-      any atom: Atom {
-        atom.follows(before, @beams())
-          and (catching.trap_around(atom) is not none
-            or any flying in @sample.flying { identical(flying, atom) })
-      }
-    }
-  }
-
-  // Those beams come from lasers that the visitor sees lit, and none shines during arranging.
-  claim identical(@optics, old @optics)
-  claim every beam in @beams() {
-    @stage != :arranging and any laser in @optics.lasers {
-      identical(beam, @optics.beam_of(laser)) and @power_of(laser) > 0
-    }
-  }
-
-  // Arranging always gets on with the picture.
-  claim if @stage == :arranging {
-    @tweezers.have_advanced(old @tweezers, @sample.held, @wanted)
-  }
-
-  // Only a tweezer or a glide fills or empties a trap then, and each slide gets its glide in turn.
-  claim if @stage == :arranging {
-    @tweezers.account_for(old @sample.held, @sample.held)
-      and @tweezers.have_followed_slides(old @tweezers, speed)
-  }
-
-  // A catch never knocks an atom out of a shielded trap.
-  claim if @stage == :catching {
-    every site: Site {
-      if @shielded[site] { @sample.held[site] == (old @sample.held)[site] }
-    }
-  }
-
-  // So an atom that was the picture's as the catch began is still the picture's. If its glides were
-  // cut short, no other joins them.
-  claim if @stage == :catching {
-    every site: Site {
-      if @shielded[site] or old @stranded is not none {
-        @is_arranged(site) == (old self).is_arranged(site)
-      }
-    }
-  }
-
-  // Any other trap changes only if a slow atom has just flown into it.
-  claim every site: Site {
-    if @stage == :catching and @sample.held[site] != (old @sample.held)[site] {
-      any atom: Atom {
-        catching.trap_around(atom) == site
-          and any before in old @sample.flying { atom.follows(before, @beams()) }
-      }
-    }
-  }
+  claim @atom_count() == (old self).atom_count() and @has_same_settings(old self)
+  claim @is_pushed_by_lit_lasers_only() and @has_flown_one_step(old self)
+  claim if @stage == :catching { @has_caught_only_slow_atoms(old self) }
+  claim if @stage == :catching { @has_changed_only_entered_traps(old self) }
+  claim if @stage == :catching { @has_kept_shielded_atoms(old self) }
+  claim if @stage == :arranging { @has_got_on_with_picture(old self, speed) }
 
   @steps += 1
   @zoom = saturate(@zoom + (if @stage == :cooling { -1 } else { 1 }) / zoom_steps)

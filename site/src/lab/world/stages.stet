@@ -18,43 +18,10 @@ pub fn World.enter(edit self, stage: Stage) {
   // Only going back to cooling lets any atom go.
   claim if stage != :cooling { identical(@sample, old @sample) }
 
-  // A catch begins by shielding every atom that's in the picture, in a tweezer, gliding or about to
-  // glide, and no other trap.
-  claim if stage == :catching and old @stage != :catching {
-    every site: Site {
-      @shielded[site]
-        == (@sample.held[site]
-          and (@wanted[site]
-            or ((old @tweezers).glide is some(glide) and (glide.picture[site] or glide.atoms[site]))
-            or ((old @tweezers).slides.first() is some(next) and next.picture[site])
-            or any job in old @tweezers.jobs {
-              job.came_from is not none and job.route[0] == site
-            }))
-    }
-  } else {
-    @shielded == old @shielded
-  }
-
-  // A catch begins with just the same atoms counting as the picture's, and they're all shielded.
-  claim if stage == :catching and old @stage != :catching {
-    every site: Site {
-      @is_arranged(site) == (old self).is_arranged(site)
-        and if @is_arranged(site) { @sample.held[site] and @shielded[site] }
-    }
-  }
-
-  // Atoms are stranded just if a catch cuts glides short, and they're those of the slid picture.
-  claim if stage != old @stage {
-    (@stranded is not none) == (stage == :catching and (old @tweezers).are_sliding())
-  }
-
-  claim if stage != old @stage and @stranded is not none {
-    every site: Site {
-      @is_arranged(site)
-        == (((old @tweezers).glide is some(glide) and glide.picture[site])
-          or ((old @tweezers).slides.first() is some(next) and next.picture[site]))
-    }
-  }
+  spec begins_catch = stage == :catching and old @stage != :catching
+  claim if begins_catch { @shields_picture_of(old self) } else { @shielded == old @shielded }
+  claim if begins_catch { @has_same_atoms_arranged(old self) }
+  claim if stage != old @stage { @strands_just_glides_of(old self) }
 
   if stage == @stage { return }
   @stop_film()
