@@ -57,7 +57,7 @@ type Gesture =
   | mark
   | enter(Stage)
   | pick(Picture)
-  | release_spares
+  | free_spares
 
 test "no order of gestures blocks a move, or puts an atom outside the chamber" (
   gestures: List<Gesture>,
@@ -79,7 +79,7 @@ test "no order of gestures blocks a move, or puts an atom outside the chamber" (
       :mark => hand.mark(edit world)
       :enter(stage) => world.enter(stage)
       :pick(picture) => world.ask_for(picture.pattern())
-      :release_spares => world.release_spares()
+      :free_spares => world.stop_and_free_spares()
     }
 
     for _ in 0..20 { world.step() }

@@ -63,7 +63,7 @@ fn Tour.begin_act(edit self, edit world: World) {
       world.ask_for(Picture.all[@pictures_shown % Picture.all.size].pattern())
       @pictures_shown += 1
     }
-    :reveal | :admire => world.release_spares()
+    :reveal | :admire => world.stop_and_free_spares()
     else => {}
   }
 }

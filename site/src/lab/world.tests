@@ -53,7 +53,7 @@ test "only the picture is left once the spares go, even if the moves were interr
   }
 
   run_for(edit world, 25)
-  world.release_spares()
+  world.stop_and_free_spares()
   expect world.sample.held == world.wanted and world.placed() == 84
 }
 
@@ -90,7 +90,7 @@ test "an arranged atom that's being moved up to make room isn't knocked out by a
   world.enter(:arranging)
   world.wanted = grid.sites().map(site => [0, 2].has(site - grid.middle))
   run_for(edit world, 3)
-  world.release_spares()
+  world.stop_and_free_spares()
 
   // The atom at 2 stays in the picture, but has to go on to 6, since the spare can't pass it.
   world.wanted = grid.sites().map(site => [2, 6].has(site - grid.middle))

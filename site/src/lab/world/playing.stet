@@ -73,10 +73,11 @@ pub fn World.run_film(edit self) {
     }
   }
 
+  // The playback is held aside, so that freeing the spares doesn't stop it.
   var playback = @playback.take() else return
   is_whole = @is_whole()
   if playback.is_releasing and is_whole and grid.count(@wanted) == playback.atoms_needed {
-    @release_spares()
+    @stop_and_free_spares()
     playback.is_releasing = false
   }
 

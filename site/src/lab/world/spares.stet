@@ -13,7 +13,8 @@ pub fn World.can_let_spares_go(self) -> Bool {
   0 < wanted < trapped and @placed() == wanted
 }
 
-// A film's spares wait for its largest frame, since a smaller one would leave it short.
+// This is the visitor's button, which never stops a film. A film's spares wait for its largest
+// frame, since a smaller one would leave it short.
 pub fn World.let_spares_go(edit self) {
   claim @atom_count() == (old self).atom_count()
   claim if old @playback is not none {
@@ -24,13 +25,20 @@ pub fn World.let_spares_go(edit self) {
     }
   }
 
-  if edit @playback is some(playback) { playback.is_releasing = true } else { @release_spares() }
+  if edit @playback is some(playback) {
+    playback.is_releasing = true
+  } else {
+    @stop_and_free_spares()
+  }
 }
 
-pub fn World.release_spares(edit self) {
+// Frees the spares at once. Any film stops, and the tweezers drop their moves and glides, since
+// those may count on an atom that's going.
+pub fn World.stop_and_free_spares(edit self) {
   claim @atom_count() == (old self).atom_count()
   claim @stage == old @stage and @wanted == old @wanted and @shielded == old @shielded
   claim @sample.keeps_flying(old @sample)
+  claim @playback is none and @tweezers.is_unused() and @stranded is none
 
   // Every spare goes, and every atom of the picture stays.
   claim every site: Site {
