@@ -21,7 +21,7 @@ fn shows(tab: BrowserTab, pictures: [Picture]) -> Bool {
 }
 
 fn enabled_edits(tab: BrowserTab) -> List<Edit> {
-  Edit.all.filter(change => tab.is_enabled(change.label))
+  Edit.all.filter(film_edit => tab.is_enabled(film_edit.label))
 }
 
 test "frames are added, moved, replaced and removed, and are still there after a reload" {
@@ -88,7 +88,7 @@ test "each of the strip's controls ends the tour" {
   add_frames(tab, [:heart, :cat, :whale])
   for target in ["Frame 2", "Run by itself"] { tab.click(target) }
   expect tab.is_checked("Run by itself")
-  tab.click(each(Edit.all.map(change => change.label) + ["Frame 1"]))
+  tab.click(each(Edit.all.map(film_edit => film_edit.label) + ["Frame 1"]))
   expect not tab.is_checked("Run by itself")
 }
 

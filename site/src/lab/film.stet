@@ -30,9 +30,9 @@ pub table Edit | label: Str {
 }
 
 // `selected` is the place of a frame, counting from 0. Another tab may have taken that frame away.
-pub fn Film.allows(self, change: Edit, selected: Size?, picture: Pattern) -> Bool {
+pub fn Film.allows(self, film_edit: Edit, selected: Size?, picture: Pattern) -> Bool {
   if selected is some(at) and at >= @frames.size { return false }
-  match change {
+  match film_edit {
     :add => picture.has(true) and @frames.size < most_frames
     :replace => picture.has(true) and selected is not none
     :earlier => selected is some(at) and at > 0
@@ -42,12 +42,12 @@ pub fn Film.allows(self, change: Edit, selected: Size?, picture: Pattern) -> Boo
 }
 
 // Returns the frame that's selected afterward.
-pub fn Film.apply(edit self, change: Edit, selected: Size?, picture: Pattern) -> Size? {
+pub fn Film.apply(edit self, film_edit: Edit, selected: Size?, picture: Pattern) -> Size? {
   spec was = old @frames
-  claim if not (old self).allows(change, selected, picture) {
+  claim if not (old self).allows(film_edit, selected, picture) {
     @frames == was and result == selected
   } else if selected is some(at) {
-    match change {
+    match film_edit {
       :add => @frames == was[..at + 1] + [picture] + was[at + 1..] and result == at + 1
       :replace => @frames == was.with_item_at(at, picture) and result == at
       :earlier => are_swapped(was, @frames, at - 1) and result == at - 1
@@ -62,11 +62,11 @@ pub fn Film.apply(edit self, change: Edit, selected: Size?, picture: Pattern) ->
         }
     }
   } else {
-    change == :add and @frames == was + [picture] and result == was.size
+    film_edit == :add and @frames == was + [picture] and result == was.size
   }
 
-  if not @allows(change, selected, picture) { return selected }
-  match (change, selected) {
+  if not @allows(film_edit, selected, picture) { return selected }
+  match (film_edit, selected) {
     (:add, _) => {
       at = selected.map(before => before + 1) else @frames.size
       @frames.insert(at, picture)

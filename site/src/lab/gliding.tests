@@ -17,13 +17,13 @@ fn finished(picture: Pattern) -> World {
 }
 
 fn is_at_rest(world: World) -> Bool {
-  world.tweezers.jobs.is_empty() and not world.tweezers.are_sliding()
+  world.tweezers.jobs.is_empty() and not world.tweezers.have_glides_left()
 }
 
 // Runs until the tweezers rest, and returns the arrow of each step that's in a glide.
 fn glide_on(edit world: World, speed: Speed) -> List<Arrow> {
   var arrows = List<Arrow>()
-  while world.tweezers.are_sliding() {
+  while world.tweezers.have_glides_left() {
     world.step(speed: speed)
     expect world.tweezers.jobs.is_empty()
     if world.tweezers.glide is some(glide) { arrows.push(glide.arrow) }
@@ -85,7 +85,7 @@ test "a picture that lacks an atom is left to the tweezers, just as if it had be
   for _ in 0..600 {
     world.step(speed: :fast)
     twin.step(speed: :fast)
-    expect world.sample.held == twin.sample.held and not world.tweezers.are_sliding()
+    expect world.sample.held == twin.sample.held and not world.tweezers.have_glides_left()
   }
 
   expect world.placed() == 84
@@ -109,7 +109,7 @@ test "a mark made before the atoms have caught up is filled after their glides" 
   for _ in 0..3 { world.slide(:right) }
   world.mark(grid.side + 13, false)
   world.mark(0, true)
-  while world.tweezers.are_sliding() { world.step() }
+  while world.tweezers.have_glides_left() { world.step() }
   expect world.placed() == 83
   while not is_at_rest(world) { world.step() }
   expect world.placed() == 84

@@ -13,7 +13,7 @@ const tap_slack: F32 = 4
 // How far an arrow key moves the beams' aim.
 const aim_step: F32 = 5
 
-type Grip = nothing | focus | tapping(laser: Size) | sliding(laser: Size) | brush(marks: Bool)
+type Grip = nothing | focus | tapping(laser: Size) | turning(laser: Size) | brush(marks: Bool)
 
 // `cursor` is the trap that the keys have reached, and is none while the pointer is in use.
 pub type Hand { grip: Grip = :nothing, at: Vec2 = Vec2.zero(), pub readonly cursor: Site? = none }
@@ -63,9 +63,9 @@ pub fn Hand.drag(edit self, edit world: World, to: Vec2) {
     :focus => world.optics.aim_at(to)
     :brush(marks) => paint(edit world, @at, to, marks)
     :tapping(_) if (to - @at).length() < tap_slack => return
-    :tapping(laser) | :sliding(laser) => {
-      world.optics.lasers[laser].slide(@at, to)
-      @grip = :sliding(laser)
+    :tapping(laser) | :turning(laser) => {
+      world.optics.lasers[laser].turn_between(@at, to)
+      @grip = :turning(laser)
     }
   }
 

@@ -20,7 +20,7 @@ test "a shaky tap switches a laser off without moving it, and another switches i
   expect world.optics.beams().size == 6
 }
 
-test "a dragged laser slides along the rail, and stays on" {
+test "a dragged laser moves along the rail, and stays on" {
   var world = World(1, atom_count: 0)
   stroke(edit world, vec2(120, 0), vec2(0, 60))
   expect (world.optics.beams()[0].source - vec2(0, 119)).length() < 0.01

@@ -40,7 +40,9 @@ pub fn Laser.degrees(self) -> Int { (@angle * 360 / tau).round().to_int_clamped(
 pub fn Laser.turn_to(edit self, degrees: Int) { @angle = F32(degrees) * tau / 360 }
 
 // Moves the laser around its rail, by the angle between two places.
-pub fn Laser.slide(edit self, from: Vec2, to: Vec2) { @angle += from.cross(to).atan2(from.dot(to)) }
+pub fn Laser.turn_between(edit self, from: Vec2, to: Vec2) {
+  @angle += from.cross(to).atan2(from.dot(to))
+}
 
 pub fn Optics.aim_at(edit self, at: Vec2) {
   @focus = if at.length() > focus_range { at.normalize_or_zero() * focus_range } else { at }

@@ -100,6 +100,8 @@ fn Sketchbook.take_out(edit self, bookmark: Bookmark?) -> (Size, Pattern)? {
   (place, @drawings.remove(place))
 }
 
+// Only the proof below uses this. A claim can't call a method that edits, so this makes both calls
+// on a copy.
 fn revised_and_taken_back(
   take sketchbook: Sketchbook,
   open: Bookmark?,

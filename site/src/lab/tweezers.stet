@@ -25,7 +25,7 @@ pub table Speed | ticks_per_step: Int {
 }
 
 // What's left of a move. The atom belongs to the first site of `route`, and during this beat it
-// glides there from `came_from`. That's none until a tweezer has taken hold of it.
+// hops there from `came_from`. That's none until a tweezer has taken hold of it.
 pub data Job { route: List<Site>, came_from: Site? = none } where route.size >= 1
 
 // A slide whose glide hasn't begun. `picture` is where it starts from.
@@ -64,7 +64,7 @@ pub fn Tweezers.place_in_glide(self, site: Site) -> Vec2? {
 }
 
 // A slid picture's atoms are gliding, or are about to.
-pub fn Tweezers.are_sliding(self) -> Bool { @glide is not none or not @slides.is_empty() }
+pub fn Tweezers.have_glides_left(self) -> Bool { @glide is not none or not @slides.is_empty() }
 
 // The picture will glide if it's finished, or will be once the earlier slides have been made.
 pub fn Tweezers.add_slide(edit self, picture: Pattern, arrow: Arrow, held: Pattern) {
@@ -128,7 +128,7 @@ fn Tweezers.let_go(edit self, held: ProofOnly<Pattern>, edit sparks: List<Spark>
 // The picture needs none of the moves that are left, so their atoms stay in the traps that they've
 // reached.
 fn Tweezers.start_glide(edit self, edit sample: Sample) {
-  proved require not @slides.is_empty() and @are_ready_to_slide(sample.held)
+  proved require not @slides.is_empty() and @are_ready_to_glide(sample.held)
   claim @fit(sample.held)
 
   next = @slides.remove(0)
@@ -159,7 +159,7 @@ fn Tweezers.replan(edit self, held: Pattern, wanted: Pattern) {
 
 fn Tweezers.carry(edit self, edit sample: Sample) {
   proved require are_clear(@jobs, sample.held) and every job in @jobs { job.route.size > 1 }
-  claim are_clear(@jobs, sample.held) and are_gliding(@jobs, sample.held)
+  claim are_clear(@jobs, sample.held) and are_hopping(@jobs, sample.held)
   claim after(@jobs, sample.held) == after(old @jobs, old sample.held)
   claim @jobs.size == old @jobs.size and are_only_moved_by(@jobs, old sample.held, sample.held)
   claim sites_left(@jobs)
@@ -185,12 +185,12 @@ fn Tweezers.carry(edit self, edit sample: Sample) {
     proof a_hop_blocks_nothing(jobs, held, k, @jobs, sample.held)
   }
 
-  proof hopped_jobs_glide(old @jobs, old sample.held, @jobs, sample.held)
+  proof carried_jobs_are_hopping(old @jobs, old sample.held, @jobs, sample.held)
 }
 
 fn Tweezers.take_hold(edit self, held: ProofOnly<Pattern>) {
-  proved require are_clear(@jobs, held) and are_gliding(@jobs, held) and @are_on_course(held)
-  proved require not @are_sliding()
+  proved require are_clear(@jobs, held) and are_hopping(@jobs, held) and @are_on_course(held)
+  proved require not @have_glides_left()
   claim @fit(held) and sites_left(@jobs) == sites_left(old @jobs)
   claim @jobs.size == old @jobs.size and every k, job in @jobs { may_follow(job, old @jobs, k) }
 
@@ -220,5 +220,5 @@ fn Tweezers.take_hold(edit self, held: ProofOnly<Pattern>) {
   }
 
   proof starting_blocks_nothing(old @jobs, @jobs, held)
-  proof started_jobs_glide(old @jobs, @jobs, held)
+  proof started_jobs_are_hopping(old @jobs, @jobs, held)
 }

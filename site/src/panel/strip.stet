@@ -12,13 +12,13 @@ pub view Strip() {
   }
 
   <div class="edits">
-    for change in Edit.all {
+    for film_edit in Edit.all {
       <button
         class="small"
-        disabled={not session.can_edit_film(change)}
-        on.click={session.edit_film(change)}
+        disabled={not session.can_edit_film(film_edit)}
+        on.click={session.edit_film(film_edit)}
       >
-        {change.label}
+        {film_edit.label}
       </button>
     }
   </div>

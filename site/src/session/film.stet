@@ -13,16 +13,16 @@ pub fn select_frame(index: Size) {
   @selected_frame = index
 }
 
-pub fn can_edit_film(change: Edit) -> Bool {
-  @film.value.allows(change, @selected_frame, @world.wanted)
+pub fn can_edit_film(film_edit: Edit) -> Bool {
+  @film.value.allows(film_edit, @selected_frame, @world.wanted)
 }
 
-pub fn edit_film(change: Edit) {
+pub fn edit_film(film_edit: Edit) {
   claim @world.playback is none
 
   take_over()
   (selected, picture) = (@selected_frame, copy @world.wanted)
-  @selected_frame = @film.change(it => it.apply(change, selected, picture))
+  @selected_frame = @film.change(it => it.apply(film_edit, selected, picture))
   @world.stop_film()
 }
 

@@ -8,7 +8,7 @@ pub fn choose(stage: Stage) {
   spec before = old @world
   spec is_her_picture = old @tour is none
   spec is_playing = before.playback is not none
-  spec is_ahead_of_its_atoms = before.tweezers.are_sliding() or before.stranded is not none
+  spec is_ahead_of_its_atoms = before.tweezers.have_glides_left() or before.stranded is not none
   spec holds_an_atom = any site: Site { before.wanted[site] and before.sample.held[site] }
 
   // Choosing a stage never frees an atom of her own picture, wherever that atom stands.

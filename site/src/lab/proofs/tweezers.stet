@@ -126,10 +126,10 @@ spec fn has_hopped(job: Job, before: Job, held: Pattern) -> Bool {
   job.came_from == before.route[0] and job.route == before.route[1..] and not held[before.route[0]]
 }
 
-proof fn hopped_jobs_glide(jobs: [Job], held: Pattern, now: [Job], now_held: Pattern) {
+proof fn carried_jobs_are_hopping(jobs: [Job], held: Pattern, now: [Job], now_held: Pattern) {
   require are_clear(jobs, held), now.size == jobs.size
   require every k, job in now { has_hopped(job, jobs[k], now_held) }
-  claim are_gliding(now, now_held)
+  claim are_hopping(now, now_held)
 
   prove every k, job in jobs {
     if job.came_from is not none {
@@ -140,10 +140,10 @@ proof fn hopped_jobs_glide(jobs: [Job], held: Pattern, now: [Job], now_held: Pat
   }
 }
 
-proof fn started_jobs_glide(jobs: [Job], now: [Job], held: Pattern) {
-  require are_gliding(jobs, held), are_clear(now, held), now.size == jobs.size
+proof fn started_jobs_are_hopping(jobs: [Job], now: [Job], held: Pattern) {
+  require are_hopping(jobs, held), are_clear(now, held), now.size == jobs.size
   require every k, job in now { may_follow(job, jobs, k) }
-  claim are_gliding(now, held)
+  claim are_hopping(now, held)
 
   prove every k, job in now {
     if job.came_from is not none { held[job.route[0]] }

@@ -2,21 +2,21 @@
 part of tweezers
 
 pub spec fn Tweezers.is_unused(self) -> Bool {
-  @jobs.is_empty() and @planned_for is none and not @are_sliding()
+  @jobs.is_empty() and @planned_for is none and not @have_glides_left()
 }
 
 // What the tweezers rely on, and keep true, of the traps that are full.
 pub spec fn Tweezers.fit(self, held: Pattern) -> Bool {
   are_clear(@jobs, held)
-    and are_gliding(@jobs, held)
+    and are_hopping(@jobs, held)
     and @are_on_course(held)
     and @are_at_work()
-    and @are_ready_to_slide(held)
+    and @are_ready_to_glide(held)
 }
 
 // No move is made during a glide, and each waiting slide will find its picture finished.
-spec fn Tweezers.are_ready_to_slide(self, held: Pattern) -> Bool {
-  (@planned_for is none or not @are_sliding())
+spec fn Tweezers.are_ready_to_glide(self, held: Pattern) -> Bool {
+  (@planned_for is none or not @have_glides_left())
     and (if @glide is some(moving) { moving.fits(held) and @jobs.is_empty() })
     and every k, next in @slides {
       slide.is_allowed(next.picture, next.arrow) and every site: Site {
@@ -57,7 +57,7 @@ pub spec fn Tweezers.have_followed_slides(self, before: Tweezers, speed: Speed) 
     return identical(@glide, before.glide) and identical(@slides, before.slides)
   }
 
-  next = before.slides.first() else return not @are_sliding()
+  next = before.slides.first() else return not @have_glides_left()
   @slides == before.slides[1..]
     and @glide is some(moving)
     and moving.arrow == next.arrow
@@ -90,7 +90,7 @@ spec fn are_clear(jobs: [Job], held: Pattern) -> Bool {
 
 // A tweezer holds its atom still, or has brought it from a trap next door that's now empty. No two
 // have come from the same trap.
-spec fn are_gliding(jobs: [Job], held: Pattern) -> Bool {
+spec fn are_hopping(jobs: [Job], held: Pattern) -> Bool {
   every k, job in jobs {
     if job.came_from is some(from) and from != job.route[0] {
       grid.distance(from, job.route[0]) == 1
@@ -204,7 +204,8 @@ pub spec fn Tweezers.have_advanced(self, before: Tweezers, held: Pattern, wanted
     }
 }
 
-// The tweezers, and the traps that are full, after one step.
+// The tweezers, and the traps that are full, after one step. Only the proof below uses this, since
+// a claim can't call a method that edits.
 fn stepped(
   tweezers: Tweezers,
   sample: Sample,

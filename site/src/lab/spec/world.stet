@@ -96,7 +96,7 @@ pub spec fn World.has_same_atoms_arranged(self, before: World) -> Bool {
 
 // Atoms are stranded just if a catch cuts glides short, and they're those of the slid picture.
 pub spec fn World.strands_just_glides_of(self, before: World) -> Bool {
-  (@stranded is not none) == (@stage == :catching and before.tweezers.are_sliding())
+  (@stranded is not none) == (@stage == :catching and before.tweezers.have_glides_left())
     and if @stranded is not none {
       every site: Site {
         @is_arranged(site) == is_in_slid_picture(site, before.tweezers)

@@ -11,7 +11,7 @@ part of world
 
 pub fn World.is_arranged(self, site: Site) -> Bool {
   if @stranded is some(atoms) { return atoms[site] }
-  if not @tweezers.are_sliding() { return @is_placed(site) }
+  if not @tweezers.have_glides_left() { return @is_placed(site) }
   (@tweezers.glide is some(moving) and moving.picture[site])
     or (@tweezers.slides.first() is some(next) and next.picture[site])
 }
@@ -23,7 +23,7 @@ pub fn World.placed(self) -> Int { grid.sites().count(site => @is_placed(site)) 
 
 // A catch ends the glides, so it has to remember whose atoms they were.
 fn World.atoms_to_strand(self) -> Pattern? {
-  if not @tweezers.are_sliding() { return none }
+  if not @tweezers.have_glides_left() { return none }
   grid.sites().map(site => @is_arranged(site))
 }
 

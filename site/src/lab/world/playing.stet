@@ -37,7 +37,7 @@ pub fn World.run_film(edit self) {
   claim if old @playback is none { identical(self, old self) }
 
   spec was_whole = old @tweezers.jobs.is_empty()
-    and not (old @tweezers).are_sliding()
+    and not (old @tweezers).have_glides_left()
     and every site: Site {
       if (old @wanted)[site] { (old @sample.held)[site] }
     }
@@ -122,6 +122,6 @@ pub proof fn a_film_never_stalls(world: World) {
 // The picture is filled, and the tweezers are at rest.
 fn World.is_whole(self) -> Bool {
   @tweezers.jobs.is_empty()
-    and not @tweezers.are_sliding()
+    and not @tweezers.have_glides_left()
     and grid.sites().all(site => @sample.held[site] or not @wanted[site])
 }
