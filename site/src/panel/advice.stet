@@ -3,56 +3,71 @@ import ../lab/optics { Optics }
 import ../lab/world { World }
 import ../rules/grid
 
+// Light that's tuned closer to resonance than this hardly cools.
+const closest_red_tuning: F32 = -5
+
+// Light that's tuned further to the red than this misses most atoms of a swarm that's only warm.
+const far_red_tuning: F32 = -24
+const warm_microkelvin: F32 = 700
+
 const cold_microkelvin: F32 = 70
+const catchable_microkelvin: F32 = 2 * cold_microkelvin
+const most_harmless_twist: F32 = 8
 const well_loaded_percent = 44
 
+// In each stage, the first line that has something to say wins.
 pub fn advice(world: World, microkelvin: F32) -> Text {
+  optics = world.optics
   match world.stage {
-    :cooling => on_beams(world.optics)
-      else on_placing(world.optics)
-      else on_cooling(world.optics.tuning, microkelvin)
-    :catching => on_lighting(world.optics)
-      else on_beams(world.optics)
+    :cooling => on_unlit_lasers_in_cool(optics)
+      else on_tuning(optics.tuning)
+      else on_twist(optics.twist)
+      else on_lopsided_lasers(optics)
+      else on_cooling(optics.tuning, microkelvin)
+    :catching => on_unlit_lasers_in_catch(optics)
+      else on_tuning(optics.tuning)
+      else on_twist(optics.twist)
       else on_loading(percent_loaded(world))
-      else on_placing(world.optics)
+      else on_lopsided_lasers(optics)
       else on_catching(microkelvin)
     :arranging => on_film(world)
       else on_arranging(grid.count(world.sample.held), grid.count(world.wanted), world.placed())
   }
 }
 
-// Going back to step 1 to light a laser would cost the visitor her picture.
-fn on_lighting(optics: Optics) -> Text? {
-  if not optics.has_a_laser_off() { return none }
-  `With a laser off, the cloud can slip away. Press "Light every laser".`
-}
-
-// Anything about the beams that keeps them from gathering a cloud.
-fn on_beams(optics: Optics) -> Text? {
+fn on_unlit_lasers_in_cool(optics: Optics) -> Text? {
   if optics.lasers.all(laser => not laser.is_on) {
     return "Every laser is off, so nothing slows the atoms."
   }
 
-  if optics.has_a_laser_off() {
-    return "With a laser off, the cloud can slip away. Tap the laser in step 1 to light it."
-  }
+  if not optics.has_a_laser_off() { return none }
+  "With a laser off, the cloud can slip away. Tap the laser in step 1 to light it."
+}
 
-  if optics.tuning > 0 {
+// Going back to step 1 to light a laser would cost the visitor her picture.
+fn on_unlit_lasers_in_catch(optics: Optics) -> Text? {
+  if not optics.has_a_laser_off() { return none }
+  `With a laser off, the cloud can slip away. Press "Light every laser".`
+}
+
+fn on_tuning(tuning: F32) -> Text? {
+  if tuning > 0 {
     return "Blue light pushes the atoms that fly away from it, so the swarm heats up."
   }
 
-  if optics.tuning > -5 {
+  if tuning > closest_red_tuning {
     return "This close to resonance, the light jostles more than it slows."
-  }
-
-  if optics.twist.abs() > 8 {
-    return "The beams miss the middle, and spin the cloud into a whirlpool."
   }
 
   none
 }
 
-fn on_placing(optics: Optics) -> Text? {
+fn on_twist(twist: F32) -> Text? {
+  if twist.abs() <= most_harmless_twist { return none }
+  "The beams miss the middle, and spin the cloud into a whirlpool."
+}
+
+fn on_lopsided_lasers(optics: Optics) -> Text? {
   if not optics.is_lopsided() { return none }
   "The lasers are lopsided, and push the cloud aside. Spread them out in step 1."
 }
@@ -62,7 +77,7 @@ fn on_cooling(tuning: F32, microkelvin: F32) -> Text {
     return "The atoms are cold enough to catch. Go on to step 2."
   }
 
-  if tuning < -24 and microkelvin < 700 {
+  if tuning < far_red_tuning and microkelvin < warm_microkelvin {
     return "Slide the tuning toward the middle, to reach the slower atoms."
   }
 
@@ -82,7 +97,7 @@ fn on_loading(percent: Int) -> Text? {
 }
 
 fn on_catching(microkelvin: F32) -> Text {
-  if microkelvin > 2 * cold_microkelvin { return "Most atoms are still too fast to catch." }
+  if microkelvin > catchable_microkelvin { return "Most atoms are still too fast to catch." }
   "Slow atoms are falling into the traps."
 }
 

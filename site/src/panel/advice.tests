@@ -2,10 +2,14 @@ import math
 import ../lab/loading { arranging }
 import ../lab/world { Stage }
 
-expect on_beams(Optics()) is none
-expect on_beams(Optics { lasers: [] }) == "Every laser is off, so nothing slows the atoms."
-expect on_beams(Optics { ..Optics(), tuning: 0 })?.starts_with("This close") == true
-expect on_beams(Optics { ..Optics(), twist: -12 })?.ends_with("whirlpool.") == true
+expect on_unlit_lasers_in_cool(Optics()) is none
+expect on_tuning(Optics().tuning) is none and on_twist(Optics().twist) is none
+
+expect on_unlit_lasers_in_cool(Optics { lasers: [] })
+  == "Every laser is off, so nothing slows the atoms."
+
+expect on_tuning(0)?.starts_with("This close") == true
+expect on_twist(-12)?.ends_with("whirlpool.") == true
 
 expect on_cooling(-36, 1400).starts_with("The swarm is cooling.")
 expect on_cooling(-36, 300).starts_with("Slide the tuning")
@@ -19,6 +23,20 @@ expect on_loading(50)?.ends_with("step 3.") == true
 expect on_arranging(200, 0, 0) == "Draw on the grid, or pick a picture."
 expect on_arranging(200, 90, 50) == "50 of 90 are in place."
 expect on_arranging(200, 230, 200).starts_with("The picture needs 30 more.")
+
+test "unlit lasers come before the tuning, and the tuning before the twist" {
+  var world = World(1, atom_count: 0)
+  world.enter(each(Stage.cooling, :catching))
+  world.optics.twist = 12
+  expect advice(world, 40).ends_with("whirlpool.")
+  for (tuning, words) in [(-2, "This close"), (10, "Blue light")] {
+    world.optics.tuning = F32(tuning)
+    expect advice(world, 40).starts_with(words)
+  }
+
+  world.optics.lasers[1].is_on = false
+  expect advice(world, 40).starts_with("With a laser off")
+}
 
 type Degrees = Int where 0 <= it < 360
 type Trouble = laser_off | blue_light | resonance | twist
