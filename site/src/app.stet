@@ -15,6 +15,7 @@ must be proved
 
 // No control can get around the question that guards her picture. The tour's picture isn't hers.
 claim never uses World.enter except [session.choose, session.let_them_go, Tour.step]
+claim never uses World.of except [World.new]
 
 // Whatever sets the whole picture closes the open drawing, so the next stroke can't spoil it.
 claim before World.ask_for(_, _) { drawings.close called }

@@ -37,7 +37,7 @@ pub fn step() {
 
 // The tour's pictures aren't hers, so none of them carries a drawing on.
 fn step_tour() {
-  claim if old @tour is not none { drawings.open is none }
+  claim if old @tour is none { drawings.open == old drawings.open } else { drawings.open is none }
 
   if @tour is not none { drawings.close() }
   if edit @tour is some(tour) { tour.step(edit @world) }
