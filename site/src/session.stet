@@ -52,7 +52,7 @@ pub fn set_touring(is_on: Bool) {
 }
 
 pub fn start_over() {
-  claim drawings.open is none
+  claim drawings.open is none and @world.playback is none
 
   drawings.close()
   @world = World(Random.below(1_000_000))

@@ -11,6 +11,7 @@ pub fn World.ask_for(edit self, picture: Pattern) {
 // Adds a site to the picture, or rubs it out.
 pub fn World.mark(edit self, site: Site, is_wanted: Bool) {
   claim if @wanted == old @wanted { identical(self, old self) } else { @playback is none }
+  claim identical(@tweezers, old @tweezers)
 
   if @wanted[site] == is_wanted { return }
   @stop_film()
