@@ -6,7 +6,7 @@ import ./looking {
   is_aimed_at, is_blue, is_dark, is_gold, is_pink, is_placed, is_red, is_spare, is_violet, look,
   trap,
 }
-import ./visiting { figure, is_chosen, open_lab, steps_taken }
+import ./visiting { figure, is_chosen, open_lab, steps_taken, wait_for_advice }
 
 with test_tabs
 
@@ -18,6 +18,23 @@ fn touring_twin(tab: BrowserTab) -> World {
   }
 
   twin
+}
+
+test "README.md's first visit ends with the cat, however long she has watched the tour" {
+  set_time_limit(8m)
+  tab = open_lab()
+  wait(each(0s, 35s))
+  for target in ["Run by itself", "Start over"] { tab.click(target) }
+  tab.type("Tuning", "-16")
+  expect tab.is_visible("16 to the red")
+  wait_for_advice(tab, "The atoms are cold enough to catch. Go on to step 2.")
+  tab.click("2 · Catch")
+  wait_for_advice(tab, "That's about as full as the grid gets. Go on to step 3.")
+  tab.click("3 · Arrange")
+  tab.click(css(".gallery > :nth-child(2)"))
+  wait_for_advice(tab, "Your picture is made of 103 atoms.")
+  tab.click("Let the spares go")
+  expect is_chosen(tab, "Cat") and figure(tab, "trapped") == 103
 }
 
 test "the first screen has six red beams and a chamber" {

@@ -1,14 +1,11 @@
 // The tweezers perform the film.
 import test_tabs { BrowserTab, becomes_true, css, wait }
 import ./visiting {
-  add_frames, advice_in, figure, is_chosen, open_arrange, open_lab, open_loaded_lab, selected_frame,
+  add_frames, advice_in, drawings_in, figure, is_chosen, open_arrange, open_lab, open_loaded_lab,
+  press_keys, selected_frame, wait_for_advice,
 }
 
 with test_tabs
-
-fn wait_for_advice(tab: BrowserTab, words: Str) {
-  expect becomes_true(30s, () => advice_in(tab) == words)
-}
 
 // The heart, the cat and the whale have just begun to play.
 fn open_playing_lab() -> BrowserTab {
@@ -91,6 +88,14 @@ test "whatever changes the picture, the film or the stage stops the play, and no
   expect not tab.is_visible("Stop")
   tab.click("3 · Arrange")
   expect tab.is_visible("Play") and tab.count(css("#strip .thumbnail")) == 4
+}
+
+test "forgetting a drawing doesn't stop a film that's showing it" {
+  set_time_limit(8m)
+  tab = open_loaded_lab()
+  press_keys(tab, "space")
+  for target in ["Add frame", "Add frame", "Play", "Forget this one"] { tab.click(target) }
+  expect drawings_in(tab) == [] and tab.is_visible("Stop")
 }
 
 test "the spares wait for the heart, and the film plays on without them" {

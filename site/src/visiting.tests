@@ -62,6 +62,10 @@ pub fn add_frames(tab: BrowserTab, frames: [Picture]) {
 pub fn stage_of(tab: BrowserTab) -> Text { tab.texts(css("[role=tab][aria-selected=true]"))[0] }
 pub fn advice_in(tab: BrowserTab) -> Text { tab.texts(css("#advice"))[0] }
 
+pub fn wait_for_advice(tab: BrowserTab, words: Str) {
+  expect becomes_true(30s, () => advice_in(tab) == words)
+}
+
 // Whether the button for a picture or a drawing shows as the one that's on the grid.
 pub fn is_chosen(tab: BrowserTab, title: Str) -> Bool {
   tab.attribute(title, "aria-pressed") == "true"
